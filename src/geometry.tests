@@ -1,0 +1,30 @@
+test column_name {
+  0   => "A"
+  25  => "Z"
+  26  => "AA"
+  701 => "ZZ"
+  702 => "AAA"
+}
+
+test "a square's name reads back" (x: u16, y: u16) {
+  square = Square { x, y }
+  expect Square.from_name(square.name()) == square
+}
+
+test "what isn't a square's name is refused" {
+  expect Square.from_name("c4") == Square { x: 2, y: 3 }
+  name = each("", "C", "4", "C0", "C-4", "C4x", "é4", "ZZZZZZZZZZZZZZZ1", "A99999999999999999999")
+  expect Square.from_name(name) is none
+}
+
+fn square(name: Str) -> Square { Square.from_name(name) else panic("that's a square") }
+
+test "a jack is pushed, pulled or turned" {
+  pose = Pose { forks: square("C3"), facing: :north }
+  expect pose.worker() == square("C4")
+  expect pose.after(:north) == Pose { forks: square("C2"), facing: :north }
+  expect pose.after(:south) == Pose { forks: square("C4"), facing: :north }
+  expect pose.swept(:south) == [square("C4"), square("C5")]
+  expect pose.after(:east) == Pose { forks: square("C3"), facing: :east }
+  expect pose.swept(:east) == [square("B4"), square("B3")]
+}
