@@ -1,0 +1,132 @@
+// The stock and the week's arrivals and departures, read from a CSV file with a row for each
+// pallet.
+import csv
+import time
+import unicode
+import ./floor { Floor }
+import ./geometry { Axis, Direction, Square }
+
+// A pallet is known by its position in the list that `parse` returns.
+pub type Id = Size
+
+// Where a pallet stands, and the line that forks entered it along.
+pub data Spot { square: Square, axis: Axis }
+
+pub type Origin = stock(Spot) | arrives(Moment)
+
+// A pallet with no `leaves` stays for longer than the schedule covers.
+pub data Pallet { name: Text, is_four_way: Bool, origin: Origin, leaves: Moment? }
+
+// A two-way pallet is open only at its two ends.
+pub fn Pallet.accepts(self, spot: Spot, facing: Direction) -> Bool {
+  @is_four_way or facing.axis == spot.axis
+}
+
+pub type Problem =
+  | missing_column(Text)
+  | bad_name
+  | repeated_name(Text)
+  | bad_entry
+  | unknown_ends
+  | bad_time(Text)
+  | no_single_origin
+  | not_storage(Text)
+  | spot_taken(spot: Text, holder: Text)
+  | leaves_too_early
+
+pub data RowError { line: Size, problem: Problem }
+
+pub RowError is Shown {
+  fn text(self) -> Text {
+    reason: Text = match @problem {
+      :missing_column(name) => "there's no column called {name}"
+      :bad_name => "a pallet needs a name, on one line"
+      :repeated_name(name) => "pallet {name} is listed twice"
+      :bad_entry => "entry has to be 4-way, 2-way, NS or EW"
+      :unknown_ends => "say which ends of a 2-way pallet in stock are open: NS or EW"
+      :bad_time(text) => "'{text}' isn't a date and time such as 2027-01-11 08:30"
+      :no_single_origin => "a pallet needs a spot or a time that it arrives, and not both"
+      :not_storage(spot) => "{spot} isn't a storage square on the plan"
+      :spot_taken(spot, holder) => "{holder} already stands at {spot}"
+      :leaves_too_early => "a pallet has to leave after it arrives"
+    }
+
+    "line {@line}: {reason}"
+  }
+}
+
+const columns = ["pallet", "entry", "spot", "arrives", "leaves"]
+
+// Other columns are ignored, so the file can be a supervisor's own spreadsheet.
+pub fn parse(text: Str, floor: Floor) -> List<Pallet> {
+  var reader = csv.named_reader(text, ',')
+  reader.rename_columns(name => name.trim().lower_ascii())
+  for column in columns {
+    if not reader.names.has(column) { fail RowError { line: 1, problem: :missing_column(column) } }
+  }
+
+  var pallets = List<Pallet>(), names = Set<Text>(), holders = Map<Square, Text>()
+  while reader.next() {
+    if reader.row.all(cell => cell.is_blank()) { continue }
+    line = reader.line
+    pallet = parse_row(reader, floor) catch problem { fail RowError { line, problem } }
+    if not names.add(unicode.name_key(pallet.name)) {
+      fail RowError { line, problem: :repeated_name(pallet.name) }
+    }
+
+    if pallet.origin is :stock(spot) {
+      if holders.get(spot.square) is some(holder) {
+        fail RowError { line, problem: :spot_taken(spot.square.name(), holder) }
+      }
+
+      holders[spot.square] = pallet.name
+    }
+
+    pallets.push(pallet)
+  }
+
+  pallets
+}
+
+fn cell(row: csv.Reader, column: Str) -> Text {
+  unicode.trim(row.get(column) else panic("the header has every column"))
+}
+
+fn parse_row(row: csv.Reader, floor: Floor) -> Pallet {
+  name = cell(row, "pallet")
+  if name.is_empty() or name.chars.any(char => char.is_unsafe_to_print() or char is '\n' | '\t') {
+    fail Problem.bad_name
+  }
+
+  entry = cell(row, "entry").lower_ascii()
+  if entry is not "4-way" | "2-way" | "ns" | "ew" { fail Problem.bad_entry }
+
+  spot = cell(row, "spot")
+  arrives = parse_time(cell(row, "arrives"))
+  leaves = parse_time(cell(row, "leaves"))
+  if spot.is_empty() == (arrives is none) { fail Problem.no_single_origin }
+
+  origin: Origin = if arrives is some(arrival) {
+    if leaves is some(departure) and departure <= arrival { fail Problem.leaves_too_early }
+    :arrives(arrival)
+  } else {
+    square = Square.from_name(spot) else fail Problem.not_storage(spot)
+    if floor.tile(square) is not :storage { fail Problem.not_storage(spot) }
+    if entry == "2-way" { fail Problem.unknown_ends }
+    :stock(Spot { square, axis: if entry == "ew" { :east_west } else { :north_south } })
+  }
+
+  Pallet { name, is_four_way: entry == "4-way", origin, leaves }
+}
+
+// Times are as the stockroom's clock shows them. They're only compared and printed, so they're
+// held as if they were UTC.
+fn parse_time(text: Str) -> Moment? {
+  if text.is_empty() { return none }
+  (day, some(clock)) = text.cut(' ') else fail Problem.bad_time(text)
+  date = time.Date.parse(day) else fail Problem.bad_time(text)
+
+  // Spreadsheets write 8:30 for 08:30.
+  padded = if clock.find(':') == 1 { "0{clock}" } else { clock }
+  date.at(time.TimeOfDay.parse(padded) else fail Problem.bad_time(text))
+}

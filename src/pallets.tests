@@ -1,0 +1,65 @@
+fn read_rows(rows: Str) -> List<Pallet> {
+  parse("pallet,entry,spot,arrives,leaves\n{rows}", Floor.parse("..-D"))
+}
+
+fn at(timestamp: Str) -> Moment { time.parse(timestamp) else panic("that's a time") }
+
+test "stock and arrivals are read from a spreadsheet's file" {
+  text = "\u{feff}Leaves, Pallet ,Entry,Spot,Arrives,Notes\r\n"
+    + "2027-01-11 8:30,Rice,EW,b1,,\"dry, heavy\"\r\n"
+    + ",,,,,\r\n"
+    + ",Tea,4-way,,2027-01-12 14:00:00,\r\n"
+
+  expect parse(text, Floor.parse("..-D")) == [
+    Pallet {
+      name: "Rice",
+      is_four_way: false,
+      origin: :stock(Spot { square: Square { x: 1, y: 0 }, axis: :east_west }),
+      leaves: at("2027-01-11T08:30:00Z"),
+    },
+    Pallet {
+      name: "Tea",
+      is_four_way: true,
+      origin: :arrives(at("2027-01-12T14:00:00Z")),
+      leaves: none,
+    },
+  ]
+}
+
+fn complaint(rows: Str) -> Text {
+  _ = read_rows(rows) catch RowError(e) { return "{e}" }
+  "accepted"
+}
+
+test complaint {
+  ""                          => "accepted"
+  "a,NS,A1,,\nA,NS,B1,,"      => "line 3: pallet A is listed twice"
+  "a,NS,A1,,\nb,NS,a1,,"      => "line 3: a already stands at A1"
+  ",NS,A1,,"                  => "line 2: a pallet needs a name, on one line"
+  "\"a\nb\",NS,A1,,"          => "line 2: a pallet needs a name, on one line"
+  "a,3-way,A1,,"              => "line 2: entry has to be 4-way, 2-way, NS or EW"
+  "a,2-way,A1,,"              => "line 2: say which ends of a 2-way pallet in stock are open: NS or EW"
+  "a,NS,C1,,"                 => "line 2: C1 isn't a storage square on the plan"
+  "a,NS,A9,,"                 => "line 2: A9 isn't a storage square on the plan"
+  "a,NS,,,"                   => "line 2: a pallet needs a spot or a time that it arrives, and not both"
+  "a,NS,A1,2027-01-11 08:00," => "line 2: a pallet needs a spot or a time that it arrives, and not both"
+}
+
+test "a time needs a real date and a time of day" {
+  text = each("Monday", "2027-01-11", "2027-02-30 08:00", "2027-01-11 25:00")
+  expect read_rows("a,NS,A1,,{text}") fails RowError { line: 2, problem: :bad_time(_) }
+}
+
+test "a pallet leaves after it arrives" {
+  expect read_rows("a,2-way,,2027-01-11 08:00,2027-01-11 {each("07:59", "08:00")}") fails RowError {
+    line: 2,
+    problem: :leaves_too_early,
+  }
+}
+
+test "a missing column is named" {
+  expect parse("pallet,entry,spot,arrives\n", Floor.parse(".D")) fails RowError {
+    line: 1,
+    problem: :missing_column("leaves"),
+  }
+}
