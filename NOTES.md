@@ -2,7 +2,8 @@
 
 ## Open questions
 - **How does a jack turn?** The spec doesn't say. Here the forks take one square and the worker the
-  square behind. To turn, the worker swings around the forks, which needs a clear block of two by two.
+  square behind. It's pushed or pulled along its own line. To turn it or shunt it sideways takes a
+  clear block of two by two, so lanes can be one square wide but aisles need two.
 - **What counts as blocking?** A pallet blocks an earlier departure if, left where it is, it stops
   that departure from getting out or makes it take more digging. Pallets that haven't arrived yet
   aren't counted, since nobody knows where they will stand.

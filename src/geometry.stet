@@ -16,6 +16,13 @@ pub table opposite(direction: Direction) -> Direction {
   :west  => :east
 }
 
+table right_of(direction: Direction) -> Direction {
+  :north => :east
+  :east  => :south
+  :south => :west
+  :west  => :north
+}
+
 // A square the size of one pallet. (0, 0) is the north-west corner of the plan.
 pub data Square { x: Int, y: Int }
 
@@ -58,22 +65,30 @@ pub fn Pose.pushed(self) -> Pose { Pose { forks: @ahead(), facing: @facing } }
 
 pub fn Pose.pulled(self) -> Pose { Pose { forks: @worker(), facing: @facing } }
 
-// Along its own line the jack is pushed or pulled. Across it, the jack turns to face that way.
-pub fn Pose.after(self, direction: Direction) -> Pose {
-  if direction.axis == @facing.axis {
-    Pose { forks: @forks.toward(direction), facing: @facing }
-  } else {
-    Pose { forks: @forks, facing: direction }
+// A move along the jack's own line pushes or pulls it, and one across that line shunts it sideways.
+pub type Step = move(Direction) | turn_left | turn_right
+
+pub const steps: List<Step> = [
+  :move(:north),
+  :move(:east),
+  :move(:south),
+  :move(:west),
+  :turn_left,
+  :turn_right,
+]
+
+pub fn Pose.after(self, step: Step) -> Pose {
+  match step {
+    :move(direction) => Pose { forks: @forks.toward(direction), facing: @facing }
+    :turn_left => Pose { forks: @forks, facing: opposite(right_of(@facing)) }
+    :turn_right => Pose { forks: @forks, facing: right_of(@facing) }
   }
 }
 
 // Returns the squares that have to be clear for a step. A jack pivots on its fork wheels, so in a
 // turn the worker swings through the corner between the old position and the new one.
-pub fn Pose.swept(self, direction: Direction) -> [Square; 2] {
-  next = @after(direction)
-  if next.facing == @facing {
-    [next.forks, next.worker()]
-  } else {
-    [@worker().toward(opposite(direction)), next.worker()]
-  }
+pub fn Pose.swept(self, step: Step) -> [Square; 2] {
+  next = @after(step)
+  if step is :move(_) { return [next.forks, next.worker()] }
+  [@worker().toward(opposite(next.facing)), next.worker()]
 }

@@ -19,12 +19,14 @@ test "what isn't a square's name is refused" {
 
 fn square(name: Str) -> Square { Square.from_name(name) else panic("that's a square") }
 
-test "a jack is pushed, pulled or turned" {
+test "a jack is pushed, pulled, shunted or turned" {
   pose = Pose { forks: square("C3"), facing: :north }
   expect pose.worker() == square("C4")
-  expect pose.after(:north) == Pose { forks: square("C2"), facing: :north }
-  expect pose.after(:south) == Pose { forks: square("C4"), facing: :north }
-  expect pose.swept(:south) == [square("C4"), square("C5")]
-  expect pose.after(:east) == Pose { forks: square("C3"), facing: :east }
-  expect pose.swept(:east) == [square("B4"), square("B3")]
+  expect pose.after(:move(:north)) == Pose { forks: square("C2"), facing: :north }
+  expect pose.after(:move(:south)) == Pose { forks: square("C4"), facing: :north }
+  expect pose.swept(:move(:south)) == [square("C4"), square("C5")]
+  expect pose.swept(:move(:west)) == [square("B3"), square("B4")]
+  expect pose.after(:turn_left) == Pose { forks: square("C3"), facing: :west }
+  expect pose.after(:turn_right) == Pose { forks: square("C3"), facing: :east }
+  expect pose.swept(:turn_right) == [square("B4"), square("B3")]
 }
