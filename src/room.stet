@@ -13,6 +13,61 @@ pub type Room {
   pub readonly places: List<Place>,
   pub readonly pose: Pose,
 }
+  // Every pallet has exactly one place.
+  claim @places.size == @pallets.size
+  // No two pallets share a square, or the jack.
+  claim are_apart(@places)
+  // Pallets stand only on storage squares.
+  claim every place in @places {
+    if place is :standing(spot) { @floor.tile(spot.square) is :storage }
+  }
+  // Neither the forks nor the worker is ever in a wall or a standing pallet.
+  claim is_empty(@floor.value, @places, @pose.forks)
+  claim is_empty(@floor.value, @places, @pose.worker())
+
+spec fn stands_at(place: Place, square: Square) -> Bool {
+  place is :standing(spot) and spot.square == square
+}
+
+spec fn collide(first: Place, second: Place) -> Bool {
+  (first is :on_jack and second is :on_jack)
+    or (first is :standing(spot) and stands_at(second, spot.square))
+}
+
+spec fn are_apart(places: [Place]) -> Bool {
+  every i in 0..places.size {
+    every j in 0..places.size { i == j or not collide(places[i], places[j]) }
+  }
+}
+
+spec fn is_empty(floor: Floor, places: [Place], square: Square) -> Bool {
+  floor.tile(square) is not :wall and every place in places { not stands_at(place, square) }
+}
+
+spec fn has_load(places: [Place]) -> Bool {
+  any place in places { place is :on_jack }
+}
+
+spec fn only_moved(before: [Place], after: [Place], id: Int) -> Bool {
+  before.size == after.size and every i in 0..before.size { i == id or after[i] == before[i] }
+}
+
+spec fn unloaded(places: [Place], destination: Place) -> [Place] {
+  places.map(place => if place is :on_jack { destination } else { place })
+}
+
+// The empty forks are next to the pallet and point at it, and that side of it is open.
+spec fn is_offered(room: Room, id: Int) -> Bool {
+  0 <= id < room.places.size
+    and not has_load(room.places)
+    and room.places[id] is :standing(spot)
+    and spot.square.x == room.pose.forks.x + room.pose.facing.dx
+    and spot.square.y == room.pose.forks.y + room.pose.facing.dy
+    and (room.pallets[id].is_four_way or match spot.axis {
+      :north_south => room.pose.forks.x == spot.square.x
+      :east_west => room.pose.forks.y == spot.square.y
+    })
+}
 
 pub table Refusal | message: Str {
   blocked         | "There's no room to move that way."
@@ -68,6 +123,11 @@ pub fn Room.carried(self) -> Id? { @places.find_where(place => place is :on_jack
 pub fn Room.is_at_dock(self) -> Bool { @floor.tile(@pose.forks) is :dock }
 
 pub fn Room.drive(edit self, step: Step) {
+  claim succeeds
+    == every square in (old @pose).swept(step) { is_empty(@floor.value, @places, square) }
+  claim if succeeds { @pose == (old @pose).after(step) } else { @pose == old @pose }
+  claim @places == old @places
+
   [first, second] = @pose.swept(step)
   if not (@is_clear(first) and @is_clear(second)) {
     fail if step is :move(_) { Refusal.blocked } else { Refusal.no_room_to_turn }
@@ -78,6 +138,15 @@ pub fn Room.drive(edit self, step: Step) {
 
 // Slides the forks under the pallet ahead, and raises it.
 pub fn Room.lift(edit self) -> Id {
+  claim succeeds == any id in 0..@places.size { is_offered(old self, id) }
+  claim if succeeds {
+    is_offered(old self, result)
+      and @places[result] is :on_jack
+      and only_moved(old @places, @places, result)
+  }
+
+  claim if fails { @places == old @places and @pose == old @pose }
+
   if @carried() is not none { fail Refusal.already_loaded }
   id = @pallet_at(@pose.ahead()) else fail Refusal.nothing_ahead
   :standing(spot) = @places[id] else panic("pallet_at finds a pallet that's standing")
@@ -90,6 +159,18 @@ pub fn Room.lift(edit self) -> Id {
 
 // Lowers the pallet where it is, and pulls the forks out from under it.
 pub fn Room.set_down(edit self) -> Spot {
+  claim succeeds
+    == (has_load(old @places)
+      and @floor.tile((old @pose).forks) is :storage
+      and is_empty(@floor.value, old @places, (old @pose).pulled().worker()))
+  claim if succeeds {
+    result == Spot { square: (old @pose).forks, axis: (old @pose).facing.axis }
+      and @pose == (old @pose).pulled()
+      and @places == unloaded(old @places, :standing(result))
+  }
+
+  claim if fails { @places == old @places and @pose == old @pose }
+
   id = @carried() else fail Refusal.not_loaded
   if @floor.tile(@pose.forks) is not :storage { fail Refusal.not_storage }
   withdrawn = @pose.pulled()
@@ -105,6 +186,13 @@ pub fn Room.set_down(edit self) -> Spot {
 pub fn Room.receive(edit self, id: Id) {
   require id < @places.size and @places[id] is :expected
 
+  claim succeeds == (not has_load(old @places) and @floor.tile(@pose.forks) is :dock)
+  claim if succeeds {
+    @places[id] is :on_jack and only_moved(old @places, @places, id)
+  }
+
+  claim if fails { @places == old @places }
+
   if @carried() is not none { fail Refusal.already_loaded }
   if not @is_at_dock() { fail Refusal.not_at_dock }
   @places[id] = :on_jack
@@ -112,6 +200,9 @@ pub fn Room.receive(edit self, id: Id) {
 
 // Leaves the jack's pallet on a truck.
 pub fn Room.ship(edit self) {
+  claim succeeds == (has_load(old @places) and @floor.tile(@pose.forks) is :dock)
+  claim @places == if succeeds { unloaded(old @places, :shipped) } else { old @places }
+
   id = @carried() else fail Refusal.not_loaded
   if not @is_at_dock() { fail Refusal.not_at_dock }
   @places[id] = :shipped
