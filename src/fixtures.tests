@@ -1,4 +1,5 @@
 // Helpers that the tests of several modules share.
+import random
 import ./floor { Floor }
 import ./geometry { Square, Step }
 import ./pallets
@@ -36,3 +37,41 @@ pub const two_lanes: List<Str> = [
   "#-----",
   "D-----",
 ]
+
+// A small room with pillars, stock and arrivals in random places, and often two docks. There are
+// few times, so that many jobs share one.
+pub fn random_room(seed: u64) -> Room {
+  var rng = random.new(seed)
+  width = 4 + rng.below(4)
+  height = 2 + rng.below(4)
+  crowding = 1 + rng.below(5)
+  times = ["Mon 08:00", "Mon 14:00", "Tue 08:00", "Wed 08:00", ""]
+  var plan = List<Text>(), rows = List<Text>()
+  for y in 0..height {
+    var line: Text = if y == 0 { "D--" } else { "#" }
+    while line.size < width {
+      if rng.below(9) == 0 {
+        line.add("#")
+        continue
+      }
+
+      if rng.below(10) < crowding {
+        name = Square { x: line.size, y }.name()
+        rows.push("s{name},{["NS", "EW", "4-way"][rng.below(3)]},{name},,{times[rng.below(5)]}")
+      }
+
+      line.add(".")
+    }
+
+    if rng.below(8) == 0 { line.add("D") }
+    plan.push(line)
+  }
+
+  for number in 0..1 + rng.below(5) {
+    arrives = if number == 0 { 0 } else { rng.below(3) }
+    leaves = arrives + 1 + rng.below(4 - arrives)
+    rows.push("a{number},{["2-way", "4-way"][rng.below(2)]},,{times[arrives]},{times[leaves]}")
+  }
+
+  room_with(plan.map(line => line[..]), rows.map(row => row[..]))
+}
