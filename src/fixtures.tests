@@ -75,3 +75,9 @@ pub fn random_room(seed: u64) -> Room {
 
   room_with(plan.map(line => line[..]), rows.map(row => row[..]))
 }
+
+// Puts the first arrival in the list on the jack.
+pub fn loaded(take room: Room) -> Room {
+  room.receive(room.places.find(:expected) else panic("there's an arrival"))
+  room
+}

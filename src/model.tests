@@ -65,3 +65,74 @@ pub fn reachable(clear: Set<Point>, start: Jack) -> Set<Jack> {
 
   found
 }
+
+// Returns the jack that could slide straight under a standing pallet from each of its open sides.
+fn approaches(room: Room, id: Int) -> List<Jack> {
+  :standing(spot) = room.places[id] else return []
+  (x, y) = point(spot.square)
+  var sides = List<Point>()
+  if room.pallets[id].is_four_way or spot.axis is :north_south { sides.extend([(0, 1), (0, -1)]) }
+  if room.pallets[id].is_four_way or spot.axis is :east_west { sides.extend([(1, 0), (-1, 0)]) }
+  sides.map(((dx, dy)) => Jack { forks: (x + dx, y + dy), worker: (x + 2 * dx, y + 2 * dy) })
+}
+
+// Returns the layers of digging that a departure takes, starting from scratch. Nothing can move
+// what stands on `fixed`.
+pub fn layers(room: Room, id: Int, start: Jack, fixed: Point? = none) -> Int? {
+  time = try room.pallets[id].leaves
+  var clear = clear_points(room), standing = Map<Int, Point>()
+  if fixed is some(taken) { clear.retain(other => other != taken) }
+  for other, place in room.places {
+    :standing(spot) = place else continue
+    if room.pallets[other].leaves is some(leaves) and leaves < time {
+      clear.add(point(spot.square))
+    } else {
+      standing[other] = point(spot.square)
+    }
+  }
+
+  var count = 0
+  loop {
+    jacks = reachable(clear, start)
+    free = standing.keys().filter(other => approaches(room, other).any(jack => jacks.has(jack)))
+    if free.has(id) { return count }
+    if free.is_empty() { return none }
+
+    same_truck = free.filter(other => room.pallets[other].leaves == time)
+    if same_truck.is_empty() { count += 1 }
+    for other in if same_truck.is_empty() { free } else { same_truck } {
+      clear.add(standing.swap_remove(other) else panic("it was standing"))
+    }
+  }
+}
+
+// Returns what the pallet on the jack would bury if it were set down from this position, or none if
+// it can't be set down there.
+pub fn buried(room: Room, jack: Jack) -> Set<Size>? {
+  (x, y) = jack.forks
+  if room.floor.tile(Square { x, y }) is not :storage { return none }
+
+  var clear = clear_points(room)
+  clear.retain(other => other != jack.forks)
+  withdrawn = Jack { forks: jack.worker, worker: (2 * jack.worker.0 - x, 2 * jack.worker.1 - y) }
+  if not clear.has(withdrawn.worker) { return none }
+
+  way_out = reachable(clear, withdrawn)
+  if not way_out.any(end => room.floor.tile(Square { x: end.forks.0, y: end.forks.1 }) is :dock) {
+    return none
+  }
+
+  carried = room.pallets[room.places.find(:on_jack) else panic("a pallet is on the jack")]
+  var found = Set<Size>()
+  for id, pallet in room.pallets {
+    leaves = pallet.leaves else continue
+    if room.places[id] is not :standing(_) { continue }
+    if carried.leaves is some(own) and own <= leaves { continue }
+
+    before = layers(room, id, jack_at(room.pose)) else continue
+    after = layers(room, id, withdrawn, fixed: jack.forks) else Int.max_value()
+    if after > before { found.add(id) }
+  }
+
+  found
+}
