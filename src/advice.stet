@@ -1,0 +1,89 @@
+// Suggests where to put the pallet on the jack.
+import ./burial { Forecast }
+import ./geometry { Pose, Square }
+import ./pallets { Id }
+import ./reach { Reach }
+import ./room { Room }
+
+const max_suggestions = 3
+
+// What would follow from setting the pallet down at `pose`. `cuts_off` counts the other empty
+// storage squares that the jack could no longer get to.
+pub data Placement { pose: Pose, buries: List<Id>, cuts_off: Int }
+
+// Judges placements for one pallet. It holds until a pallet is lifted or set down, wherever the
+// jack is driven.
+pub type Adviser {
+  room: Room,
+  id: Id,
+  pub readonly forecast: Forecast,
+  reach: Reach,
+  open_storage: List<Square>,
+}
+
+// Returns none if the jack is empty.
+pub fn Adviser.of(room: Room) -> Adviser? {
+  id = try room.carried()
+  reach = Reach.of(room)
+  open_storage = room.floor.squares(:storage).filter(square => reach.touches(square))
+  Adviser { room, id, forecast: Forecast.of(room), reach, open_storage }
+}
+
+// Returns none if the pallet can't be left there.
+pub fn Adviser.judge(self, pose: Pose) -> Placement? {
+  if @room.floor.tile(pose.forks) is not :storage { return none }
+
+  after = try @forecast.reach_after(pose)
+  cuts_off = @open_storage.count(square => square != pose.forks and not after.touches(square))
+  Placement { pose, buries: @forecast.buried_by(@room, @id, after), cuts_off }
+}
+
+// Returns the best few placements, each on a different square.
+pub fn Adviser.suggest(self) -> List<Placement> {
+  // Each pose costs a search of the room, so the likeliest go first, and this stops once nothing
+  // later could make the list. Among equals, the one farthest away is first.
+  poses = @reach.poses.reversed().sorted_by(pose => @looseness(pose))
+  var judged = List<Placement>(), faultless = Set<Square>()
+  for pose in poses {
+    if faultless.size == max_suggestions { break }
+    placement = @judge(pose) else continue
+    if placement.buries.is_empty() and placement.cuts_off == 0 { faultless.add(pose.forks) }
+    judged.push(placement)
+  }
+
+  harmless = judged.filter(placement => placement.buries.is_empty())
+  ranked = if harmless.is_empty() {
+    // The pallet will have to be moved again, so put that off for as long as possible.
+    judged.sorted_by(placement => (-@first_trouble(placement), placement.cuts_off))
+  } else {
+    harmless.sorted_by(placement => placement.cuts_off)
+  }
+
+  best_squares(ranked)
+}
+
+fn best_squares(ranked: [Placement]) -> List<Placement> {
+  var best = List<Placement>()
+  for placement in ranked {
+    is_new = best.all(other => other.pose.forks != placement.pose.forks)
+    if is_new and best.size < max_suggestions { best.push(placement) }
+  }
+
+  best
+}
+
+fn Adviser.first_trouble(self, placement: Placement) -> Int {
+  (@room.pallets[placement.buries[0]].leaves else panic("only a departure is buried")).ms()
+}
+
+// Lower is better. The best place is against the pallet that leaves soonest after this one, which
+// keeps empty lanes and long-staying pallets free for what can't go anywhere else.
+fn Adviser.looseness(self, pose: Pose) -> (Int, Int) {
+  if @reach.grid.is_clear(pose.ahead()) { return (4, 0) }
+  neighbor = @room.pallet_at(pose.ahead()) else return (2, 0)
+  match (@room.pallets[@id].leaves, @room.pallets[neighbor].leaves) {
+    (some(own), some(theirs)) if own <= theirs => (0, theirs.ms())
+    (_, none) => (1, 0)
+    else => (3, 0)
+  }
+}

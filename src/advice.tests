@@ -1,0 +1,48 @@
+import ./fixtures { loaded, random_room, room_with, two_lanes }
+import ./model
+
+fn suggestions(room: Room) -> List<Placement> {
+  (Adviser.of(room) else panic("a pallet is on the jack")).suggest()
+}
+
+// Returns the squares suggested for a pallet that leaves on Wednesday.
+fn suggested(stock: [Str]) -> List<Text> {
+  room = loaded(room_with(two_lanes, stock + ["new,2-way,,Mon 07:00,Wed 08:00"]))
+  suggestions(room).map(placement => placement.pose.forks.name())
+}
+
+test "an empty lane is filled from the back" {
+  expect Set.of(suggested([])[..2]) == Set.of(["C1", "E1"])
+}
+
+test "a spot that buries something isn't offered while there's one that doesn't" {
+  expect suggested(["a,NS,C1,,Tue 08:00", "b,NS,E1,,Thu 08:00"]) == ["E2"]
+  expect suggested(["a,NS,C1,,Thu 08:00", "b,NS,E1,,Tue 08:00"]) == ["C2"]
+}
+
+test "a pallet goes against the one that leaves soonest after it" {
+  expect suggested(["a,NS,C1,,Thu 08:00", "b,NS,E1,,Fri 08:00"]) == ["C2", "E2"]
+  expect suggested(["a,NS,C1,,", "b,NS,E1,,Fri 08:00"]) == ["E2", "C2"]
+  expect suggested(["a,NS,C1,,Fri 08:00"]) == ["C2", "E1", "E2"]
+}
+
+test "if every spot buries something, the one that does so latest is first" {
+  expect suggested(["a,NS,C1,,Mon 08:00", "b,NS,E1,,Tue 08:00"]) == ["E2", "C2"]
+  expect suggested(["a,NS,C1,,Tue 08:00", "b,NS,E1,,Mon 08:00"]) == ["C2", "E2"]
+}
+
+test "a full room has no suggestions" { expect suggested(["a,NS,C2,,", "b,NS,E2,,"]).is_empty() }
+
+test "suggestions bury nothing whenever the model can reach such a spot" (seed: u64) {
+  room = loaded(random_room(seed))
+  jacks = model.reachable(model.clear_points(room), model.jack_at(room.pose))
+  outcomes = jacks.keys().filter_map(jack => model.buried(room, jack))
+  found = suggestions(room)
+  expect found.is_empty() == outcomes.is_empty()
+
+  for placement in found {
+    jack = model.jack_at(placement.pose)
+    expect jacks.has(jack) and model.buried(room, jack) == Set.of(placement.buries)
+    expect placement.buries.is_empty() == outcomes.any(buried => buried.is_empty())
+  }
+}
