@@ -31,6 +31,8 @@ pub fn Adviser.of(room: Room) -> Adviser? {
 
 // Returns none if the pallet can't be left there.
 pub fn Adviser.judge(self, pose: Pose) -> Placement? {
+  claim if result is some(placement) { placement.pose == pose }
+
   if @room.floor.tile(pose.forks) is not :storage { return none }
 
   after = try @forecast.reach_after(pose)
@@ -40,15 +42,42 @@ pub fn Adviser.judge(self, pose: Pose) -> Placement? {
 
 // Returns the best few placements, each on a different square.
 pub fn Adviser.suggest(self) -> List<Placement> {
+  // Each suggestion is within reach, and says truly what it would bury.
+  claim every placement in result {
+    @reach.poses.has(placement.pose) and @judge(placement.pose) == some(placement)
+  }
+
+  // If any spot within reach buries nothing, there's a suggestion, and none buries anything.
+  claim every pose in @reach.poses {
+    if @judge(pose) is some(possible) and possible.buries.is_empty() {
+      not result.is_empty() and every placement in result { placement.buries.is_empty() }
+    }
+  }
+
   // Each pose costs a search of the room, so the likeliest go first, and this stops once nothing
   // later could make the list. Among equals, the one farthest away is first.
   poses = @reach.poses.reversed().sorted_by(pose => @looseness(pose))
   var judged = List<Placement>(), faultless = Set<Square>()
-  for pose in poses {
+  for at, pose in poses {
+    invariant if faultless.size > 0 { judged.any(found => found.buries.is_empty()) }
+    invariant every earlier in poses[..at] {
+      if @judge(earlier) is some(placement) { judged.has(placement) }
+    }
+
     if faultless.size == max_suggestions { break }
     placement = @judge(pose) else continue
     if placement.buries.is_empty() and placement.cuts_off == 0 { faultless.add(pose.forks) }
     judged.push(placement)
+  }
+
+  @best_of(judged)
+}
+
+fn Adviser.best_of(self, judged: [Placement]) -> List<Placement> {
+  claim result.is_empty() == judged.is_empty()
+  claim every placement in result { judged.has(placement) }
+  claim if judged.any(placement => placement.buries.is_empty()) {
+    every placement in result { placement.buries.is_empty() }
   }
 
   harmless = judged.filter(placement => placement.buries.is_empty())
@@ -63,6 +92,9 @@ pub fn Adviser.suggest(self) -> List<Placement> {
 }
 
 fn best_squares(ranked: [Placement]) -> List<Placement> {
+  claim result.is_empty() == ranked.is_empty()
+  claim every placement in result { ranked.has(placement) }
+
   var best = List<Placement>()
   for placement in ranked {
     is_new = best.all(other => other.pose.forks != placement.pose.forks)
