@@ -3,6 +3,7 @@ import random
 import ./floor { Floor }
 import ./geometry { Square, Step }
 import ./pallets
+import ./rehearsal { Rehearsal }
 import ./room { Room }
 
 pub fn square(name: Str) -> Square { Square.from_name(name) else panic("that's a square") }
@@ -80,4 +81,18 @@ pub fn random_room(seed: u64) -> Room {
 pub fn loaded(take room: Room) -> Room {
   room.receive(room.places.find(:expected) else panic("there's an arrival"))
   room
+}
+
+pub fn rehearsal_of(room: Room) -> Rehearsal { Rehearsal.new(room.floor.value, room.pallets.value) }
+
+// Takes steps as `steps_for` reads them. A + picks a pallet up, and a - puts it down.
+pub fn play(edit rehearsal: Rehearsal, letters: Str) {
+  for letter in letters.chars {
+    match letter {
+      '+' => rehearsal.pick_up()
+      '-' => rehearsal.put_down()
+      ' ' => {}
+      else => rehearsal.drive(step_for(letter))
+    }
+  }
 }

@@ -1,0 +1,122 @@
+// Works through the schedule in order, and records each move.
+import ./floor { Floor }
+import ./geometry { Pose, Step }
+import ./pallets { Id, Pallet }
+import ./reach { Reach }
+import ./room { Refusal, Room }
+
+// Departures come first, since they make room.
+pub type JobKind = departure | arrival
+
+pub data Job { time: Moment, kind: JobKind, id: Id }
+
+// One end of a move. On the floor, it's the jack's pose with the forks under the pallet.
+pub type End = truck | floor(Pose)
+
+// `time` is that of the job that was due when the move was made.
+pub data Move { time: Moment, id: Id, from: End, to: End }
+
+// A move from one place on the floor to another is work that a better plan might have saved.
+pub fn Move.is_double_handling(self) -> Bool { @from is :floor(_) and @to is :floor(_) }
+
+// The first half of a move, while its pallet is on the jack.
+pub data Load { time: Moment, id: Id, from: End }
+
+pub type Rehearsal {
+  pub readonly room: Room,
+  pub readonly moves: List<Move> = [],
+  pub readonly load: Load? = none,
+}
+
+pub table Objection | message: Str {
+  finished          | "Every job is done."
+  no_arrival_due    | "Nothing is waiting on a truck yet."
+  not_due           | "This pallet doesn't leave on this truck."
+  shuts_worker_in   | "That would shut the worker away from the dock."
+}
+
+pub fn Rehearsal.new(take floor: Floor, take pallets: List<Pallet>) -> Rehearsal {
+  Rehearsal { room: Room.new(floor, pallets) }
+}
+
+// Returns the jobs that are left, in order. An arrival isn't done until it has been set down.
+pub fn Rehearsal.jobs(self) -> List<Job> {
+  var jobs = List<Job>()
+  for id, pallet in @room.pallets.value {
+    place = @room.places[id]
+    is_unloading = @load is some(load) and load.id == id and load.from is :truck
+    if pallet.origin is :arrives(time) and (place is :expected or is_unloading) {
+      jobs.push(Job { time, kind: :arrival, id })
+    }
+
+    if pallet.leaves is some(time) and place is not :shipped {
+      jobs.push(Job { time, kind: :departure, id })
+    }
+  }
+
+  jobs.sorted_by(job => (job.time, Int(job.kind)))
+}
+
+// Returns the jobs that share the earliest time. They can be done in any order, except that
+// arrivals come off the truck in the order that they were listed.
+pub fn Rehearsal.due(self) -> List<Job> {
+  jobs = @jobs()
+  jobs.filter(job => job.time == jobs[0].time)
+}
+
+pub fn Rehearsal.drive(edit self, step: Step) { @room.drive(step) }
+
+// Takes the next arrival if the forks are in a dock, and otherwise lifts the pallet ahead.
+pub fn Rehearsal.pick_up(edit self) {
+  due = @due()
+  time = due.first()?.time else fail Objection.finished
+  if @load is not none { fail Refusal.already_loaded }
+
+  if @room.is_at_dock() {
+    if due.first_where(job => job.kind is :arrival) is some(arrival) {
+      @room.receive(arrival.id)
+      @load = Load { time, id: arrival.id, from: :truck }
+      return
+    }
+
+    if @room.pallet_at(@room.pose.ahead()) is none { fail Objection.no_arrival_due }
+  }
+
+  id = @room.lift()
+  @load = Load { time, id, from: :floor(@room.pose) }
+}
+
+// Ships the jack's pallet if the forks are in a dock, and otherwise sets it down.
+pub fn Rehearsal.put_down(edit self) {
+  load = @load else fail Refusal.not_loaded
+  pose = @room.pose
+  if @room.is_at_dock() {
+    if @room.pallets[load.id].leaves != load.time { fail Objection.not_due }
+    @room.ship()
+    @moves.push(Move { time: load.time, id: load.id, from: load.from, to: :truck })
+  } else {
+    var after = copy @room
+    _ = after.set_down()
+    if not can_reach_dock(after) { fail Objection.shuts_worker_in }
+    @room = after
+    if not is_put_back(@room.pallets[load.id], load.from, pose) {
+      @moves.push(Move { time: load.time, id: load.id, from: load.from, to: :floor(pose) })
+    }
+  }
+
+  @load = none
+}
+
+fn can_reach_dock(room: Room) -> Bool {
+  reach = Reach.of(room)
+  room.floor.squares(:dock).any(dock => reach.touches(dock))
+}
+
+// A pallet that ends up just as it was gives the crew nothing to do.
+fn is_put_back(pallet: Pallet, from: End, to: Pose) -> Bool {
+  from is :floor(start)
+    and start.forks == to.forks
+    and (pallet.is_four_way or start.facing.axis == to.facing.axis)
+}
+
+pub fn double_handling(moves: [Move]) -> Int { moves.count(move => move.is_double_handling()) }
