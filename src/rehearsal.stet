@@ -1,6 +1,6 @@
 // Works through the schedule in order, and records each move.
 import ./floor { Floor }
-import ./geometry { Pose, Step }
+import ./geometry { Pose, Square, Step }
 import ./pallets { Id, Pallet }
 import ./reach { Reach }
 import ./room { Refusal, Room }
@@ -26,6 +26,51 @@ pub type Rehearsal {
   pub readonly room: Room,
   pub readonly moves: List<Move> = [],
   pub readonly load: Load? = none,
+}
+  // `load` is the pallet on the jack.
+  claim every id in 0..@room.places.size {
+    (@room.places[id] is :on_jack) == (@load is some(load) and load.id == id)
+  }
+  claim if @load is some(load) { load.id < @room.places.size }
+  // The moves account for where every pallet is, or where the one on the jack came from.
+  claim every id in 0..@room.places.size {
+    logged(@room.pallets[id], id, @moves) == match @room.places[id] {
+      :expected => Logged.expected
+      :standing(spot) => Logged.at(spot.square)
+      :shipped => Logged.shipped
+      :on_jack => if @load is some(load) { source(load.from) } else { Logged.expected }
+    }
+  }
+  // Each move picks its pallet up where the moves before it left that pallet.
+  claim is_continuous(@room.pallets.value, @moves)
+  // A pallet goes only onto its own truck.
+  claim every move in @moves {
+    move.id < @room.pallets.size
+      and if move.to is :truck { @room.pallets[move.id].leaves == some(move.time) }
+  }
+
+// Where a pallet is, going by a list of moves alone.
+spec type Logged = expected | at(Square) | shipped
+
+spec fn source(from: End) -> Logged {
+  if from is :floor(pose) { :at(pose.forks) } else { :expected }
+}
+
+spec fn logged(pallet: Pallet, id: Int, moves: [Move]) -> Logged {
+  last = moves.last() else {
+    return if pallet.origin is :stock(spot) { :at(spot.square) } else { :expected }
+  }
+
+  if last.id != id { return logged(pallet, id, moves[..moves.size - 1]) }
+  if last.to is :floor(pose) { :at(pose.forks) } else { :shipped }
+}
+
+spec fn is_continuous(pallets: [Pallet], moves: [Move]) -> Bool {
+  last = moves.last() else return true
+  earlier = moves[..moves.size - 1]
+  last.id < pallets.size
+    and source(last.from) == logged(pallets[last.id], last.id, earlier)
+    and is_continuous(pallets, earlier)
 }
 
 pub table Objection | message: Str {

@@ -44,6 +44,10 @@ spec fn is_empty(floor: Floor, places: [Place], square: Square) -> Bool {
   floor.tile(square) is not :wall and every place in places { not stands_at(place, square) }
 }
 
+spec fn starting_place(pallet: Pallet) -> Place {
+  if pallet.origin is :stock(spot) { :standing(spot) } else { :expected }
+}
+
 spec fn has_load(places: [Place]) -> Bool {
   any place in places { place is :on_jack }
 }
@@ -85,6 +89,11 @@ pub data DocksBlocked {}
 
 // The worker starts at the first dock that the stock leaves room at.
 pub fn Room.new(take floor: Floor, take pallets: List<Pallet>) -> Room {
+  claim if succeeds {
+    result.pallets.value == pallets
+      and every id in 0..pallets.size { result.places[id] == starting_place(pallets[id]) }
+  }
+
   var places = List<Place>()
   for pallet in pallets {
     match pallet.origin {
