@@ -1,6 +1,7 @@
 // A slow, plain version of the rules in NOTES.md, for tests to compare the program with. It reads
 // the program's records, and calls none of its geometry or searches.
 import ./geometry { Pose, Square }
+import ./rehearsal { Move }
 import ./room { Room }
 
 pub type Point = (Int, Int)
@@ -114,13 +115,9 @@ pub fn buried(room: Room, jack: Jack) -> Set<Size>? {
 
   var clear = clear_points(room)
   clear.retain(other => other != jack.forks)
-  withdrawn = Jack { forks: jack.worker, worker: (2 * jack.worker.0 - x, 2 * jack.worker.1 - y) }
+  withdrawn = backed_out(jack)
   if not clear.has(withdrawn.worker) { return none }
-
-  way_out = reachable(clear, withdrawn)
-  if not way_out.any(end => room.floor.tile(Square { x: end.forks.0, y: end.forks.1 }) is :dock) {
-    return none
-  }
+  if not has_dock(room, reachable(clear, withdrawn)) { return none }
 
   carried = room.pallets[room.places.find(:on_jack) else panic("a pallet is on the jack")]
   var found = Set<Size>()
@@ -135,4 +132,52 @@ pub fn buried(room: Room, jack: Jack) -> Set<Size>? {
   }
 
   found
+}
+
+// Says whether a crew could make these moves, in order, in the room as it was at the start.
+pub fn can_follow(start: Room, moves: [Move]) -> Bool {
+  var jack = jack_at(start.pose), clear = clear_points(start)
+
+  // Each standing pallet's square, and whether its ends face north and south.
+  var standing = Map<Int, (Point, Bool)>()
+  for id, place in start.places {
+    if place is :standing(spot) {
+      standing[id] = (point(spot.square), spot.axis is :north_south)
+    }
+  }
+
+  for move in moves {
+    if move.from is :floor(pose) {
+      under = jack_at(pose)
+      (square, is_north_south) = standing.swap_remove(move.id) else return false
+      is_open = start.pallets[move.id].is_four_way or is_north_south == (square.0 == under.worker.0)
+      if square != under.forks or not is_open { return false }
+      if not reachable(clear, jack).has(backed_out(under)) { return false }
+      clear.add(square)
+    } else if start.pallets[move.id].origin != :arrives(move.time) {
+      return false
+    }
+
+    jacks = reachable(clear, jack)
+    if move.to is :floor(pose) {
+      under = jack_at(pose)
+      jack = backed_out(under)
+      if not (jacks.has(under) and jacks.has(jack)) { return false }
+      clear.retain(other => other != under.forks)
+      standing[move.id] = (under.forks, under.forks.0 == under.worker.0)
+    }
+
+    if not has_dock(start, reachable(clear, jack)) { return false }
+  }
+
+  true
+}
+
+fn backed_out(jack: Jack) -> Jack {
+  (x, y) = jack.worker
+  Jack { forks: (x, y), worker: (2 * x - jack.forks.0, 2 * y - jack.forks.1) }
+}
+
+fn has_dock(room: Room, jacks: Set<Jack>) -> Bool {
+  jacks.any(jack => room.floor.tile(Square { x: jack.forks.0, y: jack.forks.1 }) is :dock)
 }
