@@ -1,0 +1,9 @@
+###########
+#...#.....#
+#...#.....#
+#...#.....#
+D---------#
+D---------#
+#..##....##
+#..##....##
+###########
