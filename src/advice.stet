@@ -16,7 +16,7 @@ pub data Placement { pose: Pose, buries: List<Id>, cuts_off: Int }
 pub type Adviser {
   room: Room,
   id: Id,
-  pub readonly forecast: Forecast,
+  forecast: Forecast,
   reach: Reach,
   open_storage: List<Square>,
 }

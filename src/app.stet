@@ -1,24 +1,42 @@
 // The state of the interface, and what the supervisor can do to it. This module knows nothing about
 // the screen.
+import ./advice { Adviser, Placement }
+import ./burial { Forecast }
 import ./geometry { Step }
+import ./pallets { Id }
 import ./rehearsal { Job, Objection, Rehearsal }
 import ./room { Refusal }
 
 pub type Notice = quiet | news(Text) | warning(Text)
 
+// What lies ahead. It's slow to work out, and changes only when a pallet is picked up or put down.
+pub data Outlook { jobs: List<Job>, forecast: Forecast, adviser: Adviser? }
+
+fn Outlook.of(rehearsal: Rehearsal) -> Outlook {
+  room = rehearsal.room
+  Outlook { jobs: rehearsal.jobs(), forecast: Forecast.of(room), adviser: Adviser.of(room) }
+}
+
+// `preview` is what would follow from setting the jack's pallet down where it is.
 pub type App {
   pub readonly rehearsal: Rehearsal,
-  pub readonly jobs: List<Job>,
+  pub readonly outlook: Frozen<Outlook>,
+  pub readonly preview: Placement? = none,
   pub readonly notice: Notice = :quiet,
 }
 
-pub fn App.new(take rehearsal: Rehearsal) -> App { App { jobs: rehearsal.jobs(), rehearsal } }
+pub fn App.new(take rehearsal: Rehearsal) -> App {
+  App { outlook: Frozen.of(Outlook.of(rehearsal)), rehearsal }
+}
 
-pub fn App.now(self) -> Moment? { @jobs.first()?.time }
+pub fn App.now(self) -> Moment? { @outlook.jobs.first()?.time }
+
+pub fn App.would_bury(self, id: Id) -> Bool { @preview is some(here) and here.buries.has(id) }
 
 pub fn App.drive(edit self, step: Step) {
   @notice = :quiet
   @rehearsal.drive(step) catch refusal { @notice = :warning(refusal.message) }
+  @update_preview()
 }
 
 // Picks a pallet up if the jack is empty, and otherwise puts its pallet down.
@@ -35,5 +53,18 @@ pub fn App.work_jack(edit self) {
   }
 
   @notice = :quiet
-  @jobs = @rehearsal.jobs()
+  @update_outlook()
+}
+
+fn App.update_outlook(edit self) {
+  @outlook = Frozen.of(Outlook.of(@rehearsal))
+  @update_preview()
+}
+
+fn App.update_preview(edit self) {
+  @preview = if @outlook.adviser is some(adviser) {
+    adviser.judge(@rehearsal.room.pose)
+  } else {
+    none
+  }
 }

@@ -84,7 +84,9 @@ pub fn in_the_way(room: Room, id: Id, willingness: fn(Id) -> (Int, Int)) -> List
   var layers = try dig(room, reach, target, others, max_layers: others.size)
   for spared in layers.flat_map(layer => copy layer).sorted_by(pallet => willingness(pallet.id)) {
     rest = layers.flat_map(layer => layer.filter(pallet => pallet != spared))
-    if dig(room, reach, target, rest, max_layers: layers.size) is some(fewer) { layers = fewer }
+    if dig(room, copy reach, target, rest, max_layers: layers.size) is some(fewer) {
+      layers = fewer
+    }
   }
 
   layers.flat_map(layer => layer.map(pallet => pallet.id))

@@ -11,6 +11,7 @@ const square_sizes: List<(Size, Size)> = [(8, 2), (6, 2), (4, 1)]
 
 const muted = Style { dim: true }
 const wall = Style { color: :numbered(240) }
+const threatened = Style { color: :white, background: :red, bold: true }
 const crew = Style { color: :cyan, bold: true }
 
 // A square's rows of text, and a mark for the gap at its right.
@@ -78,7 +79,8 @@ fn look_of(app: App, square: Square) -> Look? {
   }
 
   if room.pallet_at(square) is some(id) and room.places[id] is :standing(spot) {
-    return pallet_look(app, id, spot.axis)
+    look = pallet_look(app, id, spot.axis)
+    return if app.would_bury(id) { Look { ..look, style: threatened, mark: "!" } } else { look }
   }
 
   match room.floor.tile(square) {

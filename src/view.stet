@@ -1,12 +1,17 @@
 // What the screen shows, and what each key does.
+import time
+import zone
 import extra/term_ui as ui
 import extra/tui { Style }
 import ./app { App }
-import ./move_list { short_time, tally }
+import ./move_list { day_name, short_time, tally }
+import ./pallets { Id }
 import ./plan_view
+import ./rehearsal { Job }
 
 const muted = Style { dim: true }
 const good = Style { color: :green }
+const caution = Style { color: :yellow }
 const bad = Style { color: :red, bold: true }
 
 // This runs again after every key or timer, so change the state only inside a handler, such as
@@ -27,7 +32,13 @@ fn header(app: App) {
 }
 
 fn floor_screen(edit app: App) {
-  ui.canvas((edit frame) => plan_view.draw(edit frame, app))
+  ui.row(height: :fill, gap: 1, () => {
+    ui.canvas((edit frame) => plan_view.draw(edit frame, app))
+    schedule(app)
+  })
+
+  ui.separator()
+  ui.column(height: :at_most(5), () => at_the_forks(app))
   notice(app)
   ui.label("Arrows move  z/x turn  Space lift/lower  q quit", style: muted)
 
@@ -46,4 +57,66 @@ fn notice(app: App) {
     :news(text) => ui.text(text, style: good)
     :warning(text) => ui.text(text, style: bad)
   }
+}
+
+// Lists the jobs that are left, with a heading for each day.
+fn schedule(app: App) {
+  jobs = app.outlook.jobs
+  ui.scroll_list("schedule", jobs.size, takes_focus: false, width: :fixed(30), at => {
+    job = jobs[at]
+    if at == 0 or time.date(jobs[at - 1].time) != time.date(job.time) {
+      ui.label(day_name(job.time), style: Style { underline: true })
+    }
+
+    (state, style) = job_state(app, job)
+    ui.row(gap: 1, style: style, () => {
+      ui.label(
+        "{zone.format("%H:%M", job.time)} {if job.kind is :arrival { "in " } else { "out" }}"
+      )
+      ui.label(name(app, job.id), width: :fill)
+      ui.label(state)
+    })
+  })
+}
+
+fn job_state(app: App, job: Job) -> (Text, Style) {
+  plain = if job.time == app.now() { Style { bold: true } } else { Style {} }
+  if job.kind is :arrival or app.rehearsal.room.places[job.id] is not :standing(_) {
+    return ("", plain)
+  }
+
+  if app.would_bury(job.id) { return ("! BURIES", bad) }
+  match app.outlook.forecast.layers[job.id] {
+    none => ("stuck", bad)
+    some(0) => ("", plain)
+    some(layers) => ("{layers} deep", caution)
+  }
+}
+
+// Says what the placement here would bury, or else which pallet the forks point at.
+fn at_the_forks(app: App) {
+  room = app.rehearsal.room
+  here = room.pose.forks.name()
+  if app.preview is some(placement) {
+    if placement.buries.is_empty() { return ui.label("At {here} it buries nothing.", style: good) }
+    count = placement.buries.size.with_noun("shipment", "shipments")
+    ui.text("At {here} it would bury {count}: {departures(app, placement.buries)}", style: bad)
+  } else if room.carried() is not none {
+    ui.label("It can't be left at {here}.", style: muted)
+  } else if room.pallet_at(room.pose.ahead()) is some(id) {
+    ui.label("Ahead: {name(app, id)}, which {leaving(app, id)}.")
+  } else {
+    ui.label("")
+  }
+}
+
+fn name(app: App, id: Id) -> Str { app.rehearsal.room.pallets[id].name }
+
+fn leaving(app: App, id: Id) -> Text {
+  moment = app.rehearsal.room.pallets[id].leaves else return "stays"
+  "leaves {short_time(moment)}"
+}
+
+fn departures(app: App, ids: [Id]) -> Text {
+  ids.map(id => "{name(app, id)} ({leaving(app, id)})").join(", ")
 }

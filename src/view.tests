@@ -42,7 +42,7 @@ test "the plan shows each pallet's open sides and day, and the jack" {
 
 test "pallets are named when there's room, and marked when they're due" {
   screen = screen_after("", ["Rice,EW,C1,,Mon 08:00", "Tea,NS,E1,,2027-01-25 08:00"])
-  expect screen.contains("Rice") and screen.contains("↔Mo  *") and screen.contains("↕2w")
+  expect screen.contains("Rice") and screen.contains("↔Mo *") and screen.contains("↕2w")
 }
 
 test "a pallet is taken off the truck, walked to a lane and set down" {
@@ -66,4 +66,24 @@ test "any size of terminal can be drawn on" {
   var run = start(size: (each(0, 1, 5, 30, 300), each(0, 1, 3, 8, 90)))
   _ = run.press(" {right}")
   expect run.app.rehearsal.load is not none
+}
+
+test "a placement that would bury a shipment says so before it's made" {
+  var run = start()
+  screen = run.press(" {to_first_lane}{up}")
+  expect screen.contains("At C2 it would bury 1 shipment: Rice (leaves Tue 12 Jan 08:00)")
+  expect screen.contains("↕Tu !") and screen.contains("! BURIES")
+
+  moved_on = run.press("{down}{right}{right}{up}")
+  expect moved_on.contains("At E2 it buries nothing.") and not moved_on.contains("!")
+}
+
+test "the schedule shows how deep each departure is buried" {
+  expect not screen_after("").contains("deep")
+  expect screen_after(" {to_first_lane}{up} ").contains("08:00 out Rice         1 deep")
+  expect screen_after("", ["Rice,EW,C1,,Mon 08:00"]).contains("08:00 out Rice          stuck")
+}
+
+test "the pallet in front of the forks is named" {
+  expect screen_after("{to_first_lane}{up}").contains("Ahead: Rice, which leaves Tue 12 Jan 08:00.")
 }
