@@ -3,6 +3,7 @@
 import ./advice { Adviser, Placement }
 import ./burial { Forecast }
 import ./geometry { Step }
+import ./guide { Errand, next_errand }
 import ./pallets { Id }
 import ./rehearsal { Job, Objection, Rehearsal }
 import ./room { Refusal }
@@ -10,11 +11,16 @@ import ./room { Refusal }
 pub type Notice = quiet | news(Text) | warning(Text)
 
 // What lies ahead. It's slow to work out, and changes only when a pallet is picked up or put down.
-pub data Outlook { jobs: List<Job>, forecast: Forecast, adviser: Adviser? }
+pub data Outlook { jobs: List<Job>, forecast: Forecast, adviser: Adviser?, errand: Errand }
 
 fn Outlook.of(rehearsal: Rehearsal) -> Outlook {
   room = rehearsal.room
-  Outlook { jobs: rehearsal.jobs(), forecast: Forecast.of(room), adviser: Adviser.of(room) }
+  Outlook {
+    jobs: rehearsal.jobs(),
+    forecast: Forecast.of(room),
+    adviser: Adviser.of(room),
+    errand: next_errand(rehearsal),
+  }
 }
 
 // `preview` is what would follow from setting the jack's pallet down where it is.
@@ -23,6 +29,8 @@ pub type App {
   pub readonly outlook: Frozen<Outlook>,
   pub readonly preview: Placement? = none,
   pub readonly notice: Notice = :quiet,
+  // The steps that are left of a guided walk.
+  walk: Deque<Step> = Deque(),
 }
 
 pub fn App.new(take rehearsal: Rehearsal) -> App {
@@ -37,6 +45,28 @@ pub fn App.drive(edit self, step: Step) {
   @notice = :quiet
   @rehearsal.drive(step) catch refusal { @notice = :warning(refusal.message) }
   @update_preview()
+}
+
+// Sets off for the next errand. `choice` says which suggested spot to go to.
+pub fn App.start_walk(edit self, choice: Size) {
+  steps = @outlook.errand.route(@rehearsal.room, choice) else return
+  @walk = Deque.of(steps)
+  @notice = if steps.is_empty() { :news("The jack is there. Press Space.") } else { :quiet }
+}
+
+pub fn App.is_walking(self) -> Bool { not @walk.is_empty() }
+
+pub fn App.continue_walk(edit self, steps: Size) {
+  for _ in 0..min(steps, @walk.size) {
+    step = @walk.pop_front() else panic("the walk has that many steps")
+    @rehearsal.drive(step) catch _ { panic("a route takes only steps that are clear") }
+  }
+
+  @update_preview()
+}
+
+pub fn App.finish_walk(edit self) {
+  if @is_walking() { @continue_walk(@walk.size) }
 }
 
 // Picks a pallet up if the jack is empty, and otherwise puts its pallet down.

@@ -85,10 +85,22 @@ fn look_of(app: App, square: Square) -> Look? {
 
   match room.floor.tile(square) {
     :wall => none
-    :storage => Look { top: "·", style: muted }
+    :storage => storage_look(app, square)
     :aisle => Look { top: "", style: muted }
     :dock => Look { top: "=D=", style: Style { color: :yellow, bold: true } }
   }
+}
+
+fn storage_look(app: App, square: Square) -> Look {
+  if app.outlook.errand is :store(_, suggestions) {
+    for index, suggestion in suggestions {
+      if suggestion.pose.forks != square { continue }
+      color: Color = if suggestion.buries.is_empty() { :green } else { :red }
+      return Look { top: "[{index + 1}]", style: Style { color, bold: true } }
+    }
+  }
+
+  Look { top: "·", style: muted }
 }
 
 table forks(facing: Direction) -> Str {

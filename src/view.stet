@@ -3,11 +3,17 @@ import time
 import zone
 import extra/term_ui as ui
 import extra/tui { Style }
+import ./advice { Placement }
 import ./app { App }
 import ./move_list { day_name, short_time, tally }
 import ./pallets { Id }
 import ./plan_view
 import ./rehearsal { Job }
+
+const time_per_step = 45ms
+
+// This is fixed so that the plan doesn't change size as messages come and go.
+const status_rows = 6
 
 const muted = Style { dim: true }
 const good = Style { color: :green }
@@ -17,6 +23,14 @@ const bad = Style { color: :red, bold: true }
 // This runs again after every key or timer, so change the state only inside a handler, such as
 // `if ui.is_pressed(…)` or `if ui.every(…)`.
 pub fn show(edit app: App) {
+  // A key that's typed ahead acts where the walk would have ended.
+  ui.intercept_keys(_ => {
+    app.finish_walk()
+    false
+  })
+
+  if app.is_walking() and ui.every("walk", time_per_step) { app.continue_walk(1) }
+
   header(app)
   floor_screen(edit app)
   if ui.is_pressed(:char('q')) { ui.quit() }
@@ -38,9 +52,12 @@ fn floor_screen(edit app: App) {
   })
 
   ui.separator()
-  ui.column(height: :at_most(5), () => at_the_forks(app))
-  notice(app)
-  ui.label("Arrows move  z/x turn  Space lift/lower  q quit", style: muted)
+  ui.column(height: :fixed(status_rows), () => {
+    errand(app)
+    if app.notice is :quiet { at_the_forks(app) } else { notice(app) }
+  })
+
+  ui.label("Arrows move  z/x turn  Space lift/lower  Enter guide  q quit", style: muted)
 
   if ui.is_pressed(:up) { app.drive(:move(:north)) }
   if ui.is_pressed(:right) { app.drive(:move(:east)) }
@@ -49,6 +66,10 @@ fn floor_screen(edit app: App) {
   if ui.is_pressed(:char('z')) { app.drive(:turn_left) }
   if ui.is_pressed(:char('x')) { app.drive(:turn_right) }
   if ui.is_pressed(:char(' ')) { app.work_jack() }
+  if ui.is_pressed(:enter) { app.start_walk(0) }
+  for choice, key in ['1', '2', '3'] {
+    if ui.is_pressed(:char(Char(key))) { app.start_walk(choice) }
+  }
 }
 
 fn notice(app: App) {
@@ -91,6 +112,52 @@ fn job_state(app: App, job: Job) -> (Text, Style) {
     some(0) => ("", plain)
     some(layers) => ("{layers} deep", caution)
   }
+}
+
+fn errand(app: App) {
+  strong = Style { bold: true }
+  match app.outlook.errand {
+    :unload(id) =>
+      ui.label("Unload {name(app, id)} at the dock. It {leaving(app, id)}.", style: strong)
+    :fetch(id) => ui.label("Fetch {located(app, id)} for the truck.", style: strong)
+    :ship(id) => ui.label("Take {name(app, id)} to the dock.", style: strong)
+    :dig_out(id, in_the_way) => {
+      ui.label("{located(app, id)} is due, but it's buried.", style: bad)
+      ui.text("First move {in_the_way.map(other => located(app, other)).join(", then ")}.")
+    }
+    :out_of_reach(id) => ui.text(
+      "{located(app, id)} is due, but the jack can't get to an open side of it.",
+      style: bad,
+    )
+    :store(id, suggestions) => {
+      ui.label("Find a spot for {name(app, id)}, which {leaving(app, id)}.", style: strong)
+      suggested_spots(app, suggestions)
+    }
+    :finished => ui.label("Every job is done.", style: good)
+  }
+}
+
+fn suggested_spots(app: App, suggestions: [Placement]) {
+  if suggestions.is_empty() {
+    ui.label("There's no spot that the jack can reach.", style: bad)
+  }
+
+  for index, suggestion in suggestions {
+    spot = "[{index + 1}] {suggestion.pose.forks.name()}, forks {suggestion.pose.facing.name}"
+    if not suggestion.buries.is_empty() {
+      ui.label("{spot}: buries {departures(app, suggestion.buries)}", style: caution)
+    } else if suggestion.cuts_off > 0 {
+      lost = suggestion.cuts_off.with_noun("empty spot", "empty spots")
+      ui.label("{spot}: buries nothing, but cuts off {lost}", style: good)
+    } else {
+      ui.label("{spot}: buries nothing", style: good)
+    }
+  }
+}
+
+fn located(app: App, id: Id) -> Text {
+  :standing(spot) = app.rehearsal.room.places[id] else panic("an errand names a standing pallet")
+  "{name(app, id)} at {spot.square.name()}"
 }
 
 // Says what the placement here would bury, or else which pallet the forks point at.

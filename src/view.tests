@@ -1,5 +1,5 @@
 // A Session runs the view with no terminal.
-import ./fixtures { rehearsal_of, room_with, two_lanes }
+import ./fixtures { rehearsal_of, room_with, square, two_lanes }
 
 const up = "\x1b[A"
 const down = "\x1b[B"
@@ -86,4 +86,45 @@ test "the schedule shows how deep each departure is buried" {
 
 test "the pallet in front of the forks is named" {
   expect screen_after("{to_first_lane}{up}").contains("Ahead: Rice, which leaves Tue 12 Jan 08:00.")
+}
+
+test "suggested spots are listed, and numbered on the plan" {
+  screen = screen_after(" ")
+  expect screen.contains("Find a spot for Oil, which leaves Wed 13 Jan 08:00.")
+  expect screen.contains("[1] E2, forks north: buries nothing") and not screen.contains("[2]")
+  expect screen.contains("██████ [1]  ██████")
+}
+
+test "a suggestion that has to bury something says what" {
+  screen = screen_after(" ", ["Rice,NS,C1,,Tue 08:00", "Salt,NS,E2,,", "Oil,2-way,,Mon 08:00,"])
+  expect screen.contains("[1] C2, forks north: buries Rice (leaves Tue 12 Jan 08:00)")
+}
+
+test "a full room says so" {
+  screen = screen_after(" \r", ["a,NS,C2,,", "b,NS,E2,,", "Oil,2-way,,Mon 08:00,"])
+  expect screen.contains("There's no spot that the jack can reach.")
+}
+
+test "Enter walks to the suggestion a step at a time" {
+  var run = start()
+  expect run.press(" \r").contains("It can't be left at A4.")
+
+  for _ in 0..20 {
+    run.session.advance(time_per_step)
+    _ = run.press("")
+  }
+
+  expect run.press("").contains("At E2 it buries nothing.") and not run.app.is_walking()
+}
+
+test "a number chooses a suggestion, and a key typed during the walk acts at its end" {
+  var run = start(["Rice,NS,C1,,Fri 08:00", "Oil,2-way,,Mon 08:00,Tue 08:00"])
+  _ = run.press(" 2 ")
+  expect run.app.rehearsal.room.pallet_at(square("E1")) == 1
+}
+
+test "a buried departure names what to move" {
+  screen = screen_after(" {to_first_lane}{up} ")
+  expect screen.contains("Rice at C1 is due, but it's buried.")
+  expect screen.contains("First move Oil at C2.")
 }
