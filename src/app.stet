@@ -31,6 +31,8 @@ pub type App {
   pub readonly notice: Notice = :quiet,
   // The steps that are left of a guided walk.
   walk: Deque<Step> = Deque(),
+  // The rehearsal as it was before each move began, including the one that's under way.
+  past: List<Frozen<Rehearsal>> = [],
 }
 
 pub fn App.new(take rehearsal: Rehearsal) -> App {
@@ -71,6 +73,7 @@ pub fn App.finish_walk(edit self) {
 
 // Picks a pallet up if the jack is empty, and otherwise puts its pallet down.
 pub fn App.work_jack(edit self) {
+  before = copy @rehearsal
   {
     if @rehearsal.load is none { @rehearsal.pick_up() } else { @rehearsal.put_down() }
   } catch e {
@@ -83,6 +86,26 @@ pub fn App.work_jack(edit self) {
   }
 
   @notice = :quiet
+  if before.load is none {
+    @past.push(Frozen.of(before))
+  } else if @rehearsal.moves.size == before.moves.size {
+    _ = @past.pop()
+    @notice = :news("It's back as it was, so that isn't a move.")
+  }
+
+  @update_outlook()
+}
+
+// Takes back the move that's under way, or else the last one.
+pub fn App.undo(edit self) {
+  earlier = @past.pop() else {
+    @notice = :warning("There's nothing to undo.")
+    return
+  }
+
+  @rehearsal = earlier.value
+  @notice = :quiet
+  @walk.clear()
   @update_outlook()
 }
 

@@ -74,7 +74,7 @@ spec fn is_continuous(pallets: [Pallet], moves: [Move]) -> Bool {
 }
 
 pub table Objection | message: Str {
-  finished          | "Every job is done."
+  finished          | "There's nothing left to move."
   no_arrival_due    | "Nothing is waiting on a truck yet."
   not_due           | "This pallet doesn't leave on this truck."
   shuts_worker_in   | "That would shut the worker away from the dock."

@@ -57,7 +57,7 @@ fn floor_screen(edit app: App) {
     if app.notice is :quiet { at_the_forks(app) } else { notice(app) }
   })
 
-  ui.label("Arrows move  z/x turn  Space lift/lower  Enter guide  q quit", style: muted)
+  ui.label("Arrows move  z/x turn  Space lift/lower  Enter guide  u undo  q quit", style: muted)
 
   if ui.is_pressed(:up) { app.drive(:move(:north)) }
   if ui.is_pressed(:right) { app.drive(:move(:east)) }
@@ -66,6 +66,7 @@ fn floor_screen(edit app: App) {
   if ui.is_pressed(:char('z')) { app.drive(:turn_left) }
   if ui.is_pressed(:char('x')) { app.drive(:turn_right) }
   if ui.is_pressed(:char(' ')) { app.work_jack() }
+  if ui.is_pressed(:char('u')) { app.undo() }
   if ui.is_pressed(:enter) { app.start_walk(0) }
   for choice, key in ['1', '2', '3'] {
     if ui.is_pressed(:char(Char(key))) { app.start_walk(choice) }
@@ -139,7 +140,7 @@ fn errand(app: App) {
 
 fn suggested_spots(app: App, suggestions: [Placement]) {
   if suggestions.is_empty() {
-    ui.label("There's no spot that the jack can reach.", style: bad)
+    ui.label("There's no spot that the jack can reach. Press u to undo.", style: bad)
   }
 
   for index, suggestion in suggestions {

@@ -128,3 +128,18 @@ test "a buried departure names what to move" {
   expect screen.contains("Rice at C1 is due, but it's buried.")
   expect screen.contains("First move Oil at C2.")
 }
+
+test "u takes back the move that's under way, and then each one before it" {
+  var run = start()
+  opening = run.press("")
+  stored = run.press(" \r \r{down}{up}")
+  expect run.press(" {down}").contains("Take Rice to the dock.")
+  expect run.press("u") == stored
+  expect run.press("u") == opening
+  expect run.press("u").contains("There's nothing to undo.")
+}
+
+test "a pallet that's put straight back leaves nothing to undo" {
+  screen = screen_after("{to_first_lane}  u", ["a,NS,C2,,Mon 08:00"])
+  expect screen.contains("0 moves") and screen.contains("There's nothing to undo.")
+}
