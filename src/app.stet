@@ -1,12 +1,16 @@
 // The state of the interface, and what the supervisor can do to it. This module knows nothing about
 // the screen.
+import time
 import ./advice { Adviser, Placement }
 import ./burial { Forecast }
 import ./geometry { Step }
 import ./guide { Errand, next_errand }
+import ./move_list { day_name, tally }
 import ./pallets { Id }
-import ./rehearsal { Job, Objection, Rehearsal }
+import ./rehearsal { Job, Move, Objection, Rehearsal }
 import ./room { Refusal }
+
+pub type Screen = floor | move_list
 
 pub type Notice = quiet | news(Text) | warning(Text)
 
@@ -29,6 +33,10 @@ pub type App {
   pub readonly outlook: Frozen<Outlook>,
   pub readonly preview: Placement? = none,
   pub readonly notice: Notice = :quiet,
+  pub screen: Screen = :floor,
+  pub is_confirming_quit: Bool = false,
+  // The moves that were last written to a file.
+  saved: List<Move> = [],
   // The steps that are left of a guided walk.
   walk: Deque<Step> = Deque(),
   // The rehearsal as it was before each move began, including the one that's under way.
@@ -94,7 +102,30 @@ pub fn App.work_jack(edit self) {
   }
 
   @update_outlook()
+  if before.load is some(load) { @note_end_of_day(load.time) }
 }
+
+fn App.note_end_of_day(edit self, last_job: Moment) {
+  day = time.date(last_job)
+  next_job = @now() else {
+    @screen = :move_list
+    return
+  }
+
+  if time.date(next_job) != day {
+    moves = @rehearsal.moves.filter(move => time.date(move.time) == day)
+    @notice = :news("{day_name(last_job)} is done: {tally(moves)}. Press m for the list.")
+  }
+}
+
+pub fn App.has_unsaved_moves(self) -> Bool { @rehearsal.moves != @saved }
+
+pub fn App.note_saved(edit self, file: Str) {
+  @saved = @rehearsal.moves
+  @notice = :news("The move list is saved in {file}.")
+}
+
+pub fn App.warn(edit self, take message: Text) { @notice = :warning(message) }
 
 // Takes back the move that's under way, or else the last one.
 pub fn App.undo(edit self) {

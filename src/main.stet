@@ -1,4 +1,4 @@
-// buried-pallet FLOOR PALLETS
+// buried-pallet FLOOR PALLETS [--out FILE]
 //
 // Loads a stockroom and its schedule, and runs the rehearsal on the terminal.
 import cli
@@ -9,6 +9,7 @@ import terminal
 import extra/term_ui as ui
 import ./app { App }
 import ./floor { Floor }
+import ./move_list
 import ./pallets
 import ./rehearsal { Rehearsal }
 import ./view
@@ -17,14 +18,38 @@ import ./view
 data Options {
   floor: cli.File,    // the floor plan, drawn in text
   pallets: cli.File,  // the stock, arrivals and departures, as CSV
+  out: cli.File?,     // where s saves the move list (moves.txt by default)
 }
 
-Options is cli.Cli { floor as "FLOOR", pallets as "PALLETS" }
+Options is cli.Cli {
+  floor as "FLOOR", pallets as "PALLETS", out as "-o --out FILE"
+}
 
 type Failure { message: Text }
 
 fn read(file: cli.File) -> Text {
   io.read_text(file.path()) catch e { fail Failure { message: e.unquoted() } }
+}
+
+fn Options.out_path(self) -> Path {
+  if @out is some(file) { file.path() } else { "moves.txt" }
+}
+
+fn check_output(options: Options) {
+  for input in [options.floor, options.pallets] {
+    is_input = io.is_same_file(options.out_path(), input.path()) catch e {
+      fail Failure { message: e.unquoted() }
+    }
+
+    if is_input {
+      fail Failure { message: "the move list would overwrite {input.text()}" }
+    }
+  }
+}
+
+fn save(edit app: App, out: Path) {
+  io.save(out, move_list.sheet(app.rehearsal)) catch e { return app.warn("Not saved: {e}") }
+  app.note_saved(out.display())
 }
 
 fn load(options: Options) -> Rehearsal {
@@ -49,10 +74,11 @@ fn report(code: u8, failure: Failure) -> u8 {
 const time_to_stop = 5s
 
 // Takes over the terminal, runs the view until it ends, and then puts the terminal back.
-fn run_on_screen(edit app: App) -> ui.Ending {
+fn run_on_screen(edit app: App, out: Path) -> ui.Ending {
   (ending, received) = terminal.full_screen(time_to_stop, screen => with ScreenIo = screen.io() {
     ui.run(edit app, (edit draft, edit provider) => with ui.View = edit provider {
       view.show(edit draft)
+      if ui.is_pressed(:char('s')) { save(edit draft, out) }
     })
   })
 
@@ -64,12 +90,16 @@ fn run_on_screen(edit app: App) -> ui.Ending {
 fn main() -> u8 {
   options = cli.read<Options>("buried-pallet") catch e { return cli.report(e) }
   var app = App.new(load(options) catch failure { return report(2, failure) })
-  ending = run_on_screen(edit app) catch e {
-    return io.report(1, "buried-pallet: can't use the terminal: {e}")
-  }
+  check_output(options) catch failure { return report(2, failure) }
 
-  match ending {
+  code: u8 = match run_on_screen(edit app, options.out_path()) {
     :quit => 0
     :interrupted => 130  // as a shell reports Ctrl-C
+  } catch e {
+    io.report(1, "buried-pallet: can't use the terminal: {e}")
   }
+
+  // However it ended, the rehearsal's work isn't lost.
+  if app.has_unsaved_moves() { Console.print(move_list.sheet(app.rehearsal).trim_end()) }
+  code
 }

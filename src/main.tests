@@ -72,3 +72,41 @@ test "a mistake in the pallets is reported with its line" {
 test "a missing file is reported" {
   expect complaint_about("pallets.csv", none).contains("pallets.csv: no such file")
 }
+
+// Unloads the oil, and stores it where the program suggests.
+const one_move = " \r "
+
+test "s saves the move list" {
+  run_as_written()
+  Stdin.after(1s, "{one_move}sq")
+  expect main() == 0 and not Stdout.out.contains("MOVE LIST")
+  expect Fs.files["moves.txt"].contains("Total: 1 move, 0 double handled\nNOT REHEARSED: 1 job")
+}
+
+test "moves that weren't saved are printed at the end, and the last list is left alone" {
+  run_as_written()
+  Fs.files["moves.txt"] = copy "yesterday's".bytes
+  Stdin.after(1s, one_move)
+  match each("quit", "Ctrl-C", "signal") {
+    "quit" => Stdin.after(2s, "qy")
+    "Ctrl-C" => Stdin.after(2s, "\x03")
+    else => Signals.after(2s, :term)
+  }
+
+  _ = main()
+  expect Stdout.out.contains("Total: 1 move") and Fs.files["moves.txt"] == "yesterday's"
+}
+
+test "a save that fails says so, and the moves still count as unsaved" {
+  run_as_written()
+  Fs.free_bytes = 0
+  Stdin.after(1s, "{one_move}s")
+  Stdin.after(2s, "qy")
+  expect main() == 0 and Stdout.out.contains("Not saved") and Stdout.out.contains("Total: 1 move")
+}
+
+test "the move list can't be saved over an input" {
+  run_as_written()
+  Env.arguments = ["floor.txt", "pallets.csv", "--out", each("floor.txt", "./pallets.csv")]
+  expect main() == 2 and Log.lines.any(line => line.contains("would overwrite"))
+}

@@ -5,7 +5,7 @@ import extra/term_ui as ui
 import extra/tui { Style }
 import ./advice { Placement }
 import ./app { App }
-import ./move_list { day_name, short_time, tally }
+import ./move_list { day_name, sheet, short_time, tally }
 import ./pallets { Id }
 import ./plan_view
 import ./rehearsal { Job }
@@ -32,8 +32,33 @@ pub fn show(edit app: App) {
   if app.is_walking() and ui.every("walk", time_per_step) { app.continue_walk(1) }
 
   header(app)
-  floor_screen(edit app)
-  if ui.is_pressed(:char('q')) { ui.quit() }
+  match app.screen {
+    :floor => floor_screen(edit app)
+    :move_list => move_list_screen(edit app)
+  }
+
+  if ui.is_pressed(:char('q')) {
+    if app.has_unsaved_moves() { app.is_confirming_quit = true } else { ui.quit() }
+  }
+
+  if app.is_confirming_quit { quit_dialog(edit app) }
+}
+
+fn quit_dialog(edit app: App) {
+  ui.dialog("quit", "Quit without saving the move list?", () => {
+    if ui.is_pressed(:char('y'), help: "quit") { ui.quit() }
+    if ui.is_pressed(:escape, help: "go back") { app.is_confirming_quit = false }
+    ui.key_help()
+  })
+}
+
+fn move_list_screen(edit app: App) {
+  text = sheet(app.rehearsal)
+  lines = text.lines()
+  ui.scroll_list("moves", lines.size, follows_end: true, at => ui.label(lines[at]))
+  notice(app)
+  ui.label("Up/Down scroll  s save  Esc back  q quit", style: muted)
+  if ui.is_pressed(:escape) or ui.is_pressed(:char('m')) { app.screen = :floor }
 }
 
 fn header(app: App) {
@@ -57,7 +82,10 @@ fn floor_screen(edit app: App) {
     if app.notice is :quiet { at_the_forks(app) } else { notice(app) }
   })
 
-  ui.label("Arrows move  z/x turn  Space lift/lower  Enter guide  u undo  q quit", style: muted)
+  ui.label(
+    "Arrows move  z/x turn  Space lift/lower  Enter guide  u undo  m list  q quit",
+    style: muted,
+  )
 
   if ui.is_pressed(:up) { app.drive(:move(:north)) }
   if ui.is_pressed(:right) { app.drive(:move(:east)) }
@@ -67,6 +95,7 @@ fn floor_screen(edit app: App) {
   if ui.is_pressed(:char('x')) { app.drive(:turn_right) }
   if ui.is_pressed(:char(' ')) { app.work_jack() }
   if ui.is_pressed(:char('u')) { app.undo() }
+  if ui.is_pressed(:char('m')) { app.screen = :move_list }
   if ui.is_pressed(:enter) { app.start_walk(0) }
   for choice, key in ['1', '2', '3'] {
     if ui.is_pressed(:char(Char(key))) { app.start_walk(choice) }
@@ -134,7 +163,7 @@ fn errand(app: App) {
       ui.label("Find a spot for {name(app, id)}, which {leaving(app, id)}.", style: strong)
       suggested_spots(app, suggestions)
     }
-    :finished => ui.label("Every job is done.", style: good)
+    :finished => ui.label("Every job is done. Press m for the move list.", style: good)
   }
 }
 

@@ -143,3 +143,20 @@ test "a pallet that's put straight back leaves nothing to undo" {
   screen = screen_after("{to_first_lane}  u", ["a,NS,C2,,Mon 08:00"])
   expect screen.contains("0 moves") and screen.contains("There's nothing to undo.")
 }
+
+test "the end of a day is announced, and the last job brings up the move list" {
+  var run = start()
+  expect run.press(" \r ").contains("Monday 11 January 2027 is done: 1 move, 0 double handled.")
+  expect run.press("m").contains("NOT REHEARSED: 2 jobs")
+  expect run.press("m{"\r ".repeat(4)}").contains("Total: 3 moves, 0 double handled")
+  expect run.press("\x1b").contains("Every job is done.")
+}
+
+test "q asks first if there are moves that haven't been saved" {
+  var run = start()
+  expect run.press(" \r q").contains("Quit without saving") and not run.session.has_quit()
+  expect not run.press("\x1b").contains("Quit without saving")
+
+  _ = run.press("qy")
+  expect run.session.has_quit()
+}

@@ -1,5 +1,5 @@
 #!/usr/bin/env python3
-# Types into the built program, with the sample stockroom loaded.
+# Rehearses the sample stockroom in the built program, and reads the move list that it saves.
 from pathlib import Path
 
 from terminal import Terminal
@@ -7,5 +7,10 @@ from terminal import Terminal
 sample = Path(__file__).resolve().parent.parent / "sample"
 terminal = Terminal(str(sample / "floor.txt"), str(sample / "pallets.csv"))
 terminal.wait_for("The Buried Pallet")
-terminal.type("q")
+
+# Space and Enter in turn follow the guide through the whole week.
+terminal.type(" \r" * 64 + "sq")
 assert terminal.exit_code() == 0
+
+sheet = Path("moves.txt").read_text()
+assert sheet.endswith("Total: 32 moves, 1 double handled\n"), sheet
