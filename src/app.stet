@@ -10,7 +10,7 @@ import ./pallets { Id }
 import ./rehearsal { Job, Move, Objection, Rehearsal }
 import ./room { Refusal }
 
-pub type Screen = floor | move_list
+pub type Screen = floor | move_list | help
 
 pub type Notice = quiet | news(Text) | warning(Text)
 

@@ -10,6 +10,8 @@ import ./pallets { Id }
 import ./plan_view
 import ./rehearsal { Job }
 
+const help: Str = embed "help.txt"
+
 const time_per_step = 45ms
 
 // This is fixed so that the plan doesn't change size as messages come and go.
@@ -35,6 +37,7 @@ pub fn show(edit app: App) {
   match app.screen {
     :floor => floor_screen(edit app)
     :move_list => move_list_screen(edit app)
+    :help => help_screen(edit app)
   }
 
   if ui.is_pressed(:char('q')) {
@@ -61,6 +64,12 @@ fn move_list_screen(edit app: App) {
   if ui.is_pressed(:escape) or ui.is_pressed(:char('m')) { app.screen = :floor }
 }
 
+fn help_screen(edit app: App) {
+  ui.scroll("help", () => for line in help.lines() { ui.label(line) })
+  ui.label("Esc back  q quit", style: muted)
+  if ui.is_pressed(:escape) or ui.is_pressed(:char('?')) { app.screen = :floor }
+}
+
 fn header(app: App) {
   ui.row(padding: (1, 0), style: Style { reverse: true }, () => {
     now = if app.now() is some(time) { short_time(time) } else { "finished" }
@@ -83,7 +92,7 @@ fn floor_screen(edit app: App) {
   })
 
   ui.label(
-    "Arrows move  z/x turn  Space lift/lower  Enter guide  u undo  m list  q quit",
+    "←↑↓→ move  z/x turn  Space lift/set  Enter guide  u undo  m list  ? help  q quit",
     style: muted,
   )
 
@@ -96,6 +105,7 @@ fn floor_screen(edit app: App) {
   if ui.is_pressed(:char(' ')) { app.work_jack() }
   if ui.is_pressed(:char('u')) { app.undo() }
   if ui.is_pressed(:char('m')) { app.screen = :move_list }
+  if ui.is_pressed(:char('?')) { app.screen = :help }
   if ui.is_pressed(:enter) { app.start_walk(0) }
   for choice, key in ['1', '2', '3'] {
     if ui.is_pressed(:char(Char(key))) { app.start_walk(choice) }

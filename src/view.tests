@@ -1,5 +1,7 @@
 // A Session runs the view with no terminal.
-import ./fixtures { rehearsal_of, room_with, square, two_lanes }
+import sim { Sim }
+import ./fixtures { random_room, rehearsal_of, room_with, square, two_lanes }
+import ./model
 
 const up = "\x1b[A"
 const down = "\x1b[B"
@@ -159,4 +161,39 @@ test "q asks first if there are moves that haven't been saved" {
 
   _ = run.press("qy")
   expect run.session.has_quit()
+}
+
+test "the help and the line of keys fit an 80 by 24 terminal" {
+  screen = screen_after("?")
+  expect help.lines().all(line => screen.contains(line))
+  expect screen_after("??").contains("? help  q quit")
+}
+
+test "whatever is typed, the warning is true and a crew can follow the moves" (seed: u64) {
+  room = random_room(seed)
+  keys: List<Str> = [
+    up,
+    down,
+    right,
+    "\x1b[D",
+    "z",
+    "x",
+    " ",
+    " ",
+    "\r ",
+    "\r ",
+    "2",
+    "3",
+    "u",
+    "mm",
+  ]
+  var run = Run { app: App.new(rehearsal_of(room)), session: ui.Session.new((80, 24)) }
+  for _ in 0..60 {
+    _ = run.press(keys[Sim.below(keys.size)])
+    now = run.app.rehearsal.room
+    expected = if now.carried() is none { none } else { model.buried(now, model.jack_at(now.pose)) }
+    expect run.app.preview.map(here => Set.of(here.buries)) == expected
+  }
+
+  expect model.can_follow(room, run.app.rehearsal.moves)
 }

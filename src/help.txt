@@ -1,0 +1,21 @@
+KEYS
+  Arrows      Push, pull or shunt the jack one square
+  z, x        Turn left or right. The worker swings around the forks
+  Space       Lift the pallet ahead, or lower this one and withdraw.
+              At a dock, unload an arrival or load a departure
+  Enter       Walk to the next errand, or to the best suggested spot
+  1, 2, 3     Walk to that suggested spot
+  u           Undo the move that's under way, or else the last one
+  m, s        Show the move list, or save it
+  PgUp, PgDn  Scroll the schedule
+
+THE PLAN
+  @ >>>       The worker, and the forks      =D=  A dock
+  ·           An empty spot                  [1]  A suggested spot
+  ↕ ↔         A pallet that's open north and south, or east and west
+  +           A pallet that's open on all four sides
+  Tu 2w ++ -- It leaves on Tuesday, in two weeks, in ten or more, or stays
+  *  !        It's due now, or the placement here would bury it
+
+  In the schedule, "2 deep" is two layers of pallets to dig through, and
+  "stuck" is a pallet whose open sides the jack can't get to at all.
