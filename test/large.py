@@ -1,0 +1,40 @@
+#!/usr/bin/env python3
+# Follows the guide through a week in a room of 480 spots, four deep and stocked at random.
+import random
+import re
+from pathlib import Path
+
+from terminal import Terminal
+
+rng = random.Random(1)
+block = ["#--" + "." * 20] * 4
+plan = (block + ["D" + "-" * 22] * 2 + block) * 3
+
+
+def departure():
+    return f"2027-01-{rng.randint(12, 15)} {rng.randint(8, 17):02}:00"
+
+
+rows = ["pallet,entry,spot,arrives,leaves"]
+for y, line in enumerate(plan):
+    for x, mark in enumerate(line):
+        if mark == "." and y % 10 in (0, 1, 8, 9):
+            entry = rng.choice(["NS", "4-way"])
+            rows.append(f"S{len(rows)},{entry},{chr(65 + x)}{y + 1},,{departure()}")
+stock = len(rows) - 1
+arrivals = 60
+rows += [f"A{number},2-way,,2027-01-11 08:00,{departure()}" for number in range(arrivals)]
+Path("floor.txt").write_text("\n".join(plan))
+Path("pallets.csv").write_text("\n".join(rows))
+
+terminal = Terminal("floor.txt", "pallets.csv", "--out", "week.txt")
+terminal.wait_for("The Buried Pallet")
+
+# Keys after the last job do nothing, since the move list is showing by then.
+terminal.type(" \r" * 1500 + "sq")
+assert terminal.exit_code(seconds=120) == 0
+
+sheet = Path("week.txt").read_text()
+moves, doubles = map(int, re.search(r"Total: (\d+) moves, (\d+) double handled\n$", sheet).groups())
+assert doubles == sheet.count("DOUBLE HANDLING") > 0
+assert moves == stock + 2 * arrivals + doubles
