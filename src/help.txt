@@ -6,7 +6,7 @@ KEYS
   Enter       Walk to the next errand, or to the best suggested spot
   1, 2, 3     Walk to that suggested spot
   u           Undo the move that's under way, or else the last one
-  m, s        Show the move list, or save it
+  m           Show the move list, where s saves it
   PgUp, PgDn  Scroll the schedule
 
 THE PLAN

@@ -78,7 +78,9 @@ fn run_on_screen(edit app: App, out: Path) -> ui.Ending {
   (ending, received) = terminal.full_screen(time_to_stop, screen => with ScreenIo = screen.io() {
     ui.run(edit app, (edit draft, edit provider) => with ui.View = edit provider {
       view.show(edit draft)
-      if ui.is_pressed(:char('s')) { save(edit draft, out) }
+
+      // On the floor, s could be a slip for south, and would replace an earlier list.
+      if draft.screen is :move_list and ui.is_pressed(:char('s')) { save(edit draft, out) }
     })
   })
 

@@ -78,7 +78,7 @@ const one_move = " \r "
 
 test "s saves the move list" {
   run_as_written()
-  Stdin.after(1s, "{one_move}sq")
+  Stdin.after(1s, "{one_move}msq")
   expect main() == 0 and not Stdout.out.contains("MOVE LIST")
   expect Fs.files["moves.txt"].contains("Total: 1 move, 0 double handled\nNOT REHEARSED: 1 job")
 }
@@ -86,7 +86,7 @@ test "s saves the move list" {
 test "moves that weren't saved are printed at the end, and the last list is left alone" {
   run_as_written()
   Fs.files["moves.txt"] = copy "yesterday's".bytes
-  Stdin.after(1s, one_move)
+  Stdin.after(1s, "{one_move}s")  // This s does nothing, since the list isn't showing.
   match each("quit", "Ctrl-C", "signal") {
     "quit" => Stdin.after(2s, "qy")
     "Ctrl-C" => Stdin.after(2s, "\x03")
@@ -100,7 +100,7 @@ test "moves that weren't saved are printed at the end, and the last list is left
 test "a save that fails says so, and the moves still count as unsaved" {
   run_as_written()
   Fs.free_bytes = 0
-  Stdin.after(1s, "{one_move}s")
+  Stdin.after(1s, "{one_move}ms")
   Stdin.after(2s, "qy")
   expect main() == 0 and Stdout.out.contains("Not saved") and Stdout.out.contains("Total: 1 move")
 }
