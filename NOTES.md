@@ -17,3 +17,25 @@
 4. If I can reach a spot that blocks no earlier departure, I'm only offered spots like that.
 5. Before I set a pallet down, I see every earlier shipment that it would bury.
 6. The crew can follow the move list as written, and it counts every double handling.
+
+## Other rules
+- Jobs are done in order of time, and none can be skipped or done early. Those with the same time
+  can be done in any order, except that arrivals come off the truck in the file's order.
+- Pallets that leave at the same time don't bury each other.
+- Digging is measured in layers, where a layer is every pallet that can be lifted at that point. The
+  pallets that the guide says to move are all needed for its way in, but may not be the fewest.
+- Suggestions that bury nothing are ranked by how little empty floor they cut off, and then by how
+  closely they fit against a pallet that leaves later. If every spot buries something, they're ranked
+  by how late the trouble comes.
+- A placement that buries something is allowed. One that shuts the worker away from every dock isn't.
+- Double handling is any move from the floor to the floor, including turning a two-way pallet where it
+  stands. Putting a pallet back just as it was isn't a move.
+- A move is listed under the job that was due when it was made, so tidying up after a day's last job
+  is listed under the next day's first.
+- If the jack can never lift a departure, or there's no spot for an arrival, the rehearsal can't go
+  past that job. A list that's saved early ends by saying how many jobs weren't rehearsed.
+- The worker starts at the first dock, in reading order, that has room. Any dock serves any truck.
+- Names are compared without regard to case. A mistake in either file stops the program with exit
+  code 2 before the rehearsal starts.
+- Saving replaces the output file, which can't be one of the inputs. A rehearsal can't be resumed
+  after quitting.
