@@ -88,7 +88,8 @@ fn floor_screen(edit app: App) {
   ui.separator()
   ui.column(height: :fixed(status_rows), () => {
     errand(app)
-    if app.notice is :quiet { at_the_forks(app) } else { notice(app) }
+    at_the_forks(app)
+    notice(app)
   })
 
   ui.label(
@@ -114,7 +115,7 @@ fn floor_screen(edit app: App) {
 
 fn notice(app: App) {
   match app.notice {
-    :quiet => ui.label("")
+    :quiet => {}
     :news(text) => ui.text(text, style: good)
     :warning(text) => ui.text(text, style: bad)
   }
@@ -212,8 +213,6 @@ fn at_the_forks(app: App) {
     ui.label("It can't be left at {here}.", style: muted)
   } else if room.pallet_at(room.pose.ahead()) is some(id) {
     ui.label("Ahead: {name(app, id)}, which {leaving(app, id)}.")
-  } else {
-    ui.label("")
   }
 }
 

@@ -80,6 +80,11 @@ test "a placement that would bury a shipment says so before it's made" {
   expect moved_on.contains("At E2 it buries nothing.") and not moved_on.contains("!")
 }
 
+test "the warning stays in sight when the jack bumps into the pallet ahead" {
+  screen = screen_after(" {to_first_lane}{up}{up}")
+  expect screen.contains("no room to move") and screen.contains("At C2 it would bury 1 shipment")
+}
+
 test "the schedule shows how deep each departure is buried" {
   expect not screen_after("").contains("deep")
   expect screen_after(" {to_first_lane}{up} ").contains("08:00 out Rice         1 deep")
