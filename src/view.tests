@@ -1,11 +1,14 @@
 // A Session runs the view with no terminal.
 import sim { Sim }
 import ./fixtures { random_room, rehearsal_of, room_with, square, two_lanes }
+import ./geometry { Direction, Pose, Step }
 import ./model
+import ./reach { route }
 
 const up = "\x1b[A"
 const down = "\x1b[B"
 const right = "\x1b[C"
+const left = "\x1b[D"
 
 // From the dock to C3, facing up the first lane.
 const to_first_lane = "{right}{right}{up}x"
@@ -89,6 +92,78 @@ test "the schedule shows how deep each departure is buried" {
   expect not screen_after("").contains("deep")
   expect screen_after(" {to_first_lane}{up} ").contains("08:00 out Rice         1 deep")
   expect screen_after("", ["Rice,EW,C1,,Mon 08:00"]).contains("08:00 out Rice          stuck")
+}
+
+// Rice can be dug out from the south, or from the east. Either way takes two pallets.
+fn two_ways_in() -> Run {
+  rows = ["Rice,4-way,B1,,Mon 09:00", "Salt,4-way,B2,,", "Tea,NS,B3,,", "Oil,4-way,C1,,"]
+  start(rows + ["Jam,NS,D1,,"], ["#...", "#...", "#...", "#---", "D---"])
+}
+
+// Rice takes one pallet from the south, or two from the east. Tea is on the truck.
+fn short_and_long_way_in() -> Run {
+  rows = ["Rice,4-way,B1,,Mon 10:00", "Salt,NS,B2,,Mon 12:00", "Oil,NS,C1,,", "Jam,NS,D1,,"]
+  start(rows + ["Tea,2-way,,Mon 08:00,Mon 11:00"], ["#....", "#....", "#....", "#----", "D----"])
+}
+
+// Drives there with the arrow keys, z and x, and returns the screen.
+fn Run.drive_to(edit self, forks: Str, facing: Direction) -> Text {
+  goal = Pose { forks: square(forks), facing }
+  steps = route(@app.rehearsal.room, pose => pose == goal) else panic("it's within reach")
+  @press(steps.map(key_for).join(""))
+}
+
+table key_for(step: Step) -> Str {
+  :move(:north) => up
+  :move(:east)  => right
+  :move(:south) => down
+  :move(:west)  => left
+  :turn_left    => "z"
+  :turn_right   => "x"
+}
+
+fn suggestions_on(screen: Str) -> List<Str> {
+  screen.lines().filter(line => line.starts_with("[")).map(line => line.trim())
+}
+
+test "the schedule counts pallets, even those that could be lifted in either order" {
+  var run = two_ways_in()
+  expect run.press("").contains("09:00 out Rice         2 deep")
+}
+
+test "a blocker buries what's due wherever it would have to be moved again" {
+  var run = two_ways_in()
+  _ = run.drive_to("C2", :north)
+  expect suggestions_on(run.press(" "))
+    == ["[1] C3, forks north: buries nothing, but cuts off 2 empty spots"]
+
+  spot = each("C1", "C2", "D2", "D3")
+  expect run.drive_to(spot, :north).contains("At {spot} it would bury 1 shipment: Rice")
+}
+
+test "a spot that leaves only a longer way in buries the departure" {
+  var run = short_and_long_way_in()
+  offered = suggestions_on(run.press(" "))
+  expect offered.size == 3
+  expect offered.all(line => line.contains("buries nothing") and not line.contains("B3"))
+
+  for facing in [Direction.north, :west] {
+    screen = run.drive_to("B3", facing)
+    expect screen.contains("At B3 it would bury 1 shipment: Rice") and screen.contains("+Mo !")
+  }
+
+  for spot in ["C2", "E1"] {
+    expect run.drive_to(spot, :north).contains("At {spot} it buries nothing.")
+  }
+}
+
+test "the schedule counts the pallet that a placement adds, until it's undone" {
+  var run = short_and_long_way_in()
+  expect run.press(" ").contains("10:00 out Rice         1 deep")
+
+  _ = run.drive_to("B3", :north)
+  expect run.press(" ").contains("10:00 out Rice         2 deep")
+  expect run.press("u").contains("10:00 out Rice         1 deep")
 }
 
 test "the pallet in front of the forks is named" {
@@ -176,22 +251,7 @@ test "the help and the line of keys fit an 80 by 24 terminal" {
 
 test "whatever is typed, the warning is true and a crew can follow the moves" (seed: u64) {
   room = random_room(seed)
-  keys: List<Str> = [
-    up,
-    down,
-    right,
-    "\x1b[D",
-    "z",
-    "x",
-    " ",
-    " ",
-    "\r ",
-    "\r ",
-    "2",
-    "3",
-    "u",
-    "mm",
-  ]
+  keys: List<Str> = [up, down, right, left, "z", "x", " ", " ", "\r ", "\r ", "2", "3", "u", "mm"]
   var run = Run { app: App.new(rehearsal_of(room)), session: ui.Session.new((80, 24)) }
   for _ in 0..60 {
     _ = run.press(keys[Sim.below(keys.size)])
