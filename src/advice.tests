@@ -1,5 +1,6 @@
-import ./fixtures { loaded, random_room, room_with, two_lanes }
+import ./fixtures { crowded_room, loaded, each_room, room_with, two_lanes }
 import ./model
+import ./reach { route }
 
 fn suggestions(room: Room) -> List<Placement> {
   (Adviser.of(room) else panic("a pallet is on the jack")).suggest()
@@ -34,7 +35,7 @@ test "if every spot buries something, the one that does so latest is first" {
 test "a full room has no suggestions" { expect suggested(["a,NS,C2,,", "b,NS,E2,,"]).is_empty() }
 
 test "suggestions bury nothing whenever the model can reach such a spot" (seed: u64) {
-  room = loaded(random_room(seed))
+  room = loaded(each_room(seed))
   jacks = model.reachable(model.clear_points(room), model.jack_at(room.pose))
   outcomes = jacks.keys().filter_map(jack => model.buried(room, jack))
   found = suggestions(room)
@@ -44,5 +45,25 @@ test "suggestions bury nothing whenever the model can reach such a spot" (seed: 
     jack = model.jack_at(placement.pose)
     expect jacks.has(jack) and model.buried(room, jack) == Set.of(placement.buries)
     expect placement.buries.is_empty() == outcomes.any(buried => buried.is_empty())
+  }
+}
+
+test "a spot that buries nothing adds no pallet to an earlier departure's digging" (seed: u64) {
+  room = loaded(crowded_room(seed))
+  adviser = Adviser.of(room) else panic("a pallet is on the jack")
+  for goal in adviser.reach.poses {
+    if not (adviser.judge(goal) is some(placement) and placement.buries.is_empty()) { continue }
+
+    var after = copy room
+    for step in route(room, pose => pose == goal) else panic("it's within reach") {
+      after.drive(step)
+    }
+
+    _ = after.set_down()
+    for id, pallet in room.pallets {
+      leaves = pallet.leaves else continue
+      if room.pallets[adviser.id].leaves is some(own) and own <= leaves { continue }
+      if model.fewest(room, id) is some(count) { expect model.fewest(after, id) == count }
+    }
   }
 }

@@ -1,4 +1,4 @@
-import ./fixtures { loaded, random_room, room_with, square, two_lanes }
+import ./fixtures { loaded, each_room, room_with, square, two_lanes }
 import ./geometry { Direction }
 import ./model
 
@@ -49,16 +49,16 @@ test "there's no placement that shuts the worker in" {
 }
 
 test "the forecast agrees with the model" (seed: u64) {
-  room = random_room(seed)
+  room = each_room(seed)
   forecast = Forecast.of(room)
   for id, place in room.places {
     if place is not :standing(_) { continue }
-    expect forecast.layers[id] == model.layers(room, id, model.jack_at(room.pose))
+    expect forecast.layers[id] == model.layers(room, id)
   }
 }
 
 test "each placement buries what the model says" (seed: u64) {
-  room = loaded(random_room(seed))
+  room = loaded(each_room(seed))
   id = room.carried() else panic("it's loaded")
   forecast = Forecast.of(room)
   for pose in Reach.of(room).poses {

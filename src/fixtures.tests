@@ -77,6 +77,38 @@ pub fn random_room(seed: u64) -> Room {
   room_with(plan.map(line => line[..]), rows.map(row => row[..]))
 }
 
+// A block of storage beside an aisle, mostly full and fullest at the back. Walls sometimes divide
+// it into lanes. Most departures have to be dug out, often with little room to do it in.
+pub fn crowded_room(seed: u64) -> Room {
+  var rng = random.new(seed)
+  width = 3 + rng.below(3)
+  depth = 2 + rng.below(3)
+  wall = if rng.below(3) == 0 { 2 + rng.below(2) } else { 0 }
+  entries = ["NS", "NS", "4-way", "4-way", "4-way", "EW"]
+  times = ["Mon 09:00", "Mon 14:00", "Tue 08:00", "", "", ""]
+  var line = "#", rows = List<Text>()
+  for x in 1..=width {
+    line.add(if x == wall { "#" } else { "." })
+    if x == wall { continue }
+    for y in 0..max(rng.below(depth + 1), rng.below(depth + 1)) {
+      name = Square { x, y }.name()
+      rows.push("s{name},{entries[rng.below(6)]},{name},,{times[rng.below(6)]}")
+    }
+  }
+
+  for number in 0..1 + rng.below(2) {
+    rows.push("a{number},{["2-way", "4-way"][rng.below(2)]},,Mon 08:00,{times[1 + rng.below(3)]}")
+  }
+
+  plan = List.filled(depth, line) + ["#{"-".repeat(width)}", "D{"-".repeat(width)}"]
+  room_with(plan.map(row => row[..]), rows.map(row => row[..]))
+}
+
+// Runs the test for both kinds of room.
+pub fn each_room(seed: u64) -> Room {
+  if each(false, true) { crowded_room(seed) } else { random_room(seed) }
+}
+
 // Puts the first arrival in the list on the jack.
 pub fn loaded(take room: Room) -> Room {
   room.receive(room.places.find(:expected) else panic("there's an arrival"))

@@ -67,44 +67,102 @@ pub fn reachable(clear: Set<Point>, start: Jack) -> Set<Jack> {
   found
 }
 
-// Returns the jack that could slide straight under a standing pallet from each of its open sides.
-fn approaches(room: Room, id: Int) -> List<Jack> {
-  :standing(spot) = room.places[id] else return []
-  (x, y) = point(spot.square)
+// A pallet on the floor. `sides` are the directions in which it's open.
+data Standing { at: Point, sides: List<Point> }
+
+fn standing_at(room: Room, id: Int, at: Point, is_north_south: Bool) -> Standing {
   var sides = List<Point>()
-  if room.pallets[id].is_four_way or spot.axis is :north_south { sides.extend([(0, 1), (0, -1)]) }
-  if room.pallets[id].is_four_way or spot.axis is :east_west { sides.extend([(1, 0), (-1, 0)]) }
-  sides.map(((dx, dy)) => Jack { forks: (x + dx, y + dy), worker: (x + 2 * dx, y + 2 * dy) })
+  if room.pallets[id].is_four_way or is_north_south { sides.extend([(0, 1), (0, -1)]) }
+  if room.pallets[id].is_four_way or not is_north_south { sides.extend([(1, 0), (-1, 0)]) }
+  Standing { at, sides }
 }
 
-// Returns the layers of digging that a departure takes, starting from scratch. Nothing can move
-// what stands on `fixed`.
-pub fn layers(room: Room, id: Int, start: Jack, fixed: Point? = none) -> Int? {
-  time = try room.pallets[id].leaves
-  var clear = clear_points(room), standing = Map<Int, Point>()
-  if fixed is some(taken) { clear.retain(other => other != taken) }
-  for other, place in room.places {
+// The room as one truck finds it. `load` is the pallets that leave on that truck.
+data Scene { clear: Set<Point>, standing: Map<Int, Standing>, load: Set<Int>, start: Jack }
+
+fn scene_at(room: Room, time: Moment) -> Scene {
+  var clear = clear_points(room), standing = Map<Int, Standing>(), load = Set<Int>()
+  for id, place in room.places {
     :standing(spot) = place else continue
-    if room.pallets[other].leaves is some(leaves) and leaves < time {
+    if room.pallets[id].leaves is some(leaves) and leaves < time {
       clear.add(point(spot.square))
     } else {
-      standing[other] = point(spot.square)
+      standing[id] = standing_at(room, id, point(spot.square), spot.axis is :north_south)
+      if room.pallets[id].leaves == time { load.add(id) }
     }
   }
 
+  Scene { clear, standing, load, start: jack_at(room.pose) }
+}
+
+// Returns the pallets that the jack could slide straight under.
+fn Scene.liftable(self) -> List<Int> {
+  jacks = reachable(@clear, @start)
+  @standing.keys().filter(id => {
+    (x, y) = @standing[id].at
+    @standing[id].sides.any(((dx, dy)) => {
+      jacks.has(Jack { forks: (x + dx, y + dy), worker: (x + 2 * dx, y + 2 * dy) })
+    })
+  })
+}
+
+fn Scene.remove(edit self, id: Int) {
+  @clear.add((@standing.swap_remove(id) else panic("it was standing")).at)
+}
+
+// Loads all that can be got at, and returns the other pallets that can then be lifted.
+fn Scene.load_truck(edit self) -> List<Int> {
+  loop {
+    free = @liftable()
+    loaded = free.filter(id => @load.has(id))
+    if loaded.is_empty() { return free }
+    for id in loaded { @remove(id) }
+  }
+}
+
+fn layers_in(take scene: Scene, id: Int) -> Int? {
   var count = 0
   loop {
-    jacks = reachable(clear, start)
-    free = standing.keys().filter(other => approaches(room, other).any(jack => jacks.has(jack)))
-    if free.has(id) { return count }
+    free = scene.load_truck()
+    if not scene.standing.has(id) { return count }
     if free.is_empty() { return none }
-
-    same_truck = free.filter(other => room.pallets[other].leaves == time)
-    if same_truck.is_empty() { count += 1 }
-    for other in if same_truck.is_empty() { free } else { same_truck } {
-      clear.add(standing.swap_remove(other) else panic("it was standing"))
-    }
+    for other in free { scene.remove(other) }
+    count += 1
   }
+}
+
+// Tries every choice of pallets to move, and returns the fewest, or none if that's over `limit`.
+fn fewest_in(scene: Scene, id: Int, limit: Int) -> Int? {
+  var choices: Set<List<Int>> = Set.of([List<Int>()])
+  for count in 0..=limit {
+    var longer = Set<List<Int>>()
+    for moved in choices {
+      var dug = copy scene
+      for other in moved { dug.remove(other) }
+      free = dug.load_truck()
+      if not dug.standing.has(id) { return count }
+      for other in free { longer.add((moved + [other]).sorted()) }
+    }
+
+    choices = longer
+  }
+
+  none
+}
+
+// README.md promises an exact count up to here.
+const exact_limit = 3
+
+// Returns the layers of digging that a departure takes, or none if it can't be got out.
+pub fn layers(room: Room, id: Int) -> Int? {
+  if room.places[id] is not :standing(_) { return none }
+  layers_in(scene_at(room, try room.pallets[id].leaves), id)
+}
+
+// Returns the fewest pallets that have to be moved for a departure, if that's within the limit.
+pub fn fewest(room: Room, id: Int) -> Int? {
+  if room.places[id] is not :standing(_) { return none }
+  fewest_in(scene_at(room, try room.pallets[id].leaves), id, exact_limit)
 }
 
 // Returns what the pallet on the jack would bury if it were set down from this position, or none if
@@ -119,16 +177,24 @@ pub fn buried(room: Room, jack: Jack) -> Set<Size>? {
   if not clear.has(withdrawn.worker) { return none }
   if not has_dock(room, reachable(clear, withdrawn)) { return none }
 
-  carried = room.pallets[room.places.find(:on_jack) else panic("a pallet is on the jack")]
+  carried = room.places.find(:on_jack) else panic("a pallet is on the jack")
   var found = Set<Size>()
   for id, pallet in room.pallets {
     leaves = pallet.leaves else continue
     if room.places[id] is not :standing(_) { continue }
-    if carried.leaves is some(own) and own <= leaves { continue }
+    if room.pallets[carried].leaves is some(own) and own <= leaves { continue }
 
-    before = layers(room, id, jack_at(room.pose)) else continue
-    after = layers(room, id, withdrawn, fixed: jack.forks) else Int.max_value()
-    if after > before { found.add(id) }
+    before = scene_at(room, leaves)
+    layers_before = layers_in(before, id) else continue
+    var after = Scene { ..before, start: withdrawn }
+    after.clear.retain(other => other != jack.forks)
+    if fewest_in(before, id, exact_limit) is some(count) {
+      // The crew may move the new pallet like any other.
+      after.standing[carried] = standing_at(room, carried, jack.forks, x == jack.worker.0)
+      if fewest_in(after, id, count) is none { found.add(id) }
+    } else if not (layers_in(after, id) is some(layers_after) and layers_after <= layers_before) {
+      found.add(id)
+    }
   }
 
   found
