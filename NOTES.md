@@ -1,29 +1,25 @@
 # Notes
 
 ## Open questions
-- **How does a jack turn?** The spec doesn't say. Here the forks take one square and the worker the
-  square behind. It's pushed or pulled along its own line. To turn it or shunt it sideways takes a
-  clear block of two by two, so lanes can be one square wide but aisles need two.
-- **What counts as blocking?** A pallet blocks an earlier departure if, left where it is, it stops
-  that departure from getting out or makes it take more digging. Pallets that haven't arrived yet
-  aren't counted, since nobody knows where they will stand.
-- **A day or a week?** The spec rehearses a day and loads a week. The rehearsal starts at the first
-  job and can go on through every day, and the move list is split by day.
+None.
 
 ## Rules that must always hold
 1. A pallet is lifted only from an open side that accepts the jack.
 2. The worker and the jack never pass through a wall or a pallet, on the way in or on the way out.
 3. Every pallet is in exactly one place after each move, and no two share a spot.
-4. If I can reach a spot that blocks no earlier departure, I'm only offered spots like that.
+4. If I can reach a spot that buries nothing, I'm only offered spots like that.
 5. Before I set a pallet down, I see every earlier shipment that it would bury.
 6. The crew can follow the move list as written, and it counts every double handling.
+7. Within the limit that README.md gives, a spot that "buries nothing" adds no pallet to the digging
+   for any earlier departure.
 
 ## Other rules
 - Jobs are done in order of time, and none can be skipped or done early. Those with the same time
   can be done in any order, except that arrivals come off the truck in the file's order.
-- Pallets that leave at the same time don't bury each other.
-- Digging is measured in layers, where a layer is every pallet that can be lifted at that point. The
-  pallets that the guide says to move are all needed for its way in, but may not be the fewest.
+- The rehearsal starts at the first job and can go on through every day. The move list is split by day.
+- The count of digging takes each pallet that's moved to be out of the way, wherever it would go. It's
+  made for each departure by itself, as if what was dug out for another had been put back.
+- The pallets that the guide says to move are all needed for its way in, but may not be the fewest.
 - Suggestions that bury nothing are ranked by how little empty floor they cut off, and then by how
   closely they fit against a pallet that leaves later. If every spot buries something, they're ranked
   by how late the trouble comes.

@@ -11,6 +11,8 @@ fn buried_from(plan: [Str], rows: [Str], forks: Str, facing: Direction) -> List<
   forecast.buried_by(room, id, reach).map(buried => room.pallets[buried].name)
 }
 
+fn counts(room: Room) -> List<Size?> { Forecast.of(room).digs.map(dig => (try dig).count()) }
+
 fn buries_in_lane(back_leaves: Str, front_leaves: Str) -> Bool {
   rows = ["back,NS,C1,,{back_leaves}", "new,2-way,,Mon 07:00,{front_leaves}"]
   buried_from(two_lanes, rows.map(row => row[..]), "C2", :north) == ["back"]
@@ -36,12 +38,35 @@ test "a pallet buries one that it doesn't touch, by taking the room that the jac
 test "burying a pallet deeper counts too" {
   plan = ["D--....", "#--####"]
   rows = ["back,EW,G1,,Mon 09:00", "middle,EW,F1,,Fri 08:00", "new,2-way,,Mon 08:00,Tue 08:00"]
-  expect Forecast.of(room_with(plan, rows)).layers == [1, 0, none]
+  expect counts(room_with(plan, rows)) == [1, 0, none]
   expect buried_from(plan, rows, "E1", :east) == ["back"]
 }
 
+test "pallets for the same truck or an earlier one aren't counted" {
+  rows = [
+    "back,EW,H1,,Tue 08:00",
+    "same,EW,G1,,Tue 08:00",
+    "stays,EW,F1,,",
+    "early,EW,E1,,Mon 08:00",
+  ]
+  expect counts(room_with(["D--.....", "#--#####"], rows)) == [1, 1, none, 0]
+}
+
+test "a pallet that's only in a blocker's way is counted" {
+  plan = ["#.###", "#....", "#....", "D----"]
+  rows = ["back,NS,B1,,Mon 08:00", "sideways,EW,B2,,", "beside,NS,C2,,"]
+  expect counts(room_with(plan, rows)) == [2, none, none]
+}
+
+test "beyond three pallets, adding a layer buries a departure" {
+  plan = ["D--.......", "#--#######"]
+  rows = ["back,EW,J1,,Mon 09:00", "a,EW,I1,,", "b,EW,H1,,", "c,EW,G1,,", "d,EW,F1,,"]
+  expect Forecast.of(room_with(plan, rows)).digs[0] == :deep(4)
+  expect buried_from(plan, rows + ["new,2-way,,Mon 08:00,"], "E1", :east) == ["back"]
+}
+
 test "a pallet whose open sides face walls can't be dug out" {
-  expect Forecast.of(room_with(two_lanes, ["a,EW,C2,,Mon 08:00"])).layers == [none]
+  expect Forecast.of(room_with(two_lanes, ["a,EW,C2,,Mon 08:00"])).digs == [none]
 }
 
 test "there's no placement that shuts the worker in" {
@@ -50,10 +75,13 @@ test "there's no placement that shuts the worker in" {
 
 test "the forecast agrees with the model" (seed: u64) {
   room = each_room(seed)
-  forecast = Forecast.of(room)
-  for id, place in room.places {
-    if place is not :standing(_) { continue }
-    expect forecast.layers[id] == model.layers(room, id)
+  for id, dig in Forecast.of(room).digs {
+    match dig {
+      none => expect model.layers(room, id) is none
+      some(:counted(ways)) => expect ways.all(way => model.fewest(room, id) == way.size)
+      some(:deep(layers)) =>
+        expect model.fewest(room, id) is none and model.layers(room, id) == layers
+    }
   }
 }
 

@@ -17,5 +17,6 @@ THE PLAN
   Tu 2w ++ -- It leaves on Tuesday, in two weeks, in ten or more, or stays
   *  !        It's due now, or the placement here would bury it
 
-  In the schedule, "2 deep" is two layers of pallets to dig through, and
-  "stuck" is a pallet whose open sides the jack can't get to at all.
+  In the schedule, "2 deep" means that the fewest pallets to move out of its
+  way is two, and "4+ deep" that it's four or more. A "stuck" pallet has no
+  open side that the jack can get to at all.

@@ -40,14 +40,30 @@ fn Grid.allows(self, pose: Pose, step: Step) -> Bool {
 // Every pose that the jack can get to. `poses` begins with those that take the fewest steps.
 pub type Reach { pub readonly grid: Grid, pub readonly poses: List<Pose>, is_reached: List<Bool> }
 
-pub fn Reach.of(room: Room) -> Reach { Reach.from(Grid.of(room), room.pose) }
+pub fn Reach.of(room: Room) -> Reach { Reach.from(Grid.of(room), [room.pose]) }
 
-pub fn Reach.from(take grid: Grid, start: Pose) -> Reach {
+pub fn Reach.from(take grid: Grid, starts: [Pose]) -> Reach {
   is_reached = List.filled(grid.clear.size * 4, false)
   var reach = Reach { grid, poses: [], is_reached }
-  reach.add(start)
+  for start in starts { reach.add(start) }
   reach.spread_from(0)
   reach
+}
+
+// Returns what shuts these poses off from the rest of the floor. Each barrier is one or two squares
+// that aren't clear, and a jack can get in from outside only if all of some barrier is cleared.
+pub fn Grid.barriers_around(self, poses: [Pose]) -> List<List<Square>> {
+  var needed: List<[Square; 2]> = poses.map(pose => [pose.forks, pose.worker()])
+  open = poses.filter(pose => @is_clear(pose.forks) and @is_clear(pose.worker()))
+  for pose in Reach.from(copy self, open).poses {
+    for step in steps {
+      if not @allows(pose, step) { needed.push(pose.swept(step)) }
+    }
+  }
+
+  needed
+    .map(squares => squares.filter(square => not @is_clear(square)))
+    .filter(squares => not squares.is_empty())
 }
 
 pub fn Reach.has(self, pose: Pose) -> Bool {

@@ -5,6 +5,7 @@ import extra/term_ui as ui
 import extra/tui { Style }
 import ./advice { Placement }
 import ./app { App }
+import ./digging { max_counted }
 import ./move_list { day_name, sheet, short_time, tally }
 import ./pallets { Id }
 import ./plan_view
@@ -148,10 +149,11 @@ fn job_state(app: App, job: Job) -> (Text, Style) {
   }
 
   if app.would_bury(job.id) { return ("! BURIES", bad) }
-  match app.outlook.forecast.layers[job.id] {
-    none => ("stuck", bad)
+  dig = app.outlook.forecast.digs[job.id] else return ("stuck", bad)
+  match dig.count() {
     some(0) => ("", plain)
-    some(layers) => ("{layers} deep", caution)
+    some(count) => ("{count} deep", caution)
+    none => ("{max_counted + 1}+ deep", caution)
   }
 }
 

@@ -131,6 +131,13 @@ test "the schedule counts pallets, even those that could be lifted in either ord
   expect run.press("").contains("09:00 out Rice         2 deep")
 }
 
+test "the schedule counts up to three pallets, and says when there are more" {
+  rows = ["Rice,EW,H1,,Mon 09:00", "a,EW,G1,,Mon 10:00", "b,EW,F1,,", "c,EW,E1,,", "d,EW,D1,,"]
+  var run = start(rows, ["D--.....", "#--#####"])
+  screen = run.press("")
+  expect screen.contains("Rice        4+ deep") and screen.contains("a            3 deep")
+}
+
 test "a blocker buries what's due wherever it would have to be moved again" {
   var run = two_ways_in()
   _ = run.drive_to("C2", :north)
@@ -149,7 +156,7 @@ test "a spot that leaves only a longer way in buries the departure" {
 
   for facing in [Direction.north, :west] {
     screen = run.drive_to("B3", facing)
-    expect screen.contains("At B3 it would bury 1 shipment: Rice") and screen.contains("+Mo !")
+    expect screen.contains("At B3 it would bury 1 shipment: Rice") and screen.contains("+Mo  !")
   }
 
   for spot in ["C2", "E1"] {
