@@ -218,6 +218,40 @@ test "a buried departure names what to move" {
   expect screen.contains("First move Oil at C2.")
 }
 
+// Presses Enter and Space in turn, and returns the screen.
+fn Run.follow_guide(edit self, errands: Size) -> Text { @press("\r ".repeat(errands)) }
+
+test "the guide digs on the side where there's room for the blockers" {
+  var run = two_ways_in()
+  expect run.follow_guide(errands: 6).contains("Total: 3 moves, 2 double handled")
+}
+
+// Both lanes are full, so there's nowhere to put Salt.
+fn no_room_to_dig() -> Run {
+  start(["Rice,NS,C1,,Mon 09:00", "Salt,NS,C2,,", "Tea,NS,E1,,", "Oil,NS,E2,,"])
+}
+
+test "the guide says when it has found no way, and then walks nowhere" {
+  var run = no_room_to_dig()
+  expect run.follow_guide(errands: 5).contains("The guide has found no way to get Rice out.")
+
+  pose = run.app.rehearsal.room.pose
+  _ = run.press("\r")
+  expect not run.app.is_walking() and run.app.rehearsal.room.pose == pose
+
+  list = run.press("m")
+  expect list.contains("Total: 0 moves") and list.contains("NOT REHEARSED: 1 job")
+}
+
+test "the guide buries one departure when that's the way to get another out" {
+  rows = ["Rice,NS,C1,,Mon 09:00", "Salt,NS,C2,,", "Tea,NS,E1,,Mon 09:00", "Oil,NS,E2,,"]
+  var run = start(rows, two_lanes[..1] + two_lanes)
+  offered = suggestions_on(run.follow_guide(errands: 1))
+  expect not offered.is_empty()
+  expect offered.all(line => line.contains("buries Rice") or line.contains("buries Tea"))
+  expect run.follow_guide(errands: 9).contains("Total: 5 moves, 3 double handled")
+}
+
 test "u takes back the move that's under way, and then each one before it" {
   var run = start()
   opening = run.press("")
