@@ -1,4 +1,4 @@
-import ./fixtures { random_room, rehearsal_of, room_with, two_lanes }
+import ./fixtures { each_room, random_room, rehearsal_of, room_with, two_lanes }
 import ./model
 import ./rehearsal { double_handling }
 
@@ -47,4 +47,13 @@ test "every errand can be done, and a crew can follow the moves" (seed: u64) {
 
   expect model.can_follow(room, rehearsal.moves)
   expect rehearsal.moves.map(move => move.time).is_sorted()
+}
+
+test "following the guide comes to an end" (seed: u64) {
+  var rehearsal = rehearsal_of(each_room(seed))
+
+  // These rooms have no more than about twenty pallets, and a move takes two errands.
+  var errands = 0
+  while errands < 200 and run_errand(edit rehearsal) { errands += 1 }
+  expect errands < 200
 }
