@@ -12,6 +12,7 @@ None.
 6. The crew can follow the move list as written, and it counts every double handling.
 7. Within the limit that README.md gives, a spot that "buries nothing" adds no pallet to the digging
    for any earlier departure.
+8. Following the guide always ends, with the jobs done or with a plain statement of why it can't go on.
 
 ## Other rules
 - Jobs are done in order of time, and none can be skipped or done early. Those with the same time
@@ -19,15 +20,17 @@ None.
 - The rehearsal starts at the first job and can go on through every day. The move list is split by day.
 - The count of digging takes each pallet that's moved to be out of the way, wherever it would go. It's
   made for each departure by itself, as if what was dug out for another had been put back.
-- The pallets that the guide says to move are all needed for its way in, but may not be the fewest.
+- The guide may move a pallet that isn't in the way, to make room for one that is. Its moves may not
+  be the fewest.
 - Suggestions that bury nothing are ranked by how little empty floor they cut off, and then by how
   closely they fit against a pallet that leaves later. If every spot buries something, they're ranked
-  by how late the trouble comes.
+  by how late the trouble comes. While a departure is due, the spot in the guide's plan goes first.
 - A placement that buries something is allowed. One that shuts the worker away from every dock isn't.
 - Double handling is any move from the floor to the floor, including turning a two-way pallet where it
   stands. Putting a pallet back just as it was isn't a move.
 - A move is listed under the job that was due when it was made, so tidying up after a day's last job
   is listed under the next day's first.
+- The guide unloads any arrivals that are due before it says that it has found no way.
 - If the jack can never lift a departure, or there's no spot for an arrival, the rehearsal can't go
   past that job. A list that's saved early ends by saying how many jobs weren't rehearsed.
 - The worker starts at the first dock, in reading order, that has room. Any dock serves any truck.

@@ -15,7 +15,7 @@ pub data Placement { pose: Pose, buries: List<Id>, cuts_off: Int }
 // jack is driven.
 pub type Adviser {
   room: Room,
-  id: Id,
+  pub readonly id: Id,
   forecast: Forecast,
   reach: Reach,
   open_storage: List<Square>,
@@ -40,8 +40,9 @@ pub fn Adviser.judge(self, pose: Pose) -> Placement? {
   Placement { pose, buries: @forecast.buried_by(@room, @id, after), cuts_off }
 }
 
-// Returns the best few placements, each on a different square.
-pub fn Adviser.suggest(self) -> List<Placement> {
+// Returns the best few placements, each on a different square. `preferred` comes first, unless it
+// buries something and another doesn't.
+pub fn Adviser.suggest(self, preferred: Pose? = none) -> List<Placement> {
   // Each suggestion is within reach, and says truly what it would bury.
   claim every placement in result {
     @reach.poses.has(placement.pose) and @judge(placement.pose) == some(placement)
@@ -56,7 +57,7 @@ pub fn Adviser.suggest(self) -> List<Placement> {
 
   // Each pose costs a search of the room, so the likeliest go first, and this stops once nothing
   // later could make the list. Among equals, the one farthest away is first.
-  poses = @reach.poses.reversed().sorted_by(pose => @looseness(pose))
+  poses = @reach.poses.reversed().sorted_by(pose => (pose != preferred, @looseness(pose)))
   var judged = List<Placement>(), faultless = Set<Square>()
   for at, pose in poses {
     invariant if faultless.size > 0 { judged.any(found => found.buries.is_empty()) }
@@ -70,10 +71,10 @@ pub fn Adviser.suggest(self) -> List<Placement> {
     judged.push(placement)
   }
 
-  @best_of(judged)
+  @best_of(judged, preferred)
 }
 
-fn Adviser.best_of(self, judged: [Placement]) -> List<Placement> {
+fn Adviser.best_of(self, judged: [Placement], preferred: Pose?) -> List<Placement> {
   claim result.is_empty() == judged.is_empty()
   claim every placement in result { judged.has(placement) }
   claim if judged.any(placement => placement.buries.is_empty()) {
@@ -88,7 +89,7 @@ fn Adviser.best_of(self, judged: [Placement]) -> List<Placement> {
     harmless.sorted_by(placement => placement.cuts_off)
   }
 
-  best_squares(ranked)
+  best_squares(ranked.sorted_by(placement => placement.pose != preferred))
 }
 
 fn best_squares(ranked: [Placement]) -> List<Placement> {

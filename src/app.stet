@@ -4,7 +4,7 @@ import time
 import ./advice { Adviser, Placement }
 import ./burial { Forecast }
 import ./geometry { Step }
-import ./guide { Errand, next_errand }
+import ./guide { Guide }
 import ./move_list { day_name, tally }
 import ./pallets { Id }
 import ./rehearsal { Job, Move, Objection, Rehearsal }
@@ -15,16 +15,11 @@ pub type Screen = floor | move_list | help
 pub type Notice = quiet | news(Text) | warning(Text)
 
 // What lies ahead. It's slow to work out, and changes only when a pallet is picked up or put down.
-pub data Outlook { jobs: List<Job>, forecast: Forecast, adviser: Adviser?, errand: Errand }
+pub data Outlook { jobs: List<Job>, forecast: Forecast, adviser: Adviser?, guide: Guide }
 
-fn Outlook.of(rehearsal: Rehearsal) -> Outlook {
+fn Outlook.of(rehearsal: Rehearsal, take guide: Guide) -> Outlook {
   room = rehearsal.room
-  Outlook {
-    jobs: rehearsal.jobs(),
-    forecast: Forecast.of(room),
-    adviser: Adviser.of(room),
-    errand: next_errand(rehearsal),
-  }
+  Outlook { jobs: rehearsal.jobs(), forecast: Forecast.of(room), adviser: Adviser.of(room), guide }
 }
 
 // `preview` is what would follow from setting the jack's pallet down where it is.
@@ -39,12 +34,12 @@ pub type App {
   saved: List<Move> = [],
   // The steps that are left of a guided walk.
   walk: Deque<Step> = Deque(),
-  // The rehearsal as it was before each move began, including the one that's under way.
-  past: List<Frozen<Rehearsal>> = [],
+  // How things were before each move began, including the one that's under way.
+  past: List<Frozen<(Rehearsal, Guide)>> = [],
 }
 
 pub fn App.new(take rehearsal: Rehearsal) -> App {
-  App { outlook: Frozen.of(Outlook.of(rehearsal)), rehearsal }
+  App { outlook: Frozen.of(Outlook.of(rehearsal, Guide.of(rehearsal))), rehearsal }
 }
 
 pub fn App.now(self) -> Moment? { @outlook.jobs.first()?.time }
@@ -59,7 +54,7 @@ pub fn App.drive(edit self, step: Step) {
 
 // Sets off for the next errand. `choice` says which suggested spot to go to.
 pub fn App.start_walk(edit self, choice: Size) {
-  steps = @outlook.errand.route(@rehearsal.room, choice) else return
+  steps = @outlook.guide.errand.route(@rehearsal.room, choice) else return
   @walk = Deque.of(steps)
   @notice = if steps.is_empty() { :news("The jack is there. Press Space.") } else { :quiet }
 }
@@ -95,13 +90,13 @@ pub fn App.work_jack(edit self) {
 
   @notice = :quiet
   if before.load is none {
-    @past.push(Frozen.of(before))
+    @past.push(Frozen.of((before, @outlook.guide)))
   } else if @rehearsal.moves.size == before.moves.size {
     _ = @past.pop()
     @notice = :news("It's back as it was, so that isn't a move.")
   }
 
-  @update_outlook()
+  @update_outlook(@outlook.guide.next(@rehearsal))
   if before.load is some(load) { @note_end_of_day(load.time) }
 }
 
@@ -134,14 +129,15 @@ pub fn App.undo(edit self) {
     return
   }
 
-  @rehearsal = earlier.value
+  (rehearsal, guide) = earlier.value
+  @rehearsal = rehearsal
   @notice = :quiet
   @walk.clear()
-  @update_outlook()
+  @update_outlook(guide)
 }
 
-fn App.update_outlook(edit self) {
-  @outlook = Frozen.of(Outlook.of(@rehearsal))
+fn App.update_outlook(edit self, take guide: Guide) {
+  @outlook = Frozen.of(Outlook.of(@rehearsal, guide))
   @update_preview()
 }
 

@@ -2,7 +2,7 @@
 //
 // By the time that a truck comes, the pallets for earlier trucks have gone and all others are where
 // they stand now.
-import ./digging { Dig, Stored, Truck, remove_layer, stored_in }
+import ./digging { Dig, Stored, Truck, stored_in }
 import ./geometry { Pose, Square }
 import ./pallets { Id }
 import ./reach { Grid, Reach }
@@ -55,42 +55,4 @@ pub fn Forecast.buried_by(self, room: Room, id: Id, take reach: Reach) -> List<I
   }
 
   buried
-}
-
-// Returns pallets to move, in order, to get this one out now. None of them could be left without
-// making the dig deeper. Given a choice, it leaves those with the lowest `willingness` standing.
-// The result is none if no digging would do it.
-pub fn in_the_way(room: Room, id: Id, willingness: fn(Id) -> (Int, Int)) -> List<Id>? {
-  stored = stored_in(room)
-  target = stored.first_where(pallet => pallet.id == id) else panic("it's standing in the room")
-  reach = Reach.of(room)
-  others = stored.filter(pallet => pallet.id != id)
-  var layers = try dig(room, reach, target, others, max_layers: others.size)
-  for spared in layers.flat_map(layer => copy layer).sorted_by(pallet => willingness(pallet.id)) {
-    rest = layers.flat_map(layer => layer.filter(pallet => pallet != spared))
-    if dig(room, copy reach, target, rest, max_layers: layers.size) is some(fewer) {
-      layers = fewer
-    }
-  }
-
-  layers.flat_map(layer => layer.map(pallet => pallet.id))
-}
-
-// Returns the layers of `movable` that come out before the target can be lifted.
-fn dig(
-  room: Room,
-  take reach: Reach,
-  target: Stored,
-  take movable: List<Stored>,
-  max_layers: Size,
-) -> List<List<Stored>>? {
-  var layers = List<List<Stored>>()
-  while not reach.can_lift(room.pallets[target.id], target.spot) {
-    if layers.size == max_layers { return none }
-    layer = remove_layer(room, edit reach, edit movable)
-    if layer.is_empty() { return none }
-    layers.push(layer)
-  }
-
-  layers
 }

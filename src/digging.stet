@@ -12,6 +12,10 @@ pub const max_counted = 3
 
 pub data Stored { id: Id, spot: Spot }
 
+pub fn Stored.distance_to(self, other: Stored) -> Int {
+  (@spot.square.x - other.spot.square.x).abs() + (@spot.square.y - other.spot.square.y).abs()
+}
+
 // Pallets that are enough to move, in some order.
 pub type Way = List<Stored>
 
@@ -86,7 +90,7 @@ pub fn Truck.harder_than(self, digs: [Dig?], room: Room, edit reach: Reach) -> L
 }
 
 // Says whether the target can be lifted if only these pallets are moved.
-fn frees(room: Room, reach: Reach, take movable: List<Stored>, target: Stored) -> Bool {
+pub fn frees(room: Room, reach: Reach, take movable: List<Stored>, target: Stored) -> Bool {
   var dug = copy reach
   remove_all_free(room, edit dug, edit movable).has(target)
 }

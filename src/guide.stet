@@ -1,60 +1,84 @@
 // Decides what the worker should do next, and finds the way there.
 import ./advice { Adviser, Placement }
-import ./burial { in_the_way }
-import ./geometry { Step }
+import ./geometry { Pose, Step }
 import ./pallets { Id }
-import ./reach { Reach, route }
+import ./plan { Plan }
+import ./reach { Reach, route, route_to_pallet }
 import ./rehearsal { Rehearsal }
 import ./room { Room }
+import ./task { Task }
 
 pub type Errand =
   | unload(Id)
   | fetch(Id)
   // The pallets in the way have to be moved, beginning with the first.
   | dig_out(Id, in_the_way: List<Id>)
+  // Digging would free it, but no plan was found that has a spot for all that's dug out.
+  | no_way(Id)
   | out_of_reach(Id)
   | ship(Id)
   // The list is empty if there's nowhere to put the pallet.
   | store(Id, suggestions: List<Placement>)
   | finished
 
-pub fn next_errand(rehearsal: Rehearsal) -> Errand {
-  room = rehearsal.room
-  if rehearsal.load is some(load) {
-    if room.pallets[load.id].leaves == load.time { return :ship(load.id) }
-    adviser = Adviser.of(room) else panic("the load is on the jack")
-    return :store(load.id, adviser.suggest())
-  }
+// `plan` is the dig that's under way. The guide keeps to it for as long as the worker does, and
+// each plan leaves less to dig than the last, so the errands come to an end.
+pub data Guide { errand: Errand, plan: Plan? = none }
 
-  due = rehearsal.due()
-  leaving = due.filter(job => job.kind is :departure).map(job => job.id)
-  reach = Reach.of(room)
-  for id in leaving {
-    if room.places[id] is :standing(spot) and reach.can_lift(room.pallets[id], spot) {
-      return :fetch(id)
-    }
-  }
+pub fn Guide.of(rehearsal: Rehearsal) -> Guide { advise(rehearsal, none) }
 
-  digs = leaving.filter_map(id => blockers(rehearsal, id).map(others => (id, others)))
-  if digs.min_by(((_, others)) => others.size) is some((id, others)) { return :dig_out(id, others) }
-  if due.first_where(job => job.kind is :arrival) is some(job) { return :unload(job.id) }
-  if leaving.first() is some(id) { :out_of_reach(id) } else { :finished }
+// Returns the guide for after a pallet has been picked up or put down.
+pub fn Guide.next(self, rehearsal: Rehearsal) -> Guide {
+  advise(rehearsal, if @plan is some(plan) { plan.rest_after(rehearsal.room) } else { none })
 }
 
-// Where there's a choice, this spares the pallets that were moved last, so that a dig doesn't undo
-// its own work, and then those farthest from the one that's wanted.
-fn blockers(rehearsal: Rehearsal, wanted: Id) -> List<Id>? {
-  in_the_way(rehearsal.room, wanted, id => {
-    last_moved =
-      rehearsal.moves.find_last_where(move => move.id == id and move.is_double_handling())
-    (if last_moved is some(at) { -1 - at } else { 0 }, -distance(rehearsal.room, id, wanted))
+fn advise(rehearsal: Rehearsal, so_far: Plan?) -> Guide {
+  room = rehearsal.room
+  due = rehearsal.due()
+  time = due.first()?.time else return Guide { errand: :finished }
+  if rehearsal.load is some(load) and room.pallets[load.id].leaves == time {
+    return Guide { errand: :ship(load.id) }
+  }
+
+  leaving = due.filter(job => job.kind is :departure).map(job => job.id)
+  if rehearsal.load is none and first_free(room, leaving) is some(id) {
+    return Guide { errand: :fetch(id) }
+  }
+
+  task = copy so_far?.task else Task.easiest(room, time)
+  plan = if so_far is some(begun) and not begun.shifts.is_empty() {
+    so_far
+  } else if task is some(dig) {
+    Plan.find(room, dig)
+  } else {
+    none
+  }
+
+  errand: Errand = if rehearsal.load is not none {
+    store(room, preferred: plan.map(found => found.shifts[0].to))
+  } else if plan is some(found) {
+    :dig_out(found.task.wanted.id, found.to_move())
+  } else if due.first_where(job => job.kind is :arrival) is some(job) {
+    :unload(job.id)
+  } else if task is some(dig) {
+    :no_way(dig.wanted.id)
+  } else {
+    :out_of_reach(leaving[0])
+  }
+
+  Guide { errand, plan }
+}
+
+fn first_free(room: Room, ids: [Id]) -> Id? {
+  reach = Reach.of(room)
+  ids.first_where(id => {
+    room.places[id] is :standing(spot) and reach.can_lift(room.pallets[id], spot)
   })
 }
 
-fn distance(room: Room, first: Id, second: Id) -> Int {
-  (:standing(a), :standing(b)) =
-    (room.places[first], room.places[second]) else panic("both are standing in the room")
-  (a.square.x - b.square.x).abs() + (a.square.y - b.square.y).abs()
+fn store(room: Room, preferred: Pose?) -> Errand {
+  adviser = Adviser.of(room) else panic("a pallet is on the jack")
+  :store(adviser.id, adviser.suggest(preferred))
 }
 
 // Returns the steps to where the errand's pallet is picked up or put down, or none if there's no
@@ -68,11 +92,6 @@ pub fn Errand.route(self, room: Room, choice: Size) -> List<Step>? {
       goal = (try suggestions.get(choice)).pose
       route(room, pose => pose == goal)
     }
-    :out_of_reach(_) | :finished => none
+    :no_way(_) | :out_of_reach(_) | :finished => none
   }
-}
-
-fn route_to_pallet(room: Room, id: Id) -> List<Step>? {
-  :standing(spot) = room.places[id] else panic("it's standing in the room")
-  route(room, pose => pose.ahead() == spot.square and room.pallets[id].accepts(spot, pose.facing))
 }

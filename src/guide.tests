@@ -3,23 +3,32 @@ import ./model
 import ./rehearsal { double_handling }
 
 // Does the next errand, and returns false if there's none that can be done.
-fn run_errand(edit rehearsal: Rehearsal, choice: Size = 0) -> Bool {
-  steps = next_errand(rehearsal).route(rehearsal.room, choice) else return false
+fn run_errand(edit rehearsal: Rehearsal, edit guide: Guide) -> Bool {
+  steps = guide.errand.route(rehearsal.room, choice: 0) else return false
   for step in steps { rehearsal.drive(step) }
   if rehearsal.load is none { rehearsal.pick_up() } else { rehearsal.put_down() }
+  guide = guide.next(rehearsal)
   true
 }
 
-fn first_errand(rows: [Str]) -> Errand { next_errand(rehearsal_of(room_with(two_lanes, rows))) }
+fn first_errand(rows: [Str]) -> Errand { Guide.of(rehearsal_of(room_with(two_lanes, rows))).errand }
 
 test "a truck's pallets are fetched front first" {
   expect first_errand(["back,NS,C1,,Mon 08:00", "front,NS,C2,,Mon 08:00"]) == :fetch(1)
 }
 
+// Two lanes, each three deep. The first is full, and the second has one pallet.
+fn first_errand_with_other_at(spot: Str) -> Errand {
+  rows = ["wanted,NS,C1,,Mon 08:00", "middle,NS,C2,,", "front,NS,C3,,", "other,NS,{spot},,"]
+  Guide.of(rehearsal_of(room_with(two_lanes[..1] + two_lanes, rows))).errand
+}
+
 test "only the pallets that are in the way are dug out, nearest the aisle first" {
-  plan = ["##.#.", "##.#.", "##.#.", "#----", "D----"]
-  rows = ["wanted,NS,C1,,Mon 08:00", "middle,NS,C2,,", "front,NS,C3,,", "other,NS,E3,,"]
-  expect next_errand(rehearsal_of(room_with(plan, rows))) == :dig_out(0, [2, 1])
+  expect first_errand_with_other_at("E1") == :dig_out(0, [2, 1])
+}
+
+test "a pallet that isn't in the way is moved if that makes room for those that are" {
+  expect first_errand_with_other_at("E3") == :dig_out(0, [3, 2, 1])
 }
 
 test "a pallet that the jack can never lift is reported, once the other jobs are done" {
@@ -30,19 +39,19 @@ test "a pallet that the jack can never lift is reported, once the other jobs are
 
 test "following the guide digs a pallet out with one double handling" {
   rows = ["back,NS,C1,,Mon 08:00", "front,NS,C2,,Wed 08:00", "new,2-way,,Mon 09:00,Tue 08:00"]
-  var rehearsal = rehearsal_of(room_with(two_lanes, rows))
-  while run_errand(edit rehearsal) {}
+  var rehearsal = rehearsal_of(room_with(two_lanes, rows)), guide = Guide.of(rehearsal)
+  while run_errand(edit rehearsal, edit guide) {}
   expect rehearsal.jobs().is_empty() and double_handling(rehearsal.moves) == 1
 }
 
 // A cramped room may have no way through its schedule, so this doesn't expect to finish.
 test "every errand can be done, and a crew can follow the moves" (seed: u64) {
   room = random_room(seed)
-  var rehearsal = rehearsal_of(room)
+  var rehearsal = rehearsal_of(room), guide = Guide.of(rehearsal)
   for _ in 0..60 {
-    errand = next_errand(rehearsal)
-    is_dead_end = errand is :finished | :out_of_reach(_) | :store(_, [])
-    expect run_errand(edit rehearsal) == not is_dead_end
+    errand = guide.errand
+    is_dead_end = errand is :finished | :no_way(_) | :out_of_reach(_) | :store(_, [])
+    expect run_errand(edit rehearsal, edit guide) == not is_dead_end
   }
 
   expect model.can_follow(room, rehearsal.moves)
@@ -50,10 +59,10 @@ test "every errand can be done, and a crew can follow the moves" (seed: u64) {
 }
 
 test "following the guide comes to an end" (seed: u64) {
-  var rehearsal = rehearsal_of(each_room(seed))
+  var rehearsal = rehearsal_of(each_room(seed)), guide = Guide.of(rehearsal)
 
   // These rooms have no more than about twenty pallets, and a move takes two errands.
   var errands = 0
-  while errands < 200 and run_errand(edit rehearsal) { errands += 1 }
+  while errands < 200 and run_errand(edit rehearsal, edit guide) { errands += 1 }
   expect errands < 200
 }

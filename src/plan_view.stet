@@ -92,7 +92,7 @@ fn look_of(app: App, square: Square) -> Look? {
 }
 
 fn storage_look(app: App, square: Square) -> Look {
-  if app.outlook.errand is :store(_, suggestions) {
+  if app.outlook.guide.errand is :store(_, suggestions) {
     for index, suggestion in suggestions {
       if suggestion.pose.forks != square { continue }
       color: Color = if suggestion.buries.is_empty() { :green } else { :red }

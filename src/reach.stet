@@ -1,7 +1,7 @@
 // Where the jack can get to. A loaded jack takes the same room as an empty one, and every step can
 // be taken backward, so one search answers both for going in and for coming out.
 import ./geometry { Direction, Pose, Square, Step, opposite, steps }
-import ./pallets { Pallet, Spot }
+import ./pallets { Id, Pallet, Spot }
 import ./room { Room }
 
 // Which squares are clear. It's a copy of the room that a search is free to change.
@@ -152,6 +152,12 @@ pub fn route(room: Room, is_goal: fn(Pose) -> Bool) -> List<Step>? {
   }
 
   none
+}
+
+// Returns the steps to where a standing pallet can be lifted from.
+pub fn route_to_pallet(room: Room, id: Id) -> List<Step>? {
+  :standing(spot) = room.places[id] else panic("it's standing in the room")
+  route(room, pose => pose.ahead() == spot.square and room.pallets[id].accepts(spot, pose.facing))
 }
 
 fn steps_to(goal: Pose, visited: Map<Pose, Visit>) -> List<Step> {

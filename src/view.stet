@@ -159,7 +159,7 @@ fn job_state(app: App, job: Job) -> (Text, Style) {
 
 fn errand(app: App) {
   strong = Style { bold: true }
-  match app.outlook.errand {
+  match app.outlook.guide.errand {
     :unload(id) =>
       ui.label("Unload {name(app, id)} at the dock. It {leaving(app, id)}.", style: strong)
     :fetch(id) => ui.label("Fetch {located(app, id)} for the truck.", style: strong)
@@ -168,16 +168,27 @@ fn errand(app: App) {
       ui.label("{located(app, id)} is due, but it's buried.", style: bad)
       ui.text("First move {in_the_way.map(other => located(app, other)).join(", then ")}.")
     }
-    :out_of_reach(id) => ui.text(
-      "{located(app, id)} is due, but the jack can't get to an open side of it.",
-      style: bad,
-    )
+    :no_way(id) => {
+      ui.label("{located(app, id)} is due, but it's buried.", style: bad)
+      no_way(app, id)
+    }
+    :out_of_reach(id) => {
+      ui.text(
+        "{located(app, id)} is due, but the jack can't get to an open side of it.",
+        style: bad,
+      )
+      no_way(app, id)
+    }
     :store(id, suggestions) => {
       ui.label("Find a spot for {name(app, id)}, which {leaving(app, id)}.", style: strong)
       suggested_spots(app, suggestions)
     }
     :finished => ui.label("Every job is done. Press m for the move list.", style: good)
   }
+}
+
+fn no_way(app: App, id: Id) {
+  ui.text("The guide has found no way to get {name(app, id)} out.", style: bad)
 }
 
 fn suggested_spots(app: App, suggestions: [Placement]) {
