@@ -23,12 +23,19 @@ pub type Errand =
 
 // `plan` is the dig that's under way. The guide keeps to it for as long as the worker does, and
 // each plan leaves less to dig than the last, so the errands come to an end.
-pub data Guide { errand: Errand, plan: Plan? = none }
+//
+// `given_up_on` is a due pallet that there's still no way to get out, while another is on the jack.
+pub data Guide { errand: Errand, plan: Plan? = none, given_up_on: Id? = none }
 
 pub fn Guide.of(rehearsal: Rehearsal) -> Guide { advise(rehearsal, none) }
 
 // Returns the guide for after a pallet has been picked up or put down.
 pub fn Guide.next(self, rehearsal: Rehearsal) -> Guide {
+  // Lifting a pallet changes nothing yet, and the guide has no reason to have it moved.
+  if @errand is :no_way(id) | :out_of_reach(id) and rehearsal.load?.from is some(:floor(pose)) {
+    return Guide { errand: store(rehearsal.room, preferred: pose), given_up_on: id }
+  }
+
   advise(rehearsal, if @plan is some(plan) { plan.rest_after(rehearsal.room) } else { none })
 }
 
@@ -64,6 +71,11 @@ fn advise(rehearsal: Rehearsal, so_far: Plan?) -> Guide {
     :no_way(dig.wanted.id)
   } else {
     :out_of_reach(leaving[0])
+  }
+
+  // An arrival with no spot ends the errands before the guide has said that it can't dig.
+  if errand is :store(_, []) and task is some(dig) and not dig.in_way.is_empty() {
+    return Guide { errand, given_up_on: dig.wanted.id }
   }
 
   Guide { errand, plan }

@@ -91,6 +91,7 @@ fn floor_screen(edit app: App) {
     errand(app)
     at_the_forks(app)
     notice(app)
+    if app.outlook.guide.given_up_on is some(id) { no_way(app, id) }
   })
 
   ui.label(

@@ -243,6 +243,38 @@ test "the guide says when it has found no way, and then walks nowhere" {
   expect list.contains("Total: 0 moves") and list.contains("NOT REHEARSED: 1 job")
 }
 
+test "a pallet that the jack can never lift is one that the guide has found no way to get out" {
+  screen = screen_after("", ["Rice,EW,C1,,Mon 08:00"])
+  expect screen.contains("can't get to an open side") and screen.contains("no way to get Rice out")
+}
+
+test "once the guide has given up, a pallet can still be lifted and the lift undone" {
+  var run = no_room_to_dig()
+  before = run.drive_to("C3", :north)
+  lifted = run.press(" ")
+  expect lifted.contains("Find a spot for Salt") and lifted.contains("no way to get Rice out")
+  expect run.press("u") == before
+}
+
+test "once the guide has given up, more presses of Enter and Space add no moves" {
+  // Oil ends up in front of the forks, where Space lifts it, and it would fit elsewhere too.
+  rows = ["Rice,NS,C1,,Mon 09:00", "a,NS,C2,,", "b,NS,C3,,", "c,NS,C4,,", "Oil,2-way,,Mon 09:00,"]
+  plan = ["##.####", "##.####", "##.####", "##.#.#.", "#------", "D------"]
+  var run = start(rows, plan)
+  _ = run.follow_guide(errands: 1)
+  for _ in 0..6 {
+    screen = run.follow_guide(errands: 1)
+    expect screen.contains("no way to get Rice out") and screen.contains("1 move, 0 double handled")
+  }
+}
+
+test "the guide names the buried pallet when there's no spot for an arrival either" {
+  var run =
+    start(["Rice,NS,C1,,Mon 09:00", "a,NS,C2,,", "b,NS,E2,,", "c,NS,E1,,", "Oil,2-way,,Mon 09:00,"])
+  screen = run.follow_guide(errands: 2)
+  expect screen.contains("There's no spot") and screen.contains("no way to get Rice out")
+}
+
 test "the guide buries one departure when that's the way to get another out" {
   rows = ["Rice,NS,C1,,Mon 09:00", "Salt,NS,C2,,", "Tea,NS,E1,,Mon 09:00", "Oil,NS,E2,,"]
   var run = start(rows, two_lanes[..1] + two_lanes)
