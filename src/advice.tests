@@ -1,4 +1,4 @@
-import ./fixtures { crowded_room, loaded, each_room, room_with, two_lanes }
+import ./fixtures { crowded_room, each_room, loaded, room_with, square, two_lanes }
 import ./model
 import ./reach { route }
 
@@ -30,6 +30,16 @@ test "a pallet goes against the one that leaves soonest after it" {
 test "if every spot buries something, the one that does so latest is first" {
   expect suggested(["a,NS,C1,,Mon 08:00", "b,NS,E1,,Tue 08:00"]) == ["E2", "C2"]
   expect suggested(["a,NS,C1,,Tue 08:00", "b,NS,E1,,Mon 08:00"]) == ["C2", "E2"]
+}
+
+test "a preferred spot goes first, unless it buries something and another doesn't" {
+  room = loaded(room_with(two_lanes, ["a,NS,C1,,Tue 08:00", "new,2-way,,Mon 07:00,Wed 08:00"]))
+  adviser = Adviser.of(room) else panic("a pallet is on the jack")
+  (harmless, burying) =
+    (Pose { forks: square("E2"), facing: :north }, Pose { forks: square("C2"), facing: :north })
+  expect adviser.suggest()[0].pose != harmless
+  expect adviser.suggest(preferred: harmless)[0].pose == harmless
+  expect adviser.suggest(preferred: burying) == adviser.suggest()
 }
 
 test "a full room has no suggestions" { expect suggested(["a,NS,C2,,", "b,NS,E2,,"]).is_empty() }

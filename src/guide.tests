@@ -1,10 +1,11 @@
-import ./fixtures { each_room, random_room, rehearsal_of, room_with, two_lanes }
+import ./digging { stored_in }
+import ./fixtures { crowded_room, each_room, random_room, rehearsal_of, room_with, two_lanes }
 import ./model
 import ./rehearsal { double_handling }
 
 // Does the next errand, and returns false if there's none that can be done.
-fn run_errand(edit rehearsal: Rehearsal, edit guide: Guide) -> Bool {
-  steps = guide.errand.route(rehearsal.room, choice: 0) else return false
+fn run_errand(edit rehearsal: Rehearsal, edit guide: Guide, choice: Size = 0) -> Bool {
+  steps = guide.errand.route(rehearsal.room, choice) else return false
   for step in steps { rehearsal.drive(step) }
   if rehearsal.load is none { rehearsal.pick_up() } else { rehearsal.put_down() }
   guide = guide.next(rehearsal)
@@ -37,6 +38,39 @@ test "a pallet that the jack can never lift is reported, once the other jobs are
   expect first_errand([]) == :finished
 }
 
+test "a dig of more than three pallets is planned to its end" {
+  plan = List.filled(6, "##.#.") + ["#----", "D----"]
+  rows = ["back,NS,C1,,Mon 08:00", "a,NS,C2,,", "b,NS,C3,,", "c,NS,C4,,", "d,NS,C5,,", "e,NS,C6,,"]
+  var rehearsal = rehearsal_of(room_with(plan, rows)), guide = Guide.of(rehearsal)
+  expect guide.errand == :dig_out(0, [5, 4, 3, 2, 1])
+
+  while run_errand(edit rehearsal, edit guide) {}
+  expect guide.errand is :finished and double_handling(rehearsal.moves) == 5
+}
+
+test "in a large room, a deep dig is planned a part at a time, and still gets done" {
+  plan = List.filled(12, "#{".".repeat(40)}") + ["#{"-".repeat(40)}", "D{"-".repeat(40)}"]
+  var rows: List<Text> = ["back,NS,B1,,Mon 08:00"]
+  for y in 1..=6 {
+    for column in ["B", "C", "D", "E", "F", "G", "H", "I"] {
+      if y > 1 or column != "B" { rows.push("{column}{y},4-way,{column}{y},,") }
+    }
+  }
+
+  var rehearsal = rehearsal_of(room_with(plan.map(row => row[..]), rows.map(row => row[..])))
+  var guide = Guide.of(rehearsal)
+  expect guide.errand is :dig_out(0, in_the_way) and in_the_way.size == 5
+  expect guide.plan is some(begun) and begun.shifts.size < 5
+
+  while run_errand(edit rehearsal, edit guide) {}
+  expect guide.errand is :finished and double_handling(rehearsal.moves) == 5
+}
+
+test "a dig that can't be finished isn't begun" {
+  rows = ["back,NS,C1,,Mon 08:00", "a,NS,C2,,", "b,NS,C3,,", "c,NS,E1,,", "d,NS,E2,,"]
+  expect Guide.of(rehearsal_of(room_with(two_lanes[..1] + two_lanes, rows))).errand == :no_way(0)
+}
+
 test "following the guide digs a pallet out with one double handling" {
   rows = ["back,NS,C1,,Mon 08:00", "front,NS,C2,,Wed 08:00", "new,2-way,,Mon 09:00,Tue 08:00"]
   var rehearsal = rehearsal_of(room_with(two_lanes, rows)), guide = Guide.of(rehearsal)
@@ -65,4 +99,56 @@ test "following the guide comes to an end" (seed: u64) {
   var errands = 0
   while errands < 200 and run_errand(edit rehearsal, edit guide) { errands += 1 }
   expect errands < 200
+}
+
+// Returns the room after each move that could be suggested.
+fn after_each_move(room: Room) -> List<Room> {
+  var rooms = List<Room>()
+  for pallet in stored_in(room) {
+    var lifted = copy room
+    for step in route_to_pallet(room, pallet.id) else continue { lifted.drive(step) }
+    _ = lifted.lift()
+
+    adviser = Adviser.of(lifted) else panic("a pallet is on the jack")
+    possible = Reach.of(lifted).poses.filter_map(pose => adviser.judge(pose))
+    harmless = possible.filter(placement => placement.buries.is_empty())
+    for placement in if harmless.is_empty() { possible } else { harmless } {
+      var moved = copy lifted
+      for step in route(lifted, pose => pose == placement.pose) else panic("it's within reach") {
+        moved.drive(step)
+      }
+
+      _ = moved.set_down()
+      rooms.push(moved)
+    }
+  }
+
+  rooms
+}
+
+test "the guide doesn't give up on a pallet that two moves would free" (seed: u64) {
+  var rehearsal = rehearsal_of(crowded_room(seed)), guide = Guide.of(rehearsal)
+  while run_errand(edit rehearsal, edit guide) {}
+  :no_way(id) = guide.errand else return
+
+  once = after_each_move(rehearsal.room)
+  for room in once + once.flat_map(after_each_move) { expect model.fewest(room, id) != 0 }
+}
+
+test "the errands end, and can all be done, after I've gone my own way" (seed: u64) {
+  room = each_room(seed)
+  var rehearsal = rehearsal_of(room), guide = Guide.of(rehearsal), errands = 0
+  while errands < 200 {
+    choice = if errands < 12 and guide.errand is :store(_, spots) {
+      max(spots.size - 1, 0)
+    } else {
+      0
+    }
+
+    if not run_errand(edit rehearsal, edit guide, choice) { break }
+    errands += 1
+  }
+
+  expect guide.errand is :finished | :no_way(_) | :out_of_reach(_) | :store(_, [])
+  expect model.can_follow(room, rehearsal.moves)
 }
