@@ -87,11 +87,12 @@ pub fn Reach.remove_pallet(edit self, square: Square) {
   @grid.clear[@grid.position(square)] = true
   first_new = @poses.size
 
-  // A step only sweeps squares within two of the forks.
-  for y in square.y - 2..=square.y + 2 {
-    for x in square.x - 2..=square.x + 2 {
-      for facing in Direction.all {
-        pose = Pose { forks: Square { x, y }, facing }
+  // A step only sweeps squares that touch the forks or the worker along a side.
+  for side in Direction.all {
+    beside = square.toward(side)
+    for facing in Direction.all {
+      for forks in [beside, beside.toward(facing)] {
+        pose = Pose { forks, facing }
         if @has(pose) { @add_neighbors(pose) }
       }
     }
