@@ -30,9 +30,9 @@ None.
   stands. Putting a pallet back just as it was isn't a move.
 - A move is listed under the job that was due when it was made, so tidying up after a day's last job
   is listed under the next day's first.
-- The guide unloads any arrivals that are due before it says that it has found no way.
-  If I lift a pallet after that, it goes on saying so, and the first suggestion is to put the pallet back,
-  unless that buries something and another spot doesn't.
+- The guide unloads any arrivals that are due before it says that it has found no way. If I lift a
+  pallet after that, it goes on saying so, and the first suggestion is to put the pallet back, unless
+  that buries something and another spot doesn't.
 - If the jack can never lift a departure, or there's no spot for an arrival, the rehearsal can't go
   past that job. A list that's saved early ends by saying how many jobs weren't rehearsed.
 - The worker starts at the first dock, in reading order, that has room. Any dock serves any truck.

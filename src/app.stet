@@ -89,14 +89,18 @@ pub fn App.work_jack(edit self) {
   }
 
   @notice = :quiet
+  var same_guide: Guide? = none
   if before.load is none {
     @past.push(Frozen.of((before, @outlook.guide)))
   } else if @rehearsal.moves.size == before.moves.size {
-    _ = @past.pop()
+    (earlier, guide) = (@past.pop() else panic("the move was under way")).value
     @notice = :news("It's back as it was, so that isn't a move.")
+
+    // From another side of the pallet, the jack may be able to get to other places.
+    if earlier.room.pose == @rehearsal.room.pose { same_guide = guide }
   }
 
-  @update_outlook(@outlook.guide.next(@rehearsal))
+  @update_outlook(same_guide else @outlook.guide.next(@rehearsal))
   if before.load is some(load) { @note_end_of_day(load.time) }
 }
 

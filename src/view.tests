@@ -1,6 +1,6 @@
 // A Session runs the view with no terminal.
 import sim { Sim }
-import ./fixtures { random_room, rehearsal_of, room_with, square, two_lanes }
+import ./fixtures { crowded_room, random_room, rehearsal_of, room_with, square, two_lanes }
 import ./geometry { Direction, Pose, Step }
 import ./model
 import ./reach { route }
@@ -224,6 +224,31 @@ fn Run.follow_guide(edit self, errands: Size) -> Text { @press("\r ".repeat(erra
 test "the guide digs on the side where there's room for the blockers" {
   var run = two_ways_in()
   expect run.follow_guide(errands: 6).contains("Total: 3 moves, 2 double handled")
+}
+
+test "the guide plans again when I move another pallet than the one that it named" {
+  var run = two_ways_in()
+  _ = run.drive_to("C2", :north)
+  _ = run.press(" ")
+  expect run.follow_guide(errands: 20).contains("Total: ") and run.app.outlook.jobs.is_empty()
+}
+
+test "a pallet that's lifted and put straight back leaves the guide as it was" (seed: u64) {
+  var run = Run {
+    app: App.new(rehearsal_of(crowded_room(seed))),
+    session: ui.Session.new((80, 24)),
+  }
+
+  for _ in 0..8 {
+    _ = run.press("\r")
+    guide = copy run.app.outlook.guide
+    if guide.errand is :dig_out(_, _) {
+      _ = run.press("  ")
+      expect run.app.outlook.guide.errand == guide.errand
+    }
+
+    _ = run.press(" ")
+  }
 }
 
 // Both lanes are full, so there's nowhere to put Salt.
