@@ -12,8 +12,11 @@ pub const max_counted = 3
 
 pub data Stored { id: Id, spot: Spot }
 
-pub fn Stored.distance_to(self, other: Stored) -> Int {
-  (@spot.square.x - other.spot.square.x).abs() + (@spot.square.y - other.spot.square.y).abs()
+// Given a choice, a dig moves the pallets that are nearest to its target, and then those listed
+// last.
+pub fn Stored.remoteness(self, target: Stored) -> (Int, Int) {
+  (here, there) = (@spot.square, target.spot.square)
+  ((here.x - there.x).abs() + (here.y - there.y).abs(), -@id)
 }
 
 // Pallets that are enough to move, in some order.
@@ -154,7 +157,7 @@ fn Site.ways_to(self, target: Stored, count: Size) -> List<Way> {
     var longer = Set<Way>()
     for chosen in choices {
       for blocker in @next_blockers(target, chosen) {
-        way = (copy chosen + [blocker]).sorted_by(pallet => (-@layers_on(pallet), pallet.id))
+        way = (copy chosen + [blocker]).sorted_by(pallet => (-@layers_on(pallet), -pallet.id))
 
         // The last pallet to be moved has at most `count - 1` layers on it, and so on.
         if every at in 0..way.size { @layers_on(way[at]) + at < count } { longer.add(way) }

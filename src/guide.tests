@@ -66,6 +66,28 @@ test "in a large room, a deep dig is planned a part at a time, and still gets do
   expect guide.errand is :finished and double_handling(rehearsal.moves) == 5
 }
 
+// D2 can be dug out from the south or from the west, and only the first leaves room for the rest.
+test "a week that hangs on the choice between two equally short digs gets finished" {
+  plan = ["#...", "#...", "#...", "#...", "#---", "D---", "##.#"]
+  rows = [
+    "B1,NS,B1,,",
+    "B2,NS,B2,,Tue 12:00",
+    "C1,4-way,C1,,",
+    "C2,NS,C2,,",
+    "D1,4-way,D1,,Mon 14:00",
+    "D2,4-way,D2,,Mon 09:00",
+    "D3,4-way,D3,,Tue 12:00",
+    "D4,NS,D4,,",
+    "a,2-way,,Mon 09:00,Mon 14:00",
+    "b,2-way,,Mon 09:00,",
+    "c,4-way,,Mon 14:00,Tue 08:00",
+  ]
+
+  var rehearsal = rehearsal_of(room_with(plan, rows)), guide = Guide.of(rehearsal)
+  while run_errand(edit rehearsal, edit guide) {}
+  expect guide.errand is :finished and double_handling(rehearsal.moves) == 2
+}
+
 test "a dig that can't be finished isn't begun" {
   rows = ["back,NS,C1,,Mon 08:00", "a,NS,C2,,", "b,NS,C3,,", "c,NS,E1,,", "d,NS,E2,,"]
   expect Guide.of(rehearsal_of(room_with(two_lanes[..1] + two_lanes, rows))).errand == :no_way(0)

@@ -116,7 +116,9 @@ fn Search.add_lifts(edit self, take position: Position) {
   task = from.plan.task
   reach = Reach.of(from.room)
   free = stored_in(from.room).filter(it => reach.can_lift(from.room.pallets[it.id], it.spot))
-  for pallet in free.sorted_by(it => it.distance_to(task.wanted)) {
+  for pallet in free.sorted_by(
+    it => (task.in_way.find(it.id) else task.in_way.size, it.remoteness(task.wanted))
+  ) {
     left = task.in_way.size - if task.helpful.has(pallet.id) { 1 } else { 0 }
     @add(from, :lift(pallet.id), left)
   }

@@ -1,5 +1,5 @@
 // Chooses which of a truck's pallets to dig out next, and by which way.
-import ./digging { Stored, Truck, frees, remove_layer, stored_in }
+import ./digging { Stored, Truck, Way, frees, remove_layer, stored_in }
 import ./pallets { Id }
 import ./reach { Reach }
 import ./room { Room }
@@ -42,17 +42,22 @@ fn load_of(room: Room, time: Moment) -> List<Stored> {
 
 // Returns the easiest dig, if it's shallow enough to count.
 fn counted(room: Room, time: Moment) -> Task? {
-  var reach = Reach.of(room), options = List<(Id, List<Id>)>()
+  var reach = Reach.of(room), options = List<(Stored, Way)>()
   load = load_of(room, time)
   for (id, dig) in Truck { time, load }.digs(room, edit reach) {
     :counted(ways) = dig else continue
-    for way in ways { options.push((id, way.reversed().map(pallet => pallet.id))) }
+    wanted = load.first_where(pallet => pallet.id == id) else panic("it's part of the load")
+    for way in ways.sorted_by(
+      it => it.map(pallet => pallet.remoteness(wanted)).sorted().reversed()
+    ) {
+      options.push((wanted, way))
+    }
   }
 
-  (id, in_way) = try options.min_by(((_, way)) => way.size)
-  wanted = load.first_where(pallet => pallet.id == id) else panic("it's part of the load")
-  shortest = options.filter(((_, way)) => way.size == in_way.size)
-  Task { time, wanted, in_way, helpful: Set.of(shortest.flat_map(((_, way)) => copy way)) }
+  (wanted, best) = try options.min_by(((_, way)) => way.size)
+  shortest = options.filter(((_, way)) => way.size == best.size)
+  helpful = Set.of(shortest.flat_map(((_, way)) => way.map(pallet => pallet.id)))
+  Task { time, wanted, in_way: best.reversed().map(pallet => pallet.id), helpful }
 }
 
 // Returns pallets to move, in order, to get this one out now. None of them could be left without
@@ -64,7 +69,7 @@ fn in_the_way(room: Room, target: Stored) -> List<Id>? {
   var layers = try dig(room, reach, target, others, max_layers: others.size)
 
   // Most of them can be spared, so this tries a group at a time, and halves any group that can't.
-  nearest_first = layers.flat_map(layer => copy layer).sorted_by(it => it.distance_to(target))
+  nearest_first = layers.flat_map(layer => copy layer).sorted_by(it => it.remoteness(target))
   var groups: List<List<Stored>> = [nearest_first]
   while groups.pop() is some(group) {
     spared = Set.of(group)
