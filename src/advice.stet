@@ -5,7 +5,7 @@ import ./pallets { Id }
 import ./reach { Reach }
 import ./room { Room }
 
-const max_suggestions = 3
+pub const max_suggestions = 3
 
 // What would follow from setting the pallet down at `pose`. `cuts_off` counts the other empty
 // storage squares that the jack could no longer get to.

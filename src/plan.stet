@@ -1,6 +1,6 @@
 // Finds moves that get a due pallet out. Unlike the count of digging, a plan has to find a spot for
 // each pallet that it moves, and only a spot that could be suggested will do.
-import ./advice { Adviser }
+import ./advice { Adviser, max_suggestions }
 import ./digging { stored_in }
 import ./geometry { Pose, Step }
 import ./pallets { Id, Spot }
@@ -10,8 +10,11 @@ import ./task { Task }
 
 // Following a lead costs a few searches of the floor, so a larger floor is allowed fewer leads.
 // They're counted rather than timed, so that the same room always gets the same plan.
-const leads_times_squares = 100_000
-const min_leads = 100
+const leads_times_squares = 400_000
+const min_leads = 500
+
+// A lift needs a new forecast and new suggestions, so it counts as this many.
+const leads_per_lift = 10
 
 // A move from the floor to the floor.
 pub data Shift { id: Id, to: Pose }
@@ -33,9 +36,8 @@ pub fn Plan.rest_after(self, room: Room) -> Plan? {
 
 // Returns a plan that leaves fewer pallets to move than the task has, counting any on the jack.
 //
-// It tries the shortest plans first. When there are more leads than it could follow, it settles for
-// the plan that has got furthest. If it has run out of leads, the dig can't be finished, so it
-// doesn't make a start.
+// It tries the shortest plans first. Once the leads are piling up, it settles for the plan that has
+// got furthest. If it has run out of leads, the dig can't be finished, so it doesn't make a start.
 pub fn Plan.find(room: Room, task: Task) -> Plan? {
   var search = Search {}, best: Plan? = none, to_beat = task.in_way.size
   _ = search.visit(room)
@@ -48,14 +50,16 @@ pub fn Plan.find(room: Room, task: Task) -> Plan? {
   }
 
   max_leads = max(leads_times_squares / (room.floor.width * room.floor.height()), min_leads)
-  for _ in 0..max_leads {
+  var effort = 0
+  while effort < max_leads {
     lead = try search.leads.pop(is_better)
+    effort += if lead.action is :lift(_) { leads_per_lift } else { 1 }
     if search.follow(lead) is some(plan) and plan.task.in_way.size < to_beat {
       to_beat = plan.task.in_way.size
       best = plan
     }
 
-    if best is not none and (to_beat == 0 or search.lead_count > max_leads) { break }
+    if best is not none and (to_beat == 0 or search.lead_count > max_leads / 4) { break }
   }
 
   best
@@ -130,7 +134,15 @@ fn Search.add_placements(edit self, take position: Position, left: Int) {
   adviser = Frozen.of(Adviser.of(from.room) else panic("a pallet is on the jack"))
   suggestions = adviser.suggest()
   must_be_harmless = suggestions.any(placement => placement.buries.is_empty())
-  others = Reach.of(from.room).poses.filter(pose => from.room.floor.tile(pose.forks) is :storage)
+  others = Reach.of(from.room).poses.filter(pose => {
+    // A short list of suggestions has every square that will do.
+    if suggestions.size < max_suggestions {
+      return suggestions.any(it => it.pose.forks == pose.forks)
+    }
+
+    from.room.floor.tile(pose.forks) is :storage
+  })
+
   for pose in Set.of(suggestions.map(placement => placement.pose) + others.reversed()) {
     @add(from, :set_down(pose, adviser, must_be_harmless), left)
   }
