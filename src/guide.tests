@@ -1,3 +1,4 @@
+import ./crew
 import ./digging { stored_in }
 import ./fixtures { crowded_room, each_room, random_room, rehearsal_of, room_with, two_lanes }
 import ./model
@@ -110,7 +111,7 @@ test "every errand can be done, and a crew can follow the moves" (seed: u64) {
     expect run_errand(edit rehearsal, edit guide) == not is_dead_end
   }
 
-  expect model.can_follow(room, rehearsal.moves)
+  crew.follow_list(room, rehearsal)
   expect rehearsal.moves.map(move => move.time).is_sorted()
 }
 
@@ -172,5 +173,5 @@ test "the errands end, and can all be done, after I've gone my own way" (seed: u
   }
 
   expect guide.errand is :finished | :no_way(_) | :out_of_reach(_) | :store(_, [])
-  expect model.can_follow(room, rehearsal.moves)
+  crew.follow_list(room, rehearsal)
 }

@@ -1,7 +1,7 @@
 // A slow, plain version of the rules in NOTES.md, for tests to compare the program with. It reads
 // the program's records, and calls none of its geometry or searches.
 import ./geometry { Pose, Square }
-import ./rehearsal { Move }
+import ./rehearsal { Job, Move }
 import ./room { Room }
 
 pub type Point = (Int, Int)
@@ -200,6 +200,33 @@ pub fn buried(room: Room, jack: Jack) -> Set<Size>? {
   found
 }
 
+// Returns the jobs that these moves leave undone. At each time, the departures are first.
+pub fn jobs_after(start: Room, moves: [Move]) -> List<Job> {
+  var arrivals = List<Job>(), departures = List<Job>()
+  for id, pallet in start.pallets {
+    own = moves.filter(move => move.id == id)
+    if pallet.origin is :arrives(time) and not own.any(move => move.from is :truck) {
+      arrivals.push(Job { time, kind: :arrival, id })
+    }
+
+    if pallet.leaves is some(time) and not own.any(move => move.to is :truck) {
+      departures.push(Job { time, kind: :departure, id })
+    }
+  }
+
+  (departures + arrivals).sorted_by(job => job.time)
+}
+
+// Says whether a move is listed under the job that's due, and whether any truck that it meets is
+// the right one.
+fn is_on_schedule(move: Move, left: [Job]) -> Bool {
+  due = left.filter(job => job.time == left[0].time)
+  next_off = due.first_where(job => job.kind is :arrival)
+  due.first()?.time == move.time
+    and (move.from is not :truck or next_off?.id == move.id)
+    and (move.to is not :truck or due.any(job => job.kind is :departure and job.id == move.id))
+}
+
 // Says whether a crew could make these moves, in order, in the room as it was at the start.
 pub fn can_follow(start: Room, moves: [Move]) -> Bool {
   var jack = jack_at(start.pose), clear = clear_points(start)
@@ -212,7 +239,8 @@ pub fn can_follow(start: Room, moves: [Move]) -> Bool {
     }
   }
 
-  for move in moves {
+  for at, move in moves {
+    if not is_on_schedule(move, jobs_after(start, moves[..at])) { return false }
     if move.from is :floor(pose) {
       under = jack_at(pose)
       (square, is_north_south) = standing.swap_remove(move.id) else return false

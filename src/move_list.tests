@@ -1,3 +1,4 @@
+import ./crew
 import ./fixtures { play, rehearsal_of, room_with, two_lanes }
 
 fn after(letters: Str) -> Text {
@@ -33,4 +34,12 @@ test "an unfinished rehearsal says so, and leaves out the move that's under way"
     NOT REHEARSED: 2 jobs, from Mon 11 Jan 08:00
 
     """
+}
+
+test "the crew can read the list whatever a pallet is called" {
+  name = each("truck", "To", "DOUBLE HANDLING", "\"B2, forks north\"", "7")
+  room = room_with(two_lanes, ["Rice,NS,C1,,Mon 08:00", "{name},NS,C2,,Tue 08:00"])
+  var rehearsal = rehearsal_of(room)
+  play(edit rehearsal, "eenr+ seenn- swwn+ sslsww-")
+  crew.follow_list(room, rehearsal)
 }

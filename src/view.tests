@@ -1,5 +1,6 @@
 // A Session runs the view with no terminal.
 import sim { Sim }
+import ./crew
 import ./fixtures { crowded_room, random_room, rehearsal_of, room_with, square, two_lanes }
 import ./geometry { Direction, Pose, Step }
 import ./model
@@ -358,5 +359,5 @@ test "whatever is typed, the warning is true and a crew can follow the moves" (s
     expect run.app.preview.map(here => Set.of(here.buries)) == expected
   }
 
-  expect model.can_follow(room, run.app.rehearsal.moves)
+  crew.follow_list(room, run.app.rehearsal)
 }
