@@ -93,11 +93,9 @@ pub fn App.work_jack(edit self) {
   if before.load is none {
     @past.push(Frozen.of((before, @outlook.guide)))
   } else if @rehearsal.moves.size == before.moves.size {
-    (earlier, guide) = (@past.pop() else panic("the move was under way")).value
+    (_, guide) = (@past.pop() else panic("the move was under way")).value
+    same_guide = guide
     @notice = :news("It's back as it was, so that isn't a move.")
-
-    // From another side of the pallet, the jack may be able to get to other places.
-    if earlier.room.pose == @rehearsal.room.pose { same_guide = guide }
   }
 
   @update_outlook(same_guide else @outlook.guide.next(@rehearsal))

@@ -3,6 +3,7 @@ import random
 import ./floor { Floor }
 import ./geometry { Square, Step }
 import ./pallets
+import ./reach { Reach, route }
 import ./rehearsal { Rehearsal }
 import ./room { Room }
 
@@ -127,4 +128,19 @@ pub fn play(edit rehearsal: Rehearsal, letters: Str) {
       else => rehearsal.drive(step_for(letter))
     }
   }
+}
+
+// Returns the steps to some place where Space might do something, whatever the guide would say. A
+// loaded jack often comes back to the square that it's on, perhaps from another side.
+pub fn stray(room: Room, edit rng: random.Rng) -> List<Step> {
+  is_loaded = room.carried() is not none
+  kind = rng.below(3)
+  goals = Reach.of(room).poses.filter(pose => {
+    if kind == 0 { return room.floor.tile(pose.forks) is :dock }
+    if not is_loaded { return room.pallet_at(pose.ahead()) is not none }
+    if kind == 1 { pose.forks == room.pose.forks } else { room.floor.tile(pose.forks) is :storage }
+  })
+
+  goal = rng.choice(goals) else return []
+  route(room, pose => pose == goal) else panic("it's within reach")
 }

@@ -142,9 +142,13 @@ pub fn Rehearsal.put_down(edit self) {
   } else {
     var after = copy @room
     _ = after.set_down()
-    if not can_reach_dock(after) { fail Objection.shuts_worker_in }
+    reach = Reach.of(after)
+    if not after.floor.squares(:dock).any(dock => reach.touches(dock)) {
+      fail Objection.shuts_worker_in
+    }
+
     @room = after
-    if not is_put_back(@room.pallets[load.id], load.from, pose) {
+    if not is_put_back(@room.pallets[load.id], load.from, pose, reach) {
       @moves.push(Move { time: load.time, id: load.id, from: load.from, to: :floor(pose) })
     }
   }
@@ -152,16 +156,13 @@ pub fn Rehearsal.put_down(edit self) {
   @load = none
 }
 
-fn can_reach_dock(room: Room) -> Bool {
-  reach = Reach.of(room)
-  room.floor.squares(:dock).any(dock => reach.touches(dock))
-}
-
-// A pallet that ends up just as it was gives the crew nothing to do.
-fn is_put_back(pallet: Pallet, from: End, to: Pose) -> Bool {
+// A pallet that ends up just as it was gives the crew nothing to do, unless moving it let the jack
+// through to a side that it can't drive around to. `reach` is where the jack can go afterward.
+fn is_put_back(pallet: Pallet, from: End, to: Pose, reach: Reach) -> Bool {
   from is :floor(start)
     and start.forks == to.forks
     and (pallet.is_four_way or start.facing.axis == to.facing.axis)
+    and reach.has(start.pulled())
 }
 
 pub fn double_handling(moves: [Move]) -> Int { moves.count(move => move.is_double_handling()) }

@@ -1,4 +1,6 @@
-import ./fixtures { play, rehearsal_of, room_with, two_lanes }
+import random
+import ./crew
+import ./fixtures { each_room, play, rehearsal_of, room_with, square, stray, two_lanes }
 
 fn start(rows: [Str]) -> Rehearsal { rehearsal_of(room_with(two_lanes, rows)) }
 
@@ -52,4 +54,40 @@ test "a pallet can't be left between the worker and the dock" {
   var rehearsal = rehearsal_of(room_with(["D...."], ["a,2-way,,Mon 08:00,"]))
   expect play(edit rehearsal, "+e-") fails Objection.shuts_worker_in
   expect rehearsal.room.carried() == 0 and rehearsal.moves.is_empty()
+}
+
+// Without that move, the crew would be sent for Rice with Door still in the way.
+test "putting a pallet back is a move if that takes the jack to the other side of it" {
+  plan = ["#..#..#", "#.....#", "D..#..D"]
+  room = room_with(plan, ["Door,{each("EW", "4-way")},D2,,", "Rice,4-way,F1,,Mon 08:00"])
+  var rehearsal = rehearsal_of(room)
+  play(edit rehearsal, "enrer+ eelwlw-")
+  expect rehearsal.room.pallet_at(square("D2")) == 0
+
+  play(edit rehearsal, "re+ srse-")
+  crew.follow_list(room, rehearsal)
+  expect rehearsal.moves.size == 2 and double_handling(rehearsal.moves) == 1
+}
+
+test "putting a pallet back from a side that the jack could drive around to isn't a move" {
+  plan = ["#.....", "#.....", "#.....", "D....."]
+  var rehearsal = rehearsal_of(room_with(plan, ["a,{each("EW", "4-way")},D2,,Mon 08:00"]))
+  play(edit rehearsal, "eenrrn+ ellw-")
+  expect rehearsal.room.pallet_at(square("D2")) == 0 and rehearsal.moves.is_empty()
+}
+
+test "a crew can follow the list, wherever I take the pallets" (seed: u64) {
+  room = each_room(seed)
+  var rehearsal = rehearsal_of(room), rng = random.new(seed)
+  for _ in 0..100 {
+    for step in stray(rehearsal.room, edit rng) { rehearsal.drive(step) }
+    before = copy rehearsal
+    {
+      if rehearsal.load is none { rehearsal.pick_up() } else { rehearsal.put_down() }
+    } catch _ {
+      expect rehearsal == before
+    }
+  }
+
+  crew.follow_list(room, rehearsal)
 }
