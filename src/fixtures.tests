@@ -105,6 +105,31 @@ pub fn crowded_room(seed: u64) -> Room {
   room_with(plan.map(row => row[..]), rows.map(row => row[..]))
 }
 
+// A block of storage up to eight deep, with a few departures among pallets that stay. It's set in a
+// plan of over 800 squares, mostly wall, where the guide's search is as short as it ever gets. So a
+// dig is often planned a part at a time, and yet each search of the floor is quick.
+pub fn deep_room(seed: u64) -> Room {
+  var rng = random.new(seed)
+  width = 4 + rng.below(5)
+  depth = 5 + rng.below(4)
+  entries = ["NS", "NS", "4-way", "4-way", "4-way", "EW"]
+  times = ["Mon 09:00", "Mon 09:00", "Mon 14:00", "Tue 08:00"]
+  var rows = List<Text>()
+  for x in 1..=width {
+    for y in 0..max(rng.below(depth + 1), rng.below(depth + 1)) {
+      name = Square { x, y }.name()
+      leaves = if rng.below(4 + 3 * y) == 0 { times[rng.below(4)] } else { "" }
+      rows.push("s{name},{entries[rng.below(6)]},{name},,{leaves}")
+    }
+  }
+
+  for number in 0..rng.below(3) { rows.push("a{number},2-way,,{times[1 + rng.below(2)]},") }
+
+  aisle = "-".repeat(width)
+  plan = List.filled(depth, "#{".".repeat(width)}") + ["#{aisle}", "D{aisle}", "#".repeat(101)]
+  room_with(plan.map(row => row[..]), rows.map(row => row[..]))
+}
+
 // Runs the test for both kinds of room.
 pub fn each_room(seed: u64) -> Room {
   if each(false, true) { crowded_room(seed) } else { random_room(seed) }

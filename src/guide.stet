@@ -40,6 +40,18 @@ pub fn Guide.next(self, rehearsal: Rehearsal) -> Guide {
 }
 
 fn advise(rehearsal: Rehearsal, so_far: Plan?) -> Guide {
+  // A plan that's being kept to is only ever replaced once it's done, by one that leaves less to
+  // dig.
+  claim if so_far is some(begun)
+      and result.plan is some(next)
+      and rehearsal.room.carried() is none {
+    if begun.shifts.is_empty() {
+      next.task.in_way.size < begun.task.in_way.size
+    } else {
+      next == begun
+    }
+  }
+
   room = rehearsal.room
   due = rehearsal.due()
   time = due.first()?.time else return Guide { errand: :finished }

@@ -1,6 +1,9 @@
+import random
 import ./crew
 import ./digging { stored_in }
-import ./fixtures { crowded_room, each_room, random_room, rehearsal_of, room_with, two_lanes }
+import ./fixtures {
+  crowded_room, deep_room, each_room, random_room, rehearsal_of, room_with, stray, two_lanes,
+}
 import ./model
 import ./rehearsal { double_handling }
 
@@ -122,6 +125,79 @@ test "following the guide comes to an end" (seed: u64) {
   var errands = 0
   while errands < 200 and run_errand(edit rehearsal, edit guide) { errands += 1 }
   expect errands < 200
+}
+
+// Follows the guide to its end, and returns how many pallets it lifted for only part of a dig. It
+// expects progress from every errand, so it doesn't have to meet a whole loop to notice one.
+fn follow_to_end(edit rehearsal: Rehearsal, edit guide: Guide) -> Int {
+  var in_parts = 0
+  loop {
+    before = distance_to_go(rehearsal, guide)
+    is_dead_end = guide.errand is :finished | :no_way(_) | :out_of_reach(_) | :store(_, [])
+    expect run_errand(edit rehearsal, edit guide) == not is_dead_end
+    if is_dead_end { return in_parts }
+
+    expect distance_to_go(rehearsal, guide) < before
+    if rehearsal.load is not none and guide.plan is some(plan) and plan.task.in_way.size > 0 {
+      in_parts += 1
+    }
+  }
+}
+
+// The stages of a job, from the last to the first.
+type Stage = finishing | collecting | digging | emptying_the_jack
+
+// Returns the jobs that are left, the stage, and within a dig, the pallets that the plan leaves for
+// later and the errands that it has left.
+fn distance_to_go(rehearsal: Rehearsal, guide: Guide) -> (Int, Int, Int, Int) {
+  jobs = rehearsal.jobs().size
+  if guide.errand is :ship(_) or rehearsal.load?.from == :truck {
+    return (jobs, Int(Stage.finishing), 0, 0)
+  }
+
+  lifted = if rehearsal.load is none { 0 } else { 1 }
+  if guide.plan is some(plan) {
+    return (jobs, Int(Stage.digging), plan.task.in_way.size, 2 * plan.shifts.size - lifted)
+  }
+
+  (jobs, Int(if lifted == 0 { Stage.collecting } else { Stage.emptying_the_jack }), 0, 0)
+}
+
+test "every errand gets nearer to the end" (seed: u64) {
+  room = if each(false, true) { deep_room(seed) } else { each_room(seed) }
+  var rehearsal = rehearsal_of(room), guide = Guide.of(rehearsal)
+  _ = follow_to_end(edit rehearsal, edit guide)
+  crew.follow_list(room, rehearsal)
+}
+
+test "the drawn deep rooms do have digs that are planned a part at a time, and get finished" {
+  var count = 0
+  for seed in 0..10 {
+    var rehearsal = rehearsal_of(deep_room(u64(seed))), guide = Guide.of(rehearsal)
+    in_parts = follow_to_end(edit rehearsal, edit guide)
+    if in_parts >= 3 and guide.errand is :finished { count += 1 }
+  }
+
+  expect count >= 3
+}
+
+test "every errand gets nearer to the end, after I've strayed from a deep dig" (seed: u64) {
+  room = deep_room(seed)
+  var rehearsal = rehearsal_of(room), guide = Guide.of(rehearsal), rng = random.new(seed)
+  for _ in 0..rng.below(12) {
+    if rng.below(2) == 0 and run_errand(edit rehearsal, edit guide) { continue }
+    for step in stray(rehearsal.room, edit rng) { rehearsal.drive(step) }
+    {
+      if rehearsal.load is none { rehearsal.pick_up() } else { rehearsal.put_down() }
+    } catch _ {
+      continue
+    }
+
+    guide = guide.next(rehearsal)
+  }
+
+  _ = follow_to_end(edit rehearsal, edit guide)
+  crew.follow_list(room, rehearsal)
 }
 
 // Returns the room after each move that could be suggested.

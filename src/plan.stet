@@ -39,6 +39,11 @@ pub fn Plan.rest_after(self, room: Room) -> Plan? {
 // It tries the shortest plans first. Once the leads are piling up, it settles for the plan that has
 // got furthest. If it has run out of leads, the dig can't be finished, so it doesn't make a start.
 pub fn Plan.find(room: Room, task: Task) -> Plan? {
+  claim if result is some(plan) {
+    not plan.shifts.is_empty()
+      and plan.task.in_way.size < task.in_way.size + if room.carried() is none { 0 } else { 1 }
+  }
+
   var search = Search {}, best: Plan? = none, to_beat = task.in_way.size
   _ = search.visit(room)
   start = Position { room, plan: Plan { shifts: [], task } }
