@@ -1,6 +1,6 @@
 // Works through the schedule in order, and records each move.
 import ./floor { Floor }
-import ./geometry { Pose, Square, Step }
+import ./geometry { Axis, Pose, Square, Step }
 import ./pallets { Id, Pallet }
 import ./reach { Reach }
 import ./room { Refusal, Room }
@@ -32,16 +32,22 @@ pub type Rehearsal {
     (@room.places[id] is :on_jack) == (@load is some(load) and load.id == id)
   }
   claim if @load is some(load) { load.id < @room.places.size }
-  // The moves account for where every pallet is, or where the one on the jack came from.
+  // The moves account for where every pallet is and which of its sides are open, or for how the one
+  // on the jack stood before it was lifted.
   claim every id in 0..@room.places.size {
     logged(@room.pallets[id], id, @moves) == match @room.places[id] {
       :expected => Logged.expected
-      :standing(spot) => Logged.at(spot.square)
+      :standing(spot) => stood(@room.pallets[id], spot.square, spot.axis)
       :shipped => Logged.shipped
-      :on_jack => if @load is some(load) { source(load.from) } else { Logged.expected }
+      :on_jack => if @load is some(load) {
+        source(@room.pallets[id], load.from)
+      } else {
+        Logged.expected
+      }
     }
   }
-  // Each move picks its pallet up where the moves before it left that pallet.
+  // Each move picks its pallet up where the moves before it left that pallet, and from a side that
+  // they left open.
   claim is_continuous(@room.pallets.value, @moves)
   // A pallet goes only onto its own truck.
   claim every move in @moves {
@@ -49,27 +55,36 @@ pub type Rehearsal {
       and if move.to is :truck { @room.pallets[move.id].leaves == some(move.time) }
   }
 
-// Where a pallet is, going by a list of moves alone.
-spec type Logged = expected | at(Square) | shipped
+// Where a pallet is, going by a list of moves alone. A two-way pallet is open only along one axis.
+spec type Logged = expected | at(Square, open_only: Axis?) | shipped
 
-spec fn source(from: End) -> Logged {
-  if from is :floor(pose) { :at(pose.forks) } else { :expected }
+spec fn stood(pallet: Pallet, square: Square, axis: Axis) -> Logged {
+  :at(square, if pallet.is_four_way { none } else { axis })
+}
+
+// How a pallet has to stand for a move to begin this way.
+spec fn source(pallet: Pallet, from: End) -> Logged {
+  if from is :floor(pose) { stood(pallet, pose.forks, pose.facing.axis) } else { :expected }
 }
 
 spec fn logged(pallet: Pallet, id: Int, moves: [Move]) -> Logged {
   last = moves.last() else {
-    return if pallet.origin is :stock(spot) { :at(spot.square) } else { :expected }
+    return if pallet.origin is :stock(spot) {
+      stood(pallet, spot.square, spot.axis)
+    } else {
+      :expected
+    }
   }
 
   if last.id != id { return logged(pallet, id, moves[..moves.size - 1]) }
-  if last.to is :floor(pose) { :at(pose.forks) } else { :shipped }
+  if last.to is :floor(pose) { stood(pallet, pose.forks, pose.facing.axis) } else { :shipped }
 }
 
 spec fn is_continuous(pallets: [Pallet], moves: [Move]) -> Bool {
   last = moves.last() else return true
   earlier = moves[..moves.size - 1]
   last.id < pallets.size
-    and source(last.from) == logged(pallets[last.id], last.id, earlier)
+    and source(pallets[last.id], last.from) == logged(pallets[last.id], last.id, earlier)
     and is_continuous(pallets, earlier)
 }
 
