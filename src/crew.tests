@@ -24,6 +24,7 @@ pub fn follow_list(start: Room, rehearsal: Rehearsal) {
 
   var ending: List<Text> = ["Total: {tally(moves)}"]
   left = model.jobs_after(start, moves)
+  expect rehearsal.jobs() == left
   if left.first() is some(next) {
     from = zone.format("%a %-d %b %H:%M", next.time)
     ending.push("NOT REHEARSED: {left.size.with_noun("job", "jobs")}, from {from}")

@@ -54,6 +54,56 @@ pub type Rehearsal {
     move.id < @room.pallets.size
       and if move.to is :truck { @room.pallets[move.id].leaves == some(move.time) }
   }
+  // A pallet comes only off its own truck.
+  claim every move in @moves {
+    if move.from is :truck {
+      move.id < @room.pallets.size and arrives_at(@room.pallets[move.id], move.time)
+    }
+  }
+  claim if @load is some(load) and load.from is :truck {
+    load.id < @room.pallets.size and arrives_at(@room.pallets[load.id], load.time)
+  }
+  // The moves are in order of time, and no job that's left is earlier than any of them.
+  claim every i, move in @moves {
+    every earlier in @moves[..i] { earlier.time <= move.time }
+  }
+  claim every job: Job {
+    if is_left(@room, @load, job) {
+      every move in @moves { move.time <= job.time }
+    }
+  }
+  // The move that's under way is for the job that's due.
+  claim if @load is some(load) { is_now(@room, @load, load.time) }
+  // A truck's arrivals come off in the order that they were listed.
+  claim every j, later in @room.pallets.value {
+    if later.origin is :arrives(time)
+        and j < @room.places.size
+        and @room.places[j] is not :expected {
+      every i in 0..j {
+        not (arrives_at(@room.pallets[i], time) and @room.places[i] is :expected)
+      }
+    }
+  }
+
+spec fn arrives_at(pallet: Pallet, time: Moment) -> Bool { pallet.origin == :arrives(time) }
+
+// The job is on the schedule, and hasn't been finished.
+spec fn is_left(room: Room, load: Load?, job: Job) -> Bool {
+  job.id < room.places.size and match job.kind {
+    :departure =>
+      room.pallets[job.id].leaves == some(job.time) and room.places[job.id] is not :shipped
+    :arrival => arrives_at(room.pallets[job.id], job.time)
+      and (room.places[job.id] is :expected
+        or (load is some(it) and it.id == job.id and it.from is :truck))
+  }
+}
+
+// It's the time of the earliest job that's left.
+spec fn is_now(room: Room, load: Load?, time: Moment) -> Bool {
+  (any job: Job { is_left(room, load, job) and job.time == time }) and every job: Job {
+    if is_left(room, load, job) { time <= job.time }
+  }
+}
 
 // Where a pallet is, going by a list of moves alone. A two-way pallet is open only along one axis.
 spec type Logged = expected | at(Square, open_only: Axis?) | shipped
@@ -101,8 +151,23 @@ pub fn Rehearsal.new(take floor: Floor, take pallets: List<Pallet>) -> Rehearsal
 
 // Returns the jobs that are left, in order. An arrival isn't done until it has been set down.
 pub fn Rehearsal.jobs(self) -> List<Job> {
+  claim every job: Job { result.has(job) == is_left(@room, @load, job) }
+  claim every j in 0..result.size {
+    every i in 0..j { comes_before(result[i], result[j]) }
+  }
+
   var jobs = List<Job>()
   for id, pallet in @room.pallets.value {
+    invariant every job: Job {
+      jobs.has(job) == (job.id < id and is_left(@room, @load, job))
+    }
+
+    invariant every j in 0..jobs.size {
+      every i in 0..j {
+        jobs[i].id < jobs[j].id or (jobs[i].id == jobs[j].id and jobs[i].kind != jobs[j].kind)
+      }
+    }
+
     place = @room.places[id]
     is_unloading = @load is some(load) and load.id == id and load.from is :truck
     if pallet.origin is :arrives(time) and (place is :expected or is_unloading) {
@@ -117,9 +182,23 @@ pub fn Rehearsal.jobs(self) -> List<Job> {
   jobs.sorted_by(job => (job.time, Int(job.kind)))
 }
 
+spec fn comes_before(first: Job, second: Job) -> Bool {
+  if first.time != second.time { return first.time < second.time }
+  if first.kind != second.kind { first.kind is :departure } else { first.id < second.id }
+}
+
 // Returns the jobs that share the earliest time. They can be done in any order, except that
 // arrivals come off the truck in the order that they were listed.
 pub fn Rehearsal.due(self) -> List<Job> {
+  claim every job: Job {
+    result.has(job) == (is_left(@room, @load, job) and is_now(@room, @load, job.time))
+  }
+
+  claim result.is_empty() == every job: Job { not is_left(@room, @load, job) }
+  claim every j in 0..result.size {
+    every i in 0..j { comes_before(result[i], result[j]) }
+  }
+
   jobs = @jobs()
   jobs.filter(job => job.time == jobs[0].time)
 }
@@ -128,12 +207,33 @@ pub fn Rehearsal.drive(edit self, step: Step) { @room.drive(step) }
 
 // Takes the next arrival if the forks are in a dock, and otherwise lifts the pallet ahead.
 pub fn Rehearsal.pick_up(edit self) {
+  claim if fails { identical(self, old self) }
+  claim @moves == old @moves
+  claim if succeeds { old @load is none and @load is not none }
+
+  // An arrival that's due can always be unloaded.
+  claim every job: Job {
+    if job.kind is :arrival
+        and is_left(old @room, none, job)
+        and is_now(old @room, none, job.time)
+        and old @load is none
+        and (old @room).is_at_dock() {
+      succeeds and @load is some(load) and load.from is :truck
+    }
+  }
+
   due = @due()
   time = due.first()?.time else fail Objection.finished
   if @load is not none { fail Refusal.already_loaded }
 
   if @room.is_at_dock() {
     if due.first_where(job => job.kind is :arrival) is some(arrival) {
+      prove every i in 0..arrival.id {
+        not is_left(@room, @load, Job { time, kind: :arrival, id: i })
+      } by {
+        prove not due.has(Job { time, kind: :arrival, id: i })
+      }
+
       @room.receive(arrival.id)
       @load = Load { time, id: arrival.id, from: :truck }
       return
@@ -148,6 +248,15 @@ pub fn Rehearsal.pick_up(edit self) {
 
 // Ships the jack's pallet if the forks are in a dock, and otherwise sets it down.
 pub fn Rehearsal.put_down(edit self) {
+  claim if fails { identical(self, old self) }
+  claim if succeeds { old @load is not none and @load is none }
+  claim (old @moves).is_prefix_of(@moves) and @moves.size <= (old @moves).size + 1
+
+  // A departure can be loaded just when it's due.
+  claim if old @load is some(load) and (old @room).is_at_dock() {
+    succeeds == (@room.pallets[load.id].leaves is some(time) and is_now(old @room, old @load, time))
+  }
+
   load = @load else fail Refusal.not_loaded
   pose = @room.pose
   if @room.is_at_dock() {

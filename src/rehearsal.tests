@@ -34,6 +34,12 @@ test "an arrival waits until the jobs before it are done" {
   expect rehearsal.pick_up() fails Objection.no_arrival_due
 }
 
+test "jobs with the same time are done in any order, but arrivals in the order of the file" {
+  var rehearsal = start(["z,2-way,,Mon 08:00,", "out,NS,E1,,Mon 08:00", "a,2-way,,Mon 08:00,"])
+  play(edit rehearsal, "+eenrnn-")
+  expect rehearsal.due_names() == ["out", "a"]
+}
+
 test "digging a pallet out is double handling" {
   var rehearsal = start(["back,NS,C1,,Mon 08:00", "front,NS,C2,,"])
   play(edit rehearsal, "eenr+ seenn- swwn+ sslsww-")
