@@ -16,6 +16,7 @@ pub type Origin = stock(Spot) | arrives(Moment)
 
 // A pallet with no `leaves` stays for longer than the schedule covers.
 pub data Pallet { name: Text, is_four_way: Bool, origin: Origin, leaves: Moment? }
+  where not (origin is :arrives(arrival) and leaves is some(departure) and departure <= arrival)
 
 // A two-way pallet is open only at its two ends.
 pub fn Pallet.accepts(self, spot: Spot, facing: Direction) -> Bool {

@@ -84,6 +84,8 @@ pub type Rehearsal {
       }
     }
   }
+  // Each job takes one move, and every other move is counted as double handling.
+  claim double_handling(@moves) == @moves.size - jobs_done(@room, @load)
 
 spec fn arrives_at(pallet: Pallet, time: Moment) -> Bool { pallet.origin == :arrives(time) }
 
@@ -96,6 +98,16 @@ spec fn is_left(room: Room, load: Load?, job: Job) -> Bool {
       and (room.places[job.id] is :expected
         or (load is some(it) and it.id == job.id and it.from is :truck))
   }
+}
+
+spec fn jobs_done(room: Room, load: Load?) -> Int {
+  range_list(0, room.places.size).sum(id => {
+    is_unloading = load is some(it) and it.id == id and it.from is :truck
+    is_stored = room.pallets[id].origin is :arrives(_)
+      and room.places[id] is not :expected
+      and not is_unloading
+    (if is_stored { 1 } else { 0 }) + if room.places[id] is :shipped { 1 } else { 0 }
+  })
 }
 
 // It's the time of the earliest job that's left.
