@@ -37,8 +37,23 @@ pub type App {
   // How things were before each move began, including the one that's under way.
   past: List<Frozen<(Rehearsal, Guide)>> = [],
 }
+  // There's one thing to undo for each move, and it has just the moves before that one.
+  claim @past.size == @rehearsal.moves.size + if @rehearsal.load is none { 0 } else { 1 }
+  claim every at, earlier in @past {
+    at <= @rehearsal.moves.size
+      and earlier.value.0.load is none
+      and earlier.value.0.moves == @rehearsal.moves[..at]
+  }
+  // Nothing else moves a pallet, or changes what there is to undo.
+  claim every method except [work_jack, undo] {
+    identical(@past, old @past)
+      and @rehearsal.moves == old @rehearsal.moves
+      and @rehearsal.room.places == old @rehearsal.room.places
+  }
 
 pub fn App.new(take rehearsal: Rehearsal) -> App {
+  require rehearsal.moves.is_empty() and rehearsal.load is none
+
   App { outlook: Frozen.of(Outlook.of(rehearsal, Guide.of(rehearsal))), rehearsal }
 }
 
@@ -76,6 +91,13 @@ pub fn App.finish_walk(edit self) {
 
 // Picks a pallet up if the jack is empty, and otherwise puts its pallet down.
 pub fn App.work_jack(edit self) {
+  // How things are is kept when a move begins, and nothing that was kept for another move changes.
+  claim if old @rehearsal.load is none and @rehearsal.load is not none {
+    @past.last() is some(kept) and identical(kept.value, (old @rehearsal, old @outlook.guide))
+  }
+
+  claim every at in 0..min(@past.size, old @past.size) { identical(@past[at], (old @past)[at]) }
+
   before = copy @rehearsal
   {
     if @rehearsal.load is none { @rehearsal.pick_up() } else { @rehearsal.put_down() }
@@ -126,6 +148,12 @@ pub fn App.warn(edit self, take message: Text) { @notice = :warning(message) }
 
 // Takes back the move that's under way, or else the last one.
 pub fn App.undo(edit self) {
+  claim match (old @past).last() {
+    some(kept) => identical((@rehearsal, @outlook.guide), kept.value)
+      and identical(@past, (old @past)[..old @past.size - 1])
+    none => identical(@rehearsal, old @rehearsal) and @past.is_empty()
+  }
+
   earlier = @past.pop() else {
     @notice = :warning("There's nothing to undo.")
     return

@@ -1,10 +1,15 @@
 // A Session runs the view with no terminal.
+import random
 import sim { Sim }
 import ./crew
-import ./fixtures { crowded_room, random_room, rehearsal_of, room_with, square, two_lanes }
+import ./fixtures {
+  crowded_room, each_room, random_room, rehearsal_of, room_with, square, stray, two_lanes,
+}
 import ./geometry { Direction, Pose, Step }
+import ./guide { Guide }
 import ./model
 import ./reach { route }
+import ./rehearsal { Rehearsal }
 
 const up = "\x1b[A"
 const down = "\x1b[B"
@@ -323,6 +328,50 @@ test "u takes back the move that's under way, and then each one before it" {
 test "a pallet that's put straight back leaves nothing to undo" {
   screen = screen_after("{to_first_lane}  u", ["a,NS,C2,,Mon 08:00"])
   expect screen.contains("0 moves") and screen.contains("There's nothing to undo.")
+}
+
+// Returns the heading, the plan and the schedule, which no passing notice changes.
+fn above_status(screen: Str) -> List<Text> {
+  lines = screen.lines()
+  lines[..lines.size - status_rows - 1].map(line => copy line)
+}
+
+test "u always brings back the screen from before the last move that I began" (seed: u64) {
+  var run = Run { app: App.new(rehearsal_of(each_room(seed))), session: ui.Session.new((100, 40)) }
+  var rng = random.new(seed), earlier = List<(Rehearsal, Guide, List<Text>)>()
+  for _ in 0..30 {
+    kind = rng.below(4)
+    if kind == 0 {
+      // It's sometimes pressed in the middle of a walk.
+      screen = run.press(if rng.below(2) == 0 { "u" } else { "\ru" })
+      (rehearsal, guide, shown) = earlier.pop() else {
+        expect screen.contains("There's nothing to undo.") and run.app.rehearsal.moves.is_empty()
+        continue
+      }
+
+      expect run.app.rehearsal == rehearsal and run.app.outlook.guide == guide
+      expect above_status(screen) == shown and not run.app.is_walking()
+      continue
+    }
+
+    keys: Text = if kind == 1 {
+      stray(run.app.rehearsal.room, edit rng).map(key_for).join("")
+    } else {
+      "\r"
+    }
+
+    _ = run.press(keys)
+    run.app.finish_walk()
+    before = (copy run.app.rehearsal, copy run.app.outlook.guide, above_status(run.press("")))
+    _ = run.press(" ")
+    if run.app.screen is :move_list { _ = run.press("m") }
+
+    after = run.app.rehearsal
+    if before.0.load is none and after.load is not none { earlier.push(before) }
+    if before.0.load is not none and after.load is none and after.moves == before.0.moves {
+      _ = earlier.pop()
+    }
+  }
 }
 
 test "the end of a day is announced, and the last job brings up the move list" {
