@@ -13,6 +13,7 @@ table tile_for(mark: Char) -> Tile? {
 }
 
 pub type Floor { pub readonly width: Size, rows: List<List<Tile>> }
+  claim every row in @rows { row.size <= @width }
 
 pub type FloorError = unknown_mark(line: Int, mark: Char) | no_dock
 
@@ -46,15 +47,28 @@ pub fn Floor.height(self) -> Size { @rows.size }
 
 // Everything outside the drawing is wall.
 pub fn Floor.tile(self, square: Square) -> Tile {
+  claim result is :wall or (0 <= square.x < @width and 0 <= square.y < @height())
+
   row = @rows.get(square.y) else return :wall
   row.get(square.x) else :wall
 }
 
 // Returns every square of this kind, in reading order.
 pub fn Floor.squares(self, kind: Tile) -> List<Square> {
+  claim kind is :wall or every square: Square { result.has(square) == (@tile(square) == kind) }
+
   var found = List<Square>()
   for y, row in @rows {
+    invariant kind is :wall or every square: Square {
+      found.has(square) == (square.y < y and @tile(square) == kind)
+    }
+
     for x, tile in row {
+      invariant kind is :wall or every square: Square {
+        found.has(square)
+          == ((square.y < y or (square.y == y and square.x < x)) and @tile(square) == kind)
+      }
+
       if tile == kind { found.push(Square { x, y }) }
     }
   }

@@ -101,13 +101,9 @@ spec fn is_left(room: Room, load: Load?, job: Job) -> Bool {
 }
 
 spec fn jobs_done(room: Room, load: Load?) -> Int {
-  range_list(0, room.places.size).sum(id => {
-    is_unloading = load is some(it) and it.id == id and it.from is :truck
-    is_stored = room.pallets[id].origin is :arrives(_)
-      and room.places[id] is not :expected
-      and not is_unloading
-    (if is_stored { 1 } else { 0 }) + if room.places[id] is :shipped { 1 } else { 0 }
-  })
+  arrivals = room.pallets.count(pallet => pallet.origin is :arrives(_))
+  unloading = if load is some(it) and it.from is :truck { 1 } else { 0 }
+  arrivals - room.places.count_of(:expected) - unloading + room.places.count_of(:shipped)
 }
 
 // It's the time of the earliest job that's left.

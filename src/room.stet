@@ -1,5 +1,6 @@
 // Where every pallet and the jack are, and what the jack can physically do. Nothing else can move
 // them. This module doesn't know the time.
+import ./driving { fits, is_step }
 import ./floor { Floor }
 import ./geometry { Pose, Square, Step }
 import ./pallets { Id, Pallet, Spot }
@@ -43,6 +44,34 @@ spec fn are_apart(places: [Place]) -> Bool {
 spec fn is_empty(floor: Floor, places: [Place], square: Square) -> Bool {
   floor.tile(square) is not :wall and every place in places { not stands_at(place, square) }
 }
+
+// Returns the squares that have no wall and no standing pallet.
+pub spec fn open_squares(floor: Floor, places: [Place]) -> SpecSet<Square> {
+  opaque
+
+  claim every square: Square { result.has(square) == is_empty(floor, places, square) }
+
+  var open = SpecSet<Square>()
+  for y in 0..floor.height() {
+    invariant every square: Square {
+      open.has(square) == (square.y < y and is_empty(floor, places, square))
+    }
+
+    for x in 0..floor.width {
+      invariant every square: Square {
+        open.has(square)
+          == ((square.y < y or (square.y == y and square.x < x))
+            and is_empty(floor, places, square))
+      }
+
+      if is_empty(floor, places, Square { x, y }) { open = open.with_key(Square { x, y }) }
+    }
+  }
+
+  open
+}
+
+pub spec fn Room.open(self) -> SpecSet<Square> { open_squares(@floor.value, @places) }
 
 spec fn starting_place(pallet: Pallet) -> Place {
   if pallet.origin is :stock(spot) { :standing(spot) } else { :expected }
@@ -134,6 +163,7 @@ pub fn Room.is_at_dock(self) -> Bool { @floor.tile(@pose.forks) is :dock }
 pub fn Room.drive(edit self, step: Step) {
   claim succeeds
     == every square in (old @pose).swept(step) { is_empty(@floor.value, @places, square) }
+  claim succeeds == is_step(@open(), old @pose, (old @pose).after(step))
   claim if succeeds { @pose == (old @pose).after(step) } else { @pose == old @pose }
   claim @places == old @places
 
