@@ -45,11 +45,11 @@ pub fn Adviser.judge(self, pose: Pose) -> Placement? {
 pub fn Adviser.suggest(self, preferred: Pose? = none) -> List<Placement> {
   // Each suggestion is within reach, and says truly what it would bury.
   claim every placement in result {
-    @reach.poses.has(placement.pose) and @judge(placement.pose) == some(placement)
+    @reach.poses().has(placement.pose) and @judge(placement.pose) == some(placement)
   }
 
   // If any spot within reach buries nothing, there's a suggestion, and none buries anything.
-  claim every pose in @reach.poses {
+  claim every pose in @reach.poses() {
     if @judge(pose) is some(possible) and possible.buries.is_empty() {
       not result.is_empty() and every placement in result { placement.buries.is_empty() }
     }
@@ -57,7 +57,7 @@ pub fn Adviser.suggest(self, preferred: Pose? = none) -> List<Placement> {
 
   // Each pose costs a search of the room, so the likeliest go first, and this stops once nothing
   // later could make the list. Among equals, the one farthest away is first.
-  poses = @reach.poses.reversed().sorted_by(pose => (pose != preferred, @looseness(pose)))
+  poses = @reach.poses().reversed().sorted_by(pose => (pose != preferred, @looseness(pose)))
   var judged = List<Placement>(), faultless = Set<Square>()
   for at, pose in poses {
     invariant if faultless.size > 0 { judged.any(found => found.buries.is_empty()) }
@@ -112,7 +112,7 @@ fn Adviser.first_trouble(self, placement: Placement) -> Int {
 // Lower is better. The best place is against the pallet that leaves soonest after this one, which
 // keeps empty lanes and long-staying pallets free for what can't go anywhere else.
 fn Adviser.looseness(self, pose: Pose) -> (Int, Int) {
-  if @reach.grid.is_clear(pose.ahead()) { return (4, 0) }
+  if @reach.grid().is_clear(pose.ahead()) { return (4, 0) }
   neighbor = @room.pallet_at(pose.ahead()) else return (2, 0)
   match (@room.pallets[@id].leaves, @room.pallets[neighbor].leaves) {
     (some(own), some(theirs)) if own <= theirs => (0, theirs.ms())

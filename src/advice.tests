@@ -61,7 +61,7 @@ test "suggestions bury nothing whenever the model can reach such a spot" (seed: 
 test "a spot that buries nothing adds no pallet to an earlier departure's digging" (seed: u64) {
   room = loaded(crowded_room(seed))
   adviser = Adviser.of(room) else panic("a pallet is on the jack")
-  for goal in adviser.reach.poses {
+  for goal in adviser.reach.poses() {
     if not (adviser.judge(goal) is some(placement) and placement.buries.is_empty()) { continue }
 
     var after = copy room

@@ -25,7 +25,7 @@ pub fn Forecast.of(room: Room) -> Forecast {
 
   trucks = loads.map((time, load) => Truck { time, load }).sorted_by(truck => truck.time)
   var reach = Reach.of(room), digs = List<Dig?>.filled(room.pallets.size, none)
-  grid = copy reach.grid
+  grid = copy reach.grid()
   for truck in trucks {
     for (id, dig) in truck.digs(room, edit reach) { digs[id] = dig }
   }
@@ -37,7 +37,7 @@ pub fn Forecast.of(room: Room) -> Forecast {
 // if it couldn't withdraw, or if the worker would be shut away from every dock.
 pub fn Forecast.reach_after(self, pose: Pose) -> Reach? {
   withdrawn = pose.pulled()
-  if not @grid.is_clear(withdrawn.worker()) { return none }
+  if not (@grid.has_room_for(pose) and @grid.has_room_for(withdrawn)) { return none }
 
   var grid = copy @grid
   grid.fill(pose.forks)

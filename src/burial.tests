@@ -89,7 +89,7 @@ test "each placement buries what the model says" (seed: u64) {
   room = loaded(each_room(seed))
   id = room.carried() else panic("it's loaded")
   forecast = Forecast.of(room)
-  for pose in Reach.of(room).poses {
+  for pose in Reach.of(room).poses() {
     if room.floor.tile(pose.forks) is not :storage { continue }
     found = forecast.reach_after(pose).map(reach => Set.of(forecast.buried_by(room, id, reach)))
     expect found == model.buried(room, model.jack_at(pose))

@@ -183,7 +183,7 @@ fn Site.next_blockers(self, target: Stored, chosen: Way) -> Set<Stored> {
   loop {
     var blockers = Set<Stored>(), same_truck = List<Stored>()
     poses = goals.keys().flat_map(goal => approaches(@room, goal))
-    for squares in dug.grid.barriers_around(poses) {
+    for squares in dug.grid().barriers_around(poses) {
       pallets = squares.filter_map(square => @shallow_at.get(square))
       if pallets.size < squares.size or pallets.any(it => it == target or goals.has(it)) {
         continue
@@ -213,7 +213,7 @@ fn approaches(room: Room, pallet: Stored) -> List<Pose> {
 pub fn remove_layer(room: Room, edit reach: Reach, edit pallets: List<Stored>) -> List<Stored> {
   layer = pallets.filter(pallet => reach.can_lift(room.pallets[pallet.id], pallet.spot))
   for pallet in layer { reach.remove_pallet(pallet.spot.square) }
-  pallets.retain(pallet => not reach.grid.is_clear(pallet.spot.square))
+  pallets.retain(pallet => not reach.grid().is_clear(pallet.spot.square))
   layer
 }
 

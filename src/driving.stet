@@ -3,7 +3,7 @@
 // used to judge.
 //
 // `open` is the squares that have no wall and no standing pallet.
-import ./geometry { Pose, Square, steps }
+import ./geometry { Direction, Pose, Square, steps }
 
 spec fn is_open(open: SpecSet<Square>, x: Int, y: Int) -> Bool {
   0 <= x <= Int.max_value() and 0 <= y <= Int.max_value() and open.has(Square { x, y })
@@ -78,8 +78,6 @@ pub proof fn drives_with_more_room(
   claim can_drive(wider, starts, goal)
   prove every path: Path {
     if path.leads(open, starts, goal) { can_drive(wider, starts, goal) }
-  } by {
-    prove path.leads(wider, starts, goal)
   }
 }
 
@@ -92,4 +90,14 @@ pub proof fn drives_back(open: SpecSet<Square>, start: Pose, goal: Pose) {
   } by {
     prove Path { poses: path.poses.reversed() }.leads(open, [goal], start)
   }
+}
+
+// The forks or the worker is on the next square to this one, on that side.
+pub spec fn is_on_side(square: Square, side: Direction, pose: Pose) -> Bool {
+  (dx, dy) = (pose.forks.x - square.x - side.dx, pose.forks.y - square.y - side.dy)
+  (dx == 0 and dy == 0) or (dx == pose.facing.dx and dy == pose.facing.dy)
+}
+
+pub spec fn is_beside(square: Square, pose: Pose) -> Bool {
+  any side in Direction.all { is_on_side(square, side, pose) }
 }

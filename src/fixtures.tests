@@ -160,7 +160,7 @@ pub fn play(edit rehearsal: Rehearsal, letters: Str) {
 pub fn stray(room: Room, edit rng: random.Rng) -> List<Step> {
   is_loaded = room.carried() is not none
   kind = rng.below(3)
-  goals = Reach.of(room).poses.filter(pose => {
+  goals = Reach.of(room).poses().filter(pose => {
     if kind == 0 { return room.floor.tile(pose.forks) is :dock }
     if not is_loaded { return room.pallet_at(pose.ahead()) is not none }
     if kind == 1 { pose.forks == room.pose.forks } else { room.floor.tile(pose.forks) is :storage }

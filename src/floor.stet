@@ -59,10 +59,6 @@ pub fn Floor.squares(self, kind: Tile) -> List<Square> {
 
   var found = List<Square>()
   for y, row in @rows {
-    invariant kind is :wall or every square: Square {
-      found.has(square) == (square.y < y and @tile(square) == kind)
-    }
-
     for x, tile in row {
       invariant kind is :wall or every square: Square {
         found.has(square)

@@ -209,7 +209,7 @@ fn after_each_move(room: Room) -> List<Room> {
     _ = lifted.lift()
 
     adviser = Adviser.of(lifted) else panic("a pallet is on the jack")
-    possible = Reach.of(lifted).poses.filter_map(pose => adviser.judge(pose))
+    possible = Reach.of(lifted).poses().filter_map(pose => adviser.judge(pose))
     harmless = possible.filter(placement => placement.buries.is_empty())
     for placement in if harmless.is_empty() { possible } else { harmless } {
       var moved = copy lifted

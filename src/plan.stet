@@ -139,7 +139,7 @@ fn Search.add_placements(edit self, take position: Position, left: Int) {
   adviser = Frozen.of(Adviser.of(from.room) else panic("a pallet is on the jack"))
   suggestions = adviser.suggest()
   must_be_harmless = suggestions.any(placement => placement.buries.is_empty())
-  others = Reach.of(from.room).poses.filter(pose => {
+  others = Reach.of(from.room).poses().filter(pose => {
     // A short list of suggestions has every square that will do.
     if suggestions.size < max_suggestions {
       return suggestions.any(it => it.pose.forks == pose.forks)

@@ -1,7 +1,7 @@
 import ./fixtures { random_room, room_with, square, steps_for, two_lanes }
 import ./model
 
-fn Reach.jacks(self) -> Set<model.Jack> { Set.of(@poses.map(model.jack_at)) }
+fn Reach.jacks(self) -> Set<model.Jack> { Set.of(@poses().map(model.jack_at)) }
 
 test "a jack can't turn the corner of a passage that's one square wide" {
   reach = Reach.of(room_with(["D...", "###.", "###."], []))
@@ -40,7 +40,7 @@ test "the reach agrees with the model as pallets are taken away" (seed: u64) {
 
 test "the jack can be driven to each pose within reach" (seed: u64) {
   var room = random_room(seed)
-  for goal in Reach.of(room).poses {
+  for goal in Reach.of(room).poses() {
     for step in route(room, pose => pose == goal) else panic("there's no route") {
       room.drive(step)
     }

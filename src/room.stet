@@ -41,7 +41,7 @@ spec fn are_apart(places: [Place]) -> Bool {
   }
 }
 
-spec fn is_empty(floor: Floor, places: [Place], square: Square) -> Bool {
+pub spec fn is_empty(floor: Floor, places: [Place], square: Square) -> Bool {
   floor.tile(square) is not :wall and every place in places { not stands_at(place, square) }
 }
 
