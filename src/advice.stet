@@ -1,9 +1,10 @@
 // Suggests where to put the pallet on the jack.
 import ./burial { Forecast }
+import ./driving { can_drive }
 import ./geometry { Pose, Square }
 import ./pallets { Id }
 import ./reach { Reach }
-import ./room { Room }
+import ./room { Room, can_leave }
 
 pub const max_suggestions = 3
 
@@ -14,15 +15,24 @@ pub data Placement { pose: Pose, buries: List<Id>, cuts_off: Int }
 // Judges placements for one pallet. It holds until a pallet is lifted or set down, wherever the
 // jack is driven.
 pub type Adviser {
-  room: Room,
+  pub readonly room: Room,
   pub readonly id: Id,
   forecast: Forecast,
   reach: Reach,
   open_storage: List<Square>,
 }
+  claim @id < @room.places.size and @room.places[@id] is :on_jack
+  claim @forecast.is_of(@room)
+  claim identical(@reach.open(), @room.open()) and @reach.starts() == [@room.pose]
 
 // Returns none if the jack is empty.
 pub fn Adviser.of(room: Room) -> Adviser? {
+  claim if result is some(adviser) {
+    identical(adviser.room, room)
+  } else {
+    not room.places.has(:on_jack)
+  }
+
   id = try room.carried()
   reach = Reach.of(room)
   open_storage = room.floor.squares(:storage).filter(square => reach.touches(square))
@@ -32,6 +42,7 @@ pub fn Adviser.of(room: Room) -> Adviser? {
 // Returns none if the pallet can't be left there.
 pub fn Adviser.judge(self, pose: Pose) -> Placement? {
   claim if result is some(placement) { placement.pose == pose }
+  claim (result is not none) == can_leave(@room, pose, pose.pulled())
 
   if @room.floor.tile(pose.forks) is not :storage { return none }
 
@@ -43,23 +54,36 @@ pub fn Adviser.judge(self, pose: Pose) -> Placement? {
 // Returns the best few placements, each on a different square. `preferred` comes first, unless it
 // buries something and another doesn't.
 pub fn Adviser.suggest(self, preferred: Pose? = none) -> List<Placement> {
-  // Each suggestion is within reach, and says truly what it would bury.
+  // The jack can be driven to each suggestion, which says truly what it would bury.
   claim every placement in result {
-    @reach.poses().has(placement.pose) and @judge(placement.pose) == some(placement)
+    can_drive(@room.open(), [@room.pose], placement.pose)
+      and @judge(placement.pose) == some(placement)
   }
 
-  // If any spot within reach buries nothing, there's a suggestion, and none buries anything.
-  claim every pose in @reach.poses() {
-    if @judge(pose) is some(possible) and possible.buries.is_empty() {
-      not result.is_empty() and every placement in result { placement.buries.is_empty() }
+  // If the jack can be driven to any spot, there's a suggestion. If that spot buries nothing, no
+  // suggestion buries anything.
+  claim every pose: Pose {
+    if can_drive(@room.open(), [@room.pose], pose) and @judge(pose) is some(possible) {
+      not result.is_empty()
+        and if possible.buries.is_empty() {
+          every placement in result { placement.buries.is_empty() }
+        }
     }
   }
 
   // Each pose costs a search of the room, so the likeliest go first, and this stops once nothing
   // later could make the list. Among equals, the one farthest away is first.
   poses = @reach.poses().reversed().sorted_by(pose => (pose != preferred, @looseness(pose)))
+  prove every pose: Pose {
+    poses.has(pose) == can_drive(@room.open(), [@room.pose], pose)
+  }
+
   var judged = List<Placement>(), faultless = Set<Square>()
   for at, pose in poses {
+    invariant every placement in judged {
+      poses.has(placement.pose) and @judge(placement.pose) == some(placement)
+    }
+
     invariant if faultless.size > 0 { judged.any(found => found.buries.is_empty()) }
     invariant every earlier in poses[..at] {
       if @judge(earlier) is some(placement) { judged.has(placement) }

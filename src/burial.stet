@@ -5,8 +5,8 @@
 import ./digging { Dig, Stored, Truck, stored_in }
 import ./geometry { Pose, Square }
 import ./pallets { Id }
-import ./reach { Grid, Reach }
-import ./room { Room }
+import ./reach { Grid, Reach, are_docks }
+import ./room { Room, can_leave }
 
 // `digs[id]` is none for a pallet that no digging can get out, and for one that isn't standing in
 // the room or doesn't leave.
@@ -17,7 +17,13 @@ pub type Forecast {
   docks: List<Square>,
 }
 
+pub spec fn Forecast.is_of(self, room: Room) -> Bool {
+  identical(@grid.open, room.open()) and are_docks(room.floor.value, @docks)
+}
+
 pub fn Forecast.of(room: Room) -> Forecast {
+  claim result.is_of(room)
+
   var loads = Map<Moment, List<Stored>>()
   for pallet in stored_in(room) {
     if room.pallets[pallet.id].leaves is some(time) { loads.get_or_insert(time, []).push(pallet) }
@@ -36,13 +42,24 @@ pub fn Forecast.of(room: Room) -> Forecast {
 // Returns where the jack could go once it had left its pallet at `pose` and withdrawn. That's none
 // if it couldn't withdraw, or if the worker would be shut away from every dock.
 pub fn Forecast.reach_after(self, pose: Pose) -> Reach? {
+  claim every room: Room {
+    if @is_of(room) and room.floor.tile(pose.forks) is :storage {
+      match result {
+        some(reach) => can_leave(room, pose, pose.pulled())
+          and identical(reach.open(), room.open().without(pose.forks))
+          and reach.starts() == [pose.pulled()]
+        none => not can_leave(room, pose, pose.pulled())
+      }
+    }
+  }
+
   withdrawn = pose.pulled()
   if not (@grid.has_room_for(pose) and @grid.has_room_for(withdrawn)) { return none }
 
   var grid = copy @grid
   grid.fill(pose.forks)
   reach = Reach.from(grid, [withdrawn])
-  if @docks.any(dock => reach.touches(dock)) { reach } else { none }
+  if reach.has_dock(@docks) { reach } else { none }
 }
 
 // Returns the earlier departures that the pallet on the jack would bury, soonest first, given the

@@ -3,6 +3,7 @@
 // used to judge.
 //
 // `open` is the squares that have no wall and no standing pallet.
+import ./floor { Floor }
 import ./geometry { Direction, Pose, Square, steps }
 
 spec fn is_open(open: SpecSet<Square>, x: Int, y: Int) -> Bool {
@@ -100,4 +101,63 @@ pub spec fn is_on_side(square: Square, side: Direction, pose: Pose) -> Bool {
 
 pub spec fn is_beside(square: Square, pose: Pose) -> Bool {
   any side in Direction.all { is_on_side(square, side, pose) }
+}
+
+pub proof fn drives_by_way_of(open: SpecSet<Square>, start: Pose, middle: Pose, goal: Pose) {
+  require can_drive(open, [start], middle), can_drive(open, [middle], goal)
+  claim can_drive(open, [start], goal)
+  prove every path: Path {
+    if path.leads(open, [middle], goal) { can_drive(open, [start], goal) }
+  } by {
+    follows_path(open, start, path.poses)
+  }
+}
+
+proof fn follows_path(open: SpecSet<Square>, start: Pose, poses: [Pose]) {
+  require poses.size > 0, can_drive(open, [start], poses[0])
+  require every i in 1..poses.size { is_step(open, poses[i - 1], poses[i]) }
+  claim can_drive(open, [start], poses[poses.size - 1])
+
+  if poses.size > 1 {
+    follows_path(open, start, poses[..poses.size - 1])
+    drives_on(open, [start], poses[poses.size - 2], poses[poses.size - 1])
+  }
+}
+
+pub spec fn gets_to_dock(floor: Floor, open: SpecSet<Square>, start: Pose) -> Bool {
+  opaque
+
+  claim if result { fits(open, start) }
+
+  any goal: Pose {
+    floor.tile(goal.forks) is :dock and can_drive(open, [start], goal)
+  }
+}
+
+pub proof fn keeps_dock_with_more_room(
+  floor: Floor,
+  open: SpecSet<Square>,
+  wider: SpecSet<Square>,
+  start: Pose,
+) {
+  require wider.has_all(open)
+  claim if gets_to_dock(floor, open, start) { gets_to_dock(floor, wider, start) }
+  prove every goal: Pose {
+    if can_drive(open, [start], goal) { can_drive(wider, [start], goal) }
+  } by {
+    drives_with_more_room(open, wider, [start], goal)
+  }
+}
+
+pub proof fn keeps_dock_after_step(floor: Floor, open: SpecSet<Square>, from: Pose, to: Pose) {
+  require gets_to_dock(floor, open, from), is_step(open, from, to)
+  claim gets_to_dock(floor, open, to)
+
+  drives_nowhere(open, [to], to)
+  drives_on(open, [to], to, from)
+  prove every goal: Pose {
+    if can_drive(open, [from], goal) { can_drive(open, [to], goal) }
+  } by {
+    drives_by_way_of(open, to, from, goal)
+  }
 }

@@ -1,6 +1,7 @@
 // Where the jack can get to. A loaded jack takes the same room as an empty one, and every step can
 // be taken backward, so one search answers both for going in and for coming out.
-import ./driving { can_drive, fits, is_beside, is_on_side, is_step }
+import ./driving { can_drive, fits, gets_to_dock, is_beside, is_on_side, is_step }
+import ./floor { Floor }
 import ./geometry { Direction, Pose, Square, Step, opposite, steps }
 import ./pallets { Id, Pallet, Spot }
 import ./room { Room, is_empty }
@@ -170,6 +171,22 @@ pub fn Reach.touches(self, forks: Square) -> Bool {
   claim result == any facing: Direction { can_drive(@open(), @starts(), Pose { forks, facing }) }
 
   Direction.all.any(facing => @has(Pose { forks, facing }))
+}
+
+// Says whether the forks can get into one of a floor's docks.
+pub fn Reach.has_dock(self, docks: [Square]) -> Bool {
+  claim every floor: Floor {
+    if @starts().size == 1 and are_docks(floor, docks) {
+      result == gets_to_dock(floor, @open(), @starts()[0])
+    }
+  }
+
+  prove if @starts().size == 1 { @starts() == [@starts()[0]] }
+  docks.any(dock => @touches(dock))
+}
+
+pub spec fn are_docks(floor: Floor, squares: [Square]) -> Bool {
+  every square: Square { squares.has(square) == (floor.tile(square) is :dock) }
 }
 
 pub fn Reach.can_lift(self, pallet: Pallet, spot: Spot) -> Bool {

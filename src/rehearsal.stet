@@ -1,9 +1,10 @@
 // Works through the schedule in order, and records each move.
+import ./driving { gets_to_dock }
 import ./floor { Floor }
 import ./geometry { Axis, Pose, Square, Step }
 import ./pallets { Id, Pallet }
 import ./reach { Reach }
-import ./room { Refusal, Room }
+import ./room { Refusal, Room, can_leave }
 
 // Departures come first, since they make room.
 pub type JobKind = departure | arrival
@@ -27,6 +28,8 @@ pub type Rehearsal {
   pub readonly moves: List<Move> = [],
   pub readonly load: Load? = none,
 }
+  // The worker can always drive to a dock.
+  claim gets_to_dock(@room.floor.value, @room.open(), @room.pose)
   // `load` is the pallet on the jack.
   claim every id in 0..@room.places.size {
     (@room.places[id] is :on_jack) == (@load is some(load) and load.id == id)
@@ -154,7 +157,9 @@ pub table Objection | message: Str {
 }
 
 pub fn Rehearsal.new(take floor: Floor, take pallets: List<Pallet>) -> Rehearsal {
-  Rehearsal { room: Room.new(floor, pallets) }
+  room = Room.new(floor, pallets)
+  proof driving.drives_nowhere(room.open(), [room.pose], room.pose)
+  Rehearsal { room }
 }
 
 // Returns the jobs that are left, in order. An arrival isn't done until it has been set down.
@@ -211,7 +216,11 @@ pub fn Rehearsal.due(self) -> List<Job> {
   jobs.filter(job => job.time == jobs[0].time)
 }
 
-pub fn Rehearsal.drive(edit self, step: Step) { @room.drive(step) }
+pub fn Rehearsal.drive(edit self, step: Step) {
+  spec before = @room
+  @room.drive(step)
+  proof driving.keeps_dock_after_step(@room.floor.value, @room.open(), before.pose, @room.pose)
+}
 
 // Takes the next arrival if the forks are in a dock, and otherwise lifts the pallet ahead.
 pub fn Rehearsal.pick_up(edit self) {
@@ -243,6 +252,7 @@ pub fn Rehearsal.pick_up(edit self) {
       }
 
       @room.receive(arrival.id)
+      proof driving.drives_nowhere(@room.open(), [@room.pose], @room.pose)
       @load = Load { time, id: arrival.id, from: :truck }
       return
     }
@@ -250,7 +260,15 @@ pub fn Rehearsal.pick_up(edit self) {
     if @room.pallet_at(@room.pose.ahead()) is none { fail Objection.no_arrival_due }
   }
 
+  spec before = @room
   id = @room.lift()
+  proof driving.keeps_dock_with_more_room(
+    @room.floor.value,
+    before.open(),
+    @room.open(),
+    before.pose,
+  )
+  proof driving.keeps_dock_after_step(@room.floor.value, @room.open(), before.pose, @room.pose)
   @load = Load { time, id, from: :floor(@room.pose) }
 }
 
@@ -265,19 +283,26 @@ pub fn Rehearsal.put_down(edit self) {
     succeeds == (@room.pallets[load.id].leaves is some(time) and is_now(old @room, old @load, time))
   }
 
+  // A pallet can be set down wherever there's room for it, unless that would shut the worker in.
+  claim if old @load is not none and @room.floor.tile(old @room.pose.forks) is :storage {
+    succeeds == can_leave(old @room, old @room.pose, (old @room.pose).pulled())
+  }
+
   load = @load else fail Refusal.not_loaded
   pose = @room.pose
   if @room.is_at_dock() {
     if @room.pallets[load.id].leaves != load.time { fail Objection.not_due }
     @room.ship()
+    proof driving.drives_nowhere(@room.open(), [pose], pose)
     @moves.push(Move { time: load.time, id: load.id, from: load.from, to: :truck })
   } else {
     var after = copy @room
     _ = after.set_down()
+    spec left = @room.open().without(pose.forks)
+    proof driving.keeps_dock_with_more_room(@room.floor.value, left, after.open(), after.pose)
+    proof driving.keeps_dock_with_more_room(@room.floor.value, after.open(), left, after.pose)
     reach = Reach.of(after)
-    if not after.floor.squares(:dock).any(dock => reach.touches(dock)) {
-      fail Objection.shuts_worker_in
-    }
+    if not reach.has_dock(after.floor.squares(:dock)) { fail Objection.shuts_worker_in }
 
     @room = after
     if not is_put_back(@room.pallets[load.id], load.from, pose, reach) {

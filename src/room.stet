@@ -1,6 +1,6 @@
 // Where every pallet and the jack are, and what the jack can physically do. Nothing else can move
 // them. This module doesn't know the time.
-import ./driving { fits, is_step }
+import ./driving { fits, gets_to_dock, is_step }
 import ./floor { Floor }
 import ./geometry { Pose, Square, Step }
 import ./pallets { Id, Pallet, Spot }
@@ -73,6 +73,13 @@ pub spec fn open_squares(floor: Floor, places: [Place]) -> SpecSet<Square> {
 
 pub spec fn Room.open(self) -> SpecSet<Square> { open_squares(@floor.value, @places) }
 
+// A pallet could be left under the forks at `pose`, and the jack go from `withdrawn` to a dock.
+pub spec fn can_leave(room: Room, pose: Pose, withdrawn: Pose) -> Bool {
+  room.floor.tile(pose.forks) is :storage
+    and fits(room.open(), pose)
+    and gets_to_dock(room.floor.value, room.open().without(pose.forks), withdrawn)
+}
+
 spec fn starting_place(pallet: Pallet) -> Place {
   if pallet.origin is :stock(spot) { :standing(spot) } else { :expected }
 }
@@ -120,6 +127,7 @@ pub data DocksBlocked {}
 pub fn Room.new(take floor: Floor, take pallets: List<Pallet>) -> Room {
   claim if succeeds {
     result.pallets.value == pallets
+      and result.is_at_dock()
       and every id in 0..pallets.size { result.places[id] == starting_place(pallets[id]) }
   }
 
@@ -208,6 +216,7 @@ pub fn Room.set_down(edit self) -> Spot {
       and @places == unloaded(old @places, :standing(result))
   }
 
+  claim if succeeds { @open() == (old self).open().without(result.square) }
   claim if fails { @places == old @places and @pose == old @pose }
 
   id = @carried() else fail Refusal.not_loaded
