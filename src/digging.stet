@@ -6,6 +6,7 @@ import ./geometry { Direction, Pose, Square, opposite }
 import ./pallets { Id, Spot }
 import ./reach { Reach }
 import ./room { Room }
+import ./way_out { scene_of }
 
 // Counting takes several times as long for each pallet more.
 pub const max_counted = 3
@@ -94,8 +95,15 @@ pub fn Truck.harder_than(self, digs: [Dig?], room: Room, edit reach: Reach) -> L
 
 // Says whether the target can be lifted if only these pallets are moved.
 pub fn frees(room: Room, reach: Reach, take movable: List<Stored>, target: Stored) -> Bool {
+  claim if result { scene_of(room, reach).can_free(old movable, target) }
+
   var dug = copy reach
-  remove_all_free(room, edit dug, edit movable).has(target)
+  removed = remove_all_free(room, edit dug, edit movable)
+  proof if removed.has(target) {
+    way_out.frees_by(scene_of(room, reach), removed, old movable, target)
+  }
+
+  removed.has(target)
 }
 
 // Returns, by id, how many layers come out before each pallet can be lifted for the truck at
@@ -209,19 +217,61 @@ fn approaches(room: Room, pallet: Stored) -> List<Pose> {
     .map(facing => Pose { forks: pallet.spot.square.toward(opposite(facing)), facing })
 }
 
+fn can_lift(room: Room, reach: Reach, pallet: Stored) -> Bool {
+  claim result == scene_of(room, reach).can_lift(pallet)
+
+  reach.can_lift(room.pallets[pallet.id], pallet.spot)
+}
+
+// `left` is just those of `pallets` that haven't been taken out of `reach`.
+spec fn keeps_standing(pallets: [Stored], left: [Stored], reach: Reach) -> Bool {
+  every pallet: Stored {
+    left.has(pallet) == (pallets.has(pallet) and not reach.open().has(pallet.spot.square))
+  }
+}
+
 // Removes and returns those of `pallets` that can be lifted now.
 pub fn remove_layer(room: Room, edit reach: Reach, edit pallets: List<Stored>) -> List<Stored> {
-  layer = pallets.filter(pallet => reach.can_lift(room.pallets[pallet.id], pallet.spot))
-  for pallet in layer { reach.remove_pallet(pallet.spot.square) }
+  spec before = scene_of(room, old reach)
+  claim every pallet: Stored {
+    result.has(pallet) == ((old pallets).has(pallet) and before.can_lift(pallet))
+  }
+
+  claim before.can_take(result) and identical(scene_of(room, reach), before.without(result))
+  claim keeps_standing(old pallets, pallets, reach)
+  claim pallets.size <= old pallets.size - if result.is_empty() { 0 } else { 1 }
+
+  layer = pallets.filter(pallet => can_lift(room, reach, pallet))
+  proof way_out.takes_layer(before, layer)
+  for at, pallet in layer {
+    invariant identical(scene_of(room, reach), before.without(layer[..at]))
+
+    reach.remove_pallet(pallet.spot.square)
+  }
+
   pallets.retain(pallet => not reach.grid().is_clear(pallet.spot.square))
   layer
 }
 
 // Removes and returns those of `pallets` that only others of them are in the way of.
 fn remove_all_free(room: Room, edit reach: Reach, edit pallets: List<Stored>) -> List<Stored> {
+  spec before = scene_of(room, old reach)
+  claim every pallet in result { (old pallets).has(pallet) }
+  claim before.can_take(result) and identical(scene_of(room, reach), before.without(result))
+  claim keeps_standing(old pallets, pallets, reach)
+    and scene_of(room, reach).is_done_with(old pallets)
+
   var removed = List<Stored>()
   loop {
+    invariant before.can_take(removed) and identical(scene_of(room, reach), before.without(removed))
+    invariant every pallet in removed { (old pallets).has(pallet) }
+    invariant every pallet in pallets { (old pallets).has(pallet) }
+    invariant every pallet in old pallets {
+      pallets.has(pallet) or reach.open().has(pallet.spot.square)
+    }
+
     layer = remove_layer(room, edit reach, edit pallets)
+    proof way_out.takes_in_turn(before, removed, layer)
     if layer.is_empty() { return removed }
     removed.append(layer)
   }

@@ -4,7 +4,7 @@ import ./driving { can_drive, fits, gets_to_dock, is_beside, is_on_side, is_step
 import ./floor { Floor }
 import ./geometry { Direction, Pose, Square, Step, opposite, steps }
 import ./pallets { Id, Pallet, Spot }
-import ./room { Room, is_empty }
+import ./room { Room, faces_open_side, is_empty }
 
 // Which squares are clear. It's a copy of the room that a search is free to change.
 pub type Grid {
@@ -190,6 +190,10 @@ pub spec fn are_docks(floor: Floor, squares: [Square]) -> Bool {
 }
 
 pub fn Reach.can_lift(self, pallet: Pallet, spot: Spot) -> Bool {
+  claim result == any pose: Pose {
+    can_drive(@open(), @starts(), pose) and faces_open_side(pose, pallet, spot)
+  }
+
   Direction.all.any(facing => {
     pallet.accepts(spot, facing)
       and @has(Pose { forks: spot.square.toward(opposite(facing)), facing })

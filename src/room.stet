@@ -96,17 +96,21 @@ spec fn unloaded(places: [Place], destination: Place) -> [Place] {
   places.map(place => if place is :on_jack { destination } else { place })
 }
 
-// The empty forks are next to the pallet and point at it, and that side of it is open.
+// The forks are next to the pallet and point at it, and that side of it is open.
+pub spec fn faces_open_side(pose: Pose, pallet: Pallet, spot: Spot) -> Bool {
+  spot.square.x == pose.forks.x + pose.facing.dx
+    and spot.square.y == pose.forks.y + pose.facing.dy
+    and (pallet.is_four_way or match spot.axis {
+      :north_south => pose.forks.x == spot.square.x
+      :east_west => pose.forks.y == spot.square.y
+    })
+}
+
 spec fn is_offered(room: Room, id: Int) -> Bool {
   0 <= id < room.places.size
     and not has_load(room.places)
     and room.places[id] is :standing(spot)
-    and spot.square.x == room.pose.forks.x + room.pose.facing.dx
-    and spot.square.y == room.pose.forks.y + room.pose.facing.dy
-    and (room.pallets[id].is_four_way or match spot.axis {
-      :north_south => room.pose.forks.x == spot.square.x
-      :east_west => room.pose.forks.y == spot.square.y
-    })
+    and faces_open_side(room.pose, room.pallets[id], spot)
 }
 
 pub table Refusal | message: Str {

@@ -1,0 +1,135 @@
+// What it means for a pallet to have a way out. The claims about digging and burying are stated in
+// these terms, and none of this runs.
+import ./digging { Stored }
+import ./driving { can_drive }
+import ./geometry { Pose, Square }
+import ./pallets { Pallet }
+import ./reach { Reach }
+import ./room { Room, faces_open_side }
+
+// The squares that are open, and where the jack starts from.
+pub spec data Scene { pallets: [Pallet], open: SpecSet<Square>, starts: [Pose] }
+
+pub spec fn scene_of(room: Room, reach: Reach) -> Scene {
+  Scene { pallets: room.pallets.value, open: reach.open(), starts: reach.starts() }
+}
+
+// The jack can be driven up to an open side of the pallet.
+pub spec fn Scene.can_lift(self, pallet: Stored) -> Bool {
+  opaque
+  pallet.id < @pallets.size and any pose: Pose {
+    can_drive(@open, @starts, pose) and faces_open_side(pose, @pallets[pallet.id], pallet.spot)
+  }
+}
+
+pub spec fn Scene.without(self, gone: [Stored]) -> Scene {
+  claim identical(result.pallets, @pallets) and result.starts == @starts
+  claim every square: Square {
+    result.open.has(square)
+      == (@open.has(square) or any pallet in gone { pallet.spot.square == square })
+  }
+
+  last = gone.last() else return self
+  earlier = @without(gone[..gone.size - 1])
+  Scene { ..earlier, open: earlier.open.with_key(last.spot.square) }
+}
+
+// Each of these pallets can be lifted once those before it have been taken away.
+pub spec fn Scene.can_take(self, order: [Stored]) -> Bool {
+  last = order.last() else return true
+  earlier = order[..order.size - 1]
+  @can_take(earlier) and @without(earlier).can_lift(last)
+}
+
+pub spec data Choice { pallets: [Stored] }
+
+// The target can be taken out, in some order that moves no pallets but these, which include it.
+pub spec fn Scene.can_free(self, movable: [Stored], target: Stored) -> Bool {
+  opaque
+  any order: Choice {
+    @can_take(order.pallets)
+      and order.pallets.has(target)
+      and every pallet in order.pallets { movable.has(pallet) }
+  }
+}
+
+// All that's open here is open there too.
+pub spec fn Scene.is_within(self, wider: Scene) -> Bool {
+  identical(@pallets, wider.pallets) and @starts == wider.starts and wider.open.has_all(@open)
+}
+
+// None of these pallets that's still standing can be lifted.
+pub spec fn Scene.is_done_with(self, pallets: [Stored]) -> Bool {
+  every pallet in pallets { @open.has(pallet.spot.square) or not @can_lift(pallet) }
+}
+
+pub proof fn lifts_with_more_room(scene: Scene, wider: Scene, pallet: Stored) {
+  require scene.is_within(wider), scene.can_lift(pallet)
+  claim wider.can_lift(pallet)
+  prove every pose: Pose {
+    if can_drive(scene.open, scene.starts, pose) { can_drive(wider.open, wider.starts, pose) }
+  } by {
+    driving.drives_with_more_room(scene.open, wider.open, scene.starts, pose)
+  }
+}
+
+pub proof fn takes_with_more_room(scene: Scene, wider: Scene, order: [Stored]) {
+  require scene.is_within(wider), scene.can_take(order)
+  claim wider.can_take(order)
+
+  if order.last() is some(last) {
+    earlier = order[..order.size - 1]
+    takes_with_more_room(scene, wider, earlier)
+    lifts_with_more_room(scene.without(earlier), wider.without(earlier), last)
+  }
+}
+
+pub proof fn takes_in_turn(scene: Scene, first: [Stored], second: [Stored]) {
+  require scene.can_take(first), scene.without(first).can_take(second)
+  claim scene.can_take(first + second)
+  claim identical(scene.without(first + second), scene.without(first).without(second))
+
+  if second.size > 0 {
+    takes_in_turn(scene, first, second[..second.size - 1])
+    prove (first + second)[..first.size + second.size - 1] == first + second[..second.size - 1]
+  }
+}
+
+pub proof fn takes_layer(scene: Scene, layer: [Stored]) {
+  require every pallet in layer { scene.can_lift(pallet) }
+  claim scene.can_take(layer)
+
+  if layer.last() is some(last) {
+    takes_layer(scene, layer[..layer.size - 1])
+    lifts_with_more_room(scene, scene.without(layer[..layer.size - 1]), last)
+  }
+}
+
+pub proof fn frees_by(scene: Scene, order: [Stored], movable: [Stored], target: Stored) {
+  require scene.can_take(order), order.has(target), every pallet in order { movable.has(pallet) }
+  claim scene.can_free(movable, target)
+  prove scene.can_take(Choice { pallets: order }.pallets)
+}
+
+// Taking whatever can be lifted, until nothing can, gets out every pallet that has a way out.
+pub proof fn greed_is_enough(scene: Scene, end: Scene, movable: [Stored], target: Stored) {
+  require scene.is_within(end), end.is_done_with(movable)
+  claim if scene.can_free(movable, target) { end.open.has(target.spot.square) }
+  prove every order: Choice {
+    if scene.can_take(order.pallets) and every pallet in order.pallets { movable.has(pallet) } {
+      scene.without(order.pallets).is_within(end)
+    }
+  } by {
+    stays_within(scene, end, order.pallets)
+  }
+}
+
+proof fn stays_within(scene: Scene, end: Scene, order: [Stored]) {
+  require scene.is_within(end), end.is_done_with(order), scene.can_take(order)
+  claim scene.without(order).is_within(end)
+
+  if order.last() is some(last) {
+    stays_within(scene, end, order[..order.size - 1])
+    lifts_with_more_room(scene.without(order[..order.size - 1]), end, last)
+  }
+}
