@@ -1,10 +1,11 @@
 // Suggests where to put the pallet on the jack.
-import ./burial { Forecast }
+import ./burial { Forecast, is_earlier, is_spared }
 import ./driving { can_drive }
 import ./geometry { Pose, Square }
 import ./pallets { Id }
 import ./reach { Reach }
 import ./room { Room, can_leave }
+import ./way_out { scene_after, standing }
 
 pub const max_suggestions = 3
 
@@ -43,6 +44,22 @@ pub fn Adviser.of(room: Room) -> Adviser? {
 pub fn Adviser.judge(self, pose: Pose) -> Placement? {
   claim if result is some(placement) { placement.pose == pose }
   claim (result is not none) == can_leave(@room, pose, pose.pulled())
+
+  // With the pallet left there, every earlier departure that it isn't said to bury still gets out.
+  claim if result is some(placement) {
+    every pallet in standing(@room) {
+      if is_earlier(@room, pallet, @id) and not placement.buries.has(pallet.id) {
+        is_spared(@room, scene_after(@room, pose, pose.pulled()), pallet, @forecast.digs[pallet.id])
+      }
+    }
+  }
+
+  // Only an earlier departure is said to be buried.
+  claim if result is some(placement) {
+    every id in placement.buries {
+      any pallet in standing(@room) { pallet.id == id and is_earlier(@room, pallet, @id) }
+    }
+  }
 
   if @room.floor.tile(pose.forks) is not :storage { return none }
 

@@ -6,7 +6,7 @@ import ./geometry { Direction, Pose, Square, opposite }
 import ./pallets { Id, Spot }
 import ./reach { Reach }
 import ./room { Room }
-import ./way_out { scene_of }
+import ./way_out { Scene, leaves_at, leaves_before, scene_of, standing, stands_in }
 
 // Counting takes several times as long for each pallet more.
 pub const max_counted = 3
@@ -34,7 +34,29 @@ pub fn Dig.count(self) -> Size? {
   if self is :counted(ways) { ways[0].size } else { none }
 }
 
+// Its ways are all as long as its count, and move only pallets that are there.
+pub spec fn Dig.is_in(self, room: Room) -> Bool {
+  :counted(ways) = self else return true
+  ways.size > 0 and every way in ways { is_way(room, way, ways[0].size) }
+}
+
+pub spec fn are_in(room: Room, digs: [Dig?]) -> Bool {
+  digs.size == room.pallets.size
+    and every dig in digs { dig is not some(known) or known.is_in(room) }
+}
+
+pub spec fn is_way(room: Room, way: [Stored], size: Int) -> Bool {
+  way.size == size and every pallet in way { stands_in(room, pallet) }
+}
+
+pub spec fn Dig.is_free(self) -> Bool {
+  self is :counted(ways) and every way in ways { way.size == 0 }
+}
+
 pub fn stored_in(room: Room) -> List<Stored> {
+  claim every pallet: Stored { result.has(pallet) == stands_in(room, pallet) }
+  claim result.size <= room.places.size
+
   var stored = List<Stored>()
   for id, place in room.places {
     if place is :standing(spot) { stored.push(Stored { id, spot }) }
@@ -46,21 +68,116 @@ pub fn stored_in(room: Room) -> List<Stored> {
 // The pallets that leave at one time. They can be loaded in any order, so moving one costs nothing.
 pub data Truck { time: Moment, load: List<Stored> }
 
+// It has just the pallets that leave at its time.
+pub spec fn Truck.is_in(self, room: Room) -> Bool {
+  every pallet: Stored { @load.has(pallet) == leaves_at(room, pallet, @time) }
+}
+
+pub spec fn Truck.is_waiting(self, room: Room, reach: Reach) -> Bool {
+  @is_in(room) and every pallet in @load { not reach.open().has(pallet.spot.square) }
+}
+
 // Returns the dig for each of a truck's pallets, leaving out those that no digging can get at.
 // What's dug out for one is taken to be put back. This takes the load out of `reach`.
 pub fn Truck.digs(self, room: Room, edit reach: Reach) -> List<(Id, Dig)> {
-  var waiting = copy @load
-  var digs: List<(Id, Dig)> =
-    remove_all_free(room, edit reach, edit waiting).map(pallet => (pallet.id, Dig.counted([[]])))
+  proved require @is_waiting(room, reach)
+  spec before = scene_of(room, old reach)
+  claim scene_of(room, reach).is_like(before.without(@load))
+  claim every (id, dig) in result {
+    dig.is_in(room) and any pallet in @load { pallet.id == id }
+  }
 
-  if not waiting.is_empty() {
-    site = Site.of(room, reach, @time, waiting)
-    for pallet in waiting {
-      if site.dig_for(pallet) is some(dig) { digs.push((pallet.id, dig)) }
+  // A pallet that only its own truck's are in the way of is free.
+  claim every pallet in @load {
+    if before.can_free(@load, pallet) {
+      every (id, dig) in result { id != pallet.id or dig.is_free() }
     }
   }
 
-  for pallet in waiting { reach.remove_pallet(pallet.spot.square) }
+  // Once the earlier trucks have gone, no pallet that has a way out is left out.
+  claim if every pallet: Stored {
+    not leaves_before(room, pallet, @time) or before.open.has(pallet.spot.square)
+  } {
+    every pallet in @load {
+      if before.can_free(standing(room), pallet) {
+        any (id, _) in result { id == pallet.id }
+      }
+    }
+  }
+
+  var waiting = copy @load
+  free = @load_free(room, edit reach, edit waiting)
+  var digs: List<(Id, Dig)> = free.map(pallet => (pallet.id, Dig.counted([[]])))
+  spec loaded = scene_of(room, reach)
+  prove every pallet in waiting { not before.can_free(@load, pallet) } by {
+    way_out.greed_is_enough(before, loaded, @load, pallet)
+  }
+
+  prove every pallet in waiting {
+    if before.can_free(standing(room), pallet) { loaded.can_free(standing(room), pallet) }
+  } by {
+    way_out.frees_with_more(before, loaded, standing(room), standing(room), pallet)
+  }
+
+  if not waiting.is_empty() { digs.append(buried_digs(room, reach, @time, waiting)) }
+
+  proof way_out.goes_in_parts(before, free, waiting, @load)
+  remove_all(room, edit reach, waiting)
+  digs
+}
+
+// Takes out all of the load that's free, and leaves the rest in `waiting`.
+fn Truck.load_free(
+  self,
+  room: Room,
+  edit reach: Reach,
+  edit waiting: List<Stored>,
+) -> List<Stored> {
+  proved require @is_waiting(room, reach) and waiting == @load
+  spec before = scene_of(room, old reach)
+  claim before.can_take(result) and identical(scene_of(room, reach), before.without(result))
+  claim scene_of(room, reach).is_done_with(@load)
+  claim every pallet: Stored {
+    @load.has(pallet) == (result.has(pallet) or waiting.has(pallet))
+  }
+
+  claim every pallet in waiting {
+    not reach.open().has(pallet.spot.square) and not result.has(pallet)
+  }
+
+  free = remove_all_free(room, edit reach, edit waiting)
+  proof way_out.opens_only_own(room, before, free)
+  free
+}
+
+fn buried_digs(room: Room, reach: Reach, time: Moment, waiting: [Stored]) -> List<(Id, Dig)> {
+  proved require are_waiting(room, reach, time, waiting)
+  claim every (id, dig) in result {
+    dig.is_in(room) and any pallet in waiting { pallet.id == id }
+  }
+
+  claim if is_loaded(room, reach, time, waiting) {
+    every pallet in waiting {
+      if scene_of(room, reach).can_free(standing(room), pallet) {
+        any (id, _) in result { id == pallet.id }
+      }
+    }
+  }
+
+  site = Site.of(room, reach, time, waiting)
+  var digs = List<(Id, Dig)>()
+  for at, pallet in waiting {
+    invariant every (id, dig) in digs {
+      dig.is_in(room) and any other in waiting { other.id == id }
+    }
+
+    invariant every done in waiting[..at] {
+      site.layers[done.id] is none or any (id, _) in digs { id == done.id }
+    }
+
+    if site.dig_for(pallet) is some(dig) { digs.push((pallet.id, dig)) }
+  }
+
   digs
 }
 
@@ -70,8 +187,21 @@ pub fn Truck.digs(self, room: Room, edit reach: Reach) -> List<(Id, Dig)> {
 // A way that moves the new pallet would have been shorter without it. So a count stays the same
 // just if one of its old ways still works.
 pub fn Truck.harder_than(self, digs: [Dig?], room: Room, edit reach: Reach) -> List<Id> {
+  proved require @is_waiting(room, reach) and are_in(room, digs)
+  spec before = scene_of(room, old reach)
+  claim scene_of(room, reach).is_like(before.without(@load))
+  claim every id in result {
+    any pallet in @load { pallet.id == id }
+  }
+
+  claim every pallet in @load {
+    if digs[pallet.id] is some(dig) and not result.has(pallet.id) {
+      dig.is_enough(room, before, @load, pallet)
+    }
+  }
+
   var waiting = copy @load, harder = List<Id>()
-  _ = remove_all_free(room, edit reach, edit waiting)
+  free = @load_free(room, edit reach, edit waiting)
   deepest = waiting.filter_map(pallet => if digs[pallet.id] is some(:deep(n)) { n } else { none })
   layers = if deepest.max() is some(most) {
     layers_over(room, reach, @time, waiting, most)
@@ -79,18 +209,74 @@ pub fn Truck.harder_than(self, digs: [Dig?], room: Room, edit reach: Reach) -> L
     []
   }
 
-  for pallet in waiting {
+  spec loaded = scene_of(room, reach)
+  for at, pallet in waiting {
+    invariant every done in waiting[..at] {
+      if digs[done.id] is some(dig) and not harder.has(done.id) {
+        dig.is_enough(room, loaded, waiting, done)
+      }
+    }
+
     dig = digs[pallet.id] else continue
     is_no_harder = match dig {
       :counted(ways) => ways.any(way => frees(room, reach, copy way + copy waiting, pallet))
-      :deep(before) => layers[pallet.id] is some(after) and after <= before
+      :deep(before_layers) => layers[pallet.id] is some(after) and after <= before_layers
     }
 
     if not is_no_harder { harder.push(pallet.id) }
   }
 
-  for pallet in waiting { reach.remove_pallet(pallet.spot.square) }
+  prove every pallet in @load {
+    if digs[pallet.id] is some(dig) and not harder.has(pallet.id) {
+      dig.is_enough(room, before, @load, pallet)
+    }
+  } by {
+    if digs[pallet.id] is some(dig) {
+      is_enough_after(dig, room, before, free, waiting, @load, pallet)
+    }
+  }
+
+  proof way_out.goes_in_parts(before, free, waiting, @load)
+  remove_all(room, edit reach, waiting)
   harder
+}
+
+// One of its ways gets the target out, along with the rest of the load. If it's too deep to have
+// been counted, some way does.
+pub spec fn Dig.is_enough(self, room: Room, scene: Scene, load: [Stored], target: Stored) -> Bool {
+  match self {
+    :counted(ways) => any way in ways { scene.can_free(way + load, target) }
+    :deep(_) => scene.can_free(standing(room), target)
+  }
+}
+
+proof fn is_enough_after(
+  dig: Dig,
+  room: Room,
+  scene: Scene,
+  free: [Stored],
+  waiting: [Stored],
+  load: [Stored],
+  target: Stored,
+) {
+  require dig.is_in(room), scene.can_take(free)
+  require every pallet in free + waiting { load.has(pallet) and stands_in(room, pallet) }
+  require free.has(target) or dig.is_enough(room, scene.without(free), waiting, target)
+  claim dig.is_enough(room, scene, load, target)
+
+  if dig is :counted(ways) {
+    prove every way in ways {
+      if free.has(target) or scene.without(free).can_free(way + waiting, target) {
+        scene.can_free(way + load, target)
+      }
+    } by {
+      way_out.frees_after(scene, free, way + waiting, way + load, target)
+    }
+
+    prove ways.has(ways[0])
+  } else {
+    way_out.frees_after(scene, free, standing(room), standing(room), target)
+  }
 }
 
 // Says whether the target can be lifted if only these pallets are moved.
@@ -98,12 +284,7 @@ pub fn frees(room: Room, reach: Reach, take movable: List<Stored>, target: Store
   claim if result { scene_of(room, reach).can_free(old movable, target) }
 
   var dug = copy reach
-  removed = remove_all_free(room, edit dug, edit movable)
-  proof if removed.has(target) {
-    way_out.frees_by(scene_of(room, reach), removed, old movable, target)
-  }
-
-  removed.has(target)
+  remove_all_free(room, edit dug, edit movable).has(target)
 }
 
 // Returns, by id, how many layers come out before each pallet can be lifted for the truck at
@@ -115,20 +296,112 @@ fn layers_over(
   take waiting: List<Stored>,
   max_layers: Size,
 ) -> List<Size?> {
+  proved require are_waiting(room, reach, time, waiting)
+  spec before = scene_of(room, reach)
+  claim result.size == room.pallets.size
+  claim every pallet in old waiting {
+    if result[pallet.id] is not none { before.can_free(standing(room), pallet) }
+  }
+
+  // Given enough layers, and a room that the truck has taken all that it can from, none is missed.
+  claim if max_layers >= room.pallets.size and is_loaded(room, reach, time, old waiting) {
+    every pallet in old waiting {
+      if before.can_free(standing(room), pallet) { result[pallet.id] is not none }
+    }
+  }
+
   var dug = copy reach, found = List<Size?>.filled(room.pallets.size, none)
   var others = stored_in(room).filter(pallet => {
     not (room.pallets[pallet.id].leaves is some(leaves) and leaves <= time)
   })
 
+  spec all_others = others
+  prove every pallet in standing(room) {
+    all_others.has(pallet) != (leaves_before(room, pallet, time) or leaves_at(room, pallet, time))
+  }
+
+  spec var order: [Stored] = []
   for layers in 0..max_layers {
+    invariant found.size == room.pallets.size and others.size + layers <= room.pallets.size
+    invariant before.can_take(order) and identical(scene_of(room, dug), before.without(order))
+    invariant every pallet in order { stands_in(room, pallet) }
+    invariant every pallet in others { all_others.has(pallet) }
+    invariant every pallet in all_others {
+      others.has(pallet) or dug.open().has(pallet.spot.square)
+    }
+
+    invariant every pallet in waiting {
+      (old waiting).has(pallet) and not dug.open().has(pallet.spot.square)
+    }
+
+    invariant every pallet in old waiting {
+      if found[pallet.id] is not none { order.has(pallet) }
+    }
+
+    invariant every pallet in old waiting {
+      waiting.has(pallet) or (found[pallet.id] is not none and dug.open().has(pallet.spot.square))
+    }
+
+    invariant if before.is_done_with(old waiting) { scene_of(room, dug).is_done_with(waiting) }
+
     if waiting.is_empty() and layers >= max_counted { break }
     layer = remove_layer(room, edit dug, edit others)
     if layer.is_empty() { break }
-    for pallet in layer { found[pallet.id] = layers }
-    for pallet in remove_all_free(room, edit dug, edit waiting) { found[pallet.id] = layers + 1 }
+    proof way_out.opens_only_own(room, before.without(order), layer)
+    proof way_out.takes_in_turn(before, order, layer)
+    spec order = order + layer
+    prove every pallet in waiting {
+      not layer.has(pallet) and not dug.open().has(pallet.spot.square)
+    }
+
+    note_depth(room, edit found, layer, layers)
+
+    loaded = remove_all_free(room, edit dug, edit waiting)
+    proof way_out.takes_in_turn(before, order, loaded)
+    spec order = order + loaded
+    note_depth(room, edit found, loaded, layers + 1)
+  }
+
+  prove if max_layers >= room.pallets.size and is_loaded(room, reach, time, old waiting) {
+    every pallet in waiting { not before.can_free(standing(room), pallet) }
+  } by {
+    prove every pallet in waiting { not before.can_free(standing(room), pallet) } by {
+      prove scene_of(room, dug).is_done_with(all_others)
+      prove scene_of(room, dug).is_done_with(old waiting)
+      prove before.is_within(scene_of(room, dug))
+      way_out.greed_is_enough(before, scene_of(room, dug), standing(room), pallet)
+    }
   }
 
   found
+}
+
+fn note_depth(room: Room, edit found: List<Size?>, pallets: [Stored], layers: Size) {
+  proved require found.size == room.pallets.size
+    and every pallet in pallets { stands_in(room, pallet) }
+  claim found.size == old found.size
+  claim every pallet: Stored {
+    if stands_in(room, pallet) {
+      (found[pallet.id] is not none) == ((old found)[pallet.id] is not none or pallets.has(pallet))
+    }
+  }
+
+  for pallet in pallets { found[pallet.id] = layers }
+}
+
+spec fn are_waiting(room: Room, reach: Reach, time: Moment, pallets: [Stored]) -> Bool {
+  every pallet in pallets {
+    leaves_at(room, pallet, time) and not reach.open().has(pallet.spot.square)
+  }
+}
+
+// All that leaves by `time` has gone, apart from `waiting`, which can't be lifted.
+spec fn is_loaded(room: Room, reach: Reach, time: Moment, waiting: [Stored]) -> Bool {
+  scene_of(room, reach).is_done_with(waiting) and every pallet: Stored {
+    if leaves_before(room, pallet, time) or leaves_at(room, pallet, time) {
+      waiting.has(pallet) or reach.open().has(pallet.spot.square)
+    }
+  }
 }
 
 // The room as a truck finds it, once all that's free has been loaded. `waiting` is the rest of the
@@ -140,14 +413,24 @@ type Site {
   layers: List<Size?>,
   shallow_at: Map<Square, Stored>,
 }
+  claim @layers.size == @room.pallets.size
+  claim every _, pallet in @shallow_at { stands_in(@room, pallet) }
 
 fn Site.of(room: Room, reach: Reach, time: Moment, waiting: [Stored]) -> Site {
+  proved require are_waiting(room, reach, time, waiting)
+
   layers = layers_over(room, reach, time, waiting, max_layers: room.pallets.size)
   shallow = stored_in(room).filter(pallet => layers[pallet.id] is some(n) and n <= max_counted)
   Site { room, reach, waiting, layers, shallow_at: Map.of(shallow, it => (it.spot.square, it)) }
 }
 
 fn Site.dig_for(self, target: Stored) -> Dig? {
+  claim if result is some(dig) {
+    dig.is_in(@room)
+  } else {
+    target.id < @layers.size and @layers[target.id] is none
+  }
+
   layers = try @layers[target.id]
   for count in layers..=max_counted {
     ways = @ways_to(target, count)
@@ -160,10 +443,16 @@ fn Site.dig_for(self, target: Stored) -> Dig? {
 // Returns every way of `count` pallets, given that there's none of fewer. It works outward from the
 // target, so it never looks at pallets elsewhere in the room.
 fn Site.ways_to(self, target: Stored, count: Size) -> List<Way> {
+  claim every way in result { is_way(@room, way, count) }
+
   var choices: Set<Way> = Set.of([Way()])
-  for _ in 0..count {
+  for size in 0..count {
+    invariant every way in choices { is_way(@room, way, size) }
+
     var longer = Set<Way>()
     for chosen in choices {
+      invariant every way in longer { is_way(@room, way, size + 1) }
+
       for blocker in @next_blockers(target, chosen) {
         way = (copy chosen + [blocker]).sorted_by(pallet => (-@layers_on(pallet), -pallet.id))
 
@@ -182,6 +471,8 @@ fn Site.layers_on(self, pallet: Stored) -> Size { @layers[pallet.id] else panic(
 
 // Given that `chosen` isn't enough, returns pallets of which any way that includes it has one more.
 fn Site.next_blockers(self, target: Stored, chosen: Way) -> Set<Stored> {
+  claim every pallet in result { stands_in(@room, pallet) }
+
   var dug = copy @reach, left = chosen + @waiting
   _ = remove_all_free(@room, edit dug, edit left)
 
@@ -217,6 +508,12 @@ fn approaches(room: Room, pallet: Stored) -> List<Pose> {
     .map(facing => Pose { forks: pallet.spot.square.toward(opposite(facing)), facing })
 }
 
+fn remove_all(room: Room, edit reach: Reach, pallets: [Stored]) {
+  claim identical(scene_of(room, reach), scene_of(room, old reach).without(pallets))
+
+  for pallet in pallets { reach.remove_pallet(pallet.spot.square) }
+}
+
 fn can_lift(room: Room, reach: Reach, pallet: Stored) -> Bool {
   claim result == scene_of(room, reach).can_lift(pallet)
 
@@ -243,12 +540,7 @@ pub fn remove_layer(room: Room, edit reach: Reach, edit pallets: List<Stored>) -
 
   layer = pallets.filter(pallet => can_lift(room, reach, pallet))
   proof way_out.takes_layer(before, layer)
-  for at, pallet in layer {
-    invariant identical(scene_of(room, reach), before.without(layer[..at]))
-
-    reach.remove_pallet(pallet.spot.square)
-  }
-
+  remove_all(room, edit reach, layer)
   pallets.retain(pallet => not reach.grid().is_clear(pallet.spot.square))
   layer
 }

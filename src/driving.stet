@@ -144,8 +144,6 @@ pub proof fn keeps_dock_with_more_room(
   claim if gets_to_dock(floor, open, start) { gets_to_dock(floor, wider, start) }
   prove every goal: Pose {
     if can_drive(open, [start], goal) { can_drive(wider, [start], goal) }
-  } by {
-    drives_with_more_room(open, wider, [start], goal)
   }
 }
 

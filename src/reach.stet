@@ -181,7 +181,6 @@ pub fn Reach.has_dock(self, docks: [Square]) -> Bool {
     }
   }
 
-  prove if @starts().size == 1 { @starts() == [@starts()[0]] }
   docks.any(dock => @touches(dock))
 }
 
@@ -228,13 +227,7 @@ fn Flood.add_steps_beside(edit self, square: Square) {
     if is_beside(square, pose) { @has_followed(pose) }
   }
 
-  for i, side in Direction.all {
-    invariant every pose in old @poses {
-      every done in Direction.all[..i] {
-        if is_on_side(square, done, pose) { @has_followed(pose) }
-      }
-    }
-
+  for side in Direction.all {
     beside = square.toward(side)
     for j, facing in Direction.all {
       invariant every pose in old @poses {

@@ -7,8 +7,52 @@ import ./pallets { Pallet }
 import ./reach { Reach }
 import ./room { Room, faces_open_side }
 
+pub spec fn stands_in(room: Room, pallet: Stored) -> Bool {
+  pallet.id < room.places.size and room.places[pallet.id] == :standing(pallet.spot)
+}
+
+pub spec fn standing(room: Room) -> [Stored] {
+  opaque
+
+  claim every pallet: Stored { result.has(pallet) == stands_in(room, pallet) }
+
+  var found: [Stored] = []
+  for id, place in room.places {
+    invariant every pallet: Stored {
+      found.has(pallet) == (pallet.id < id and stands_in(room, pallet))
+    }
+
+    if place is :standing(spot) { found = found + [Stored { id, spot }] }
+  }
+
+  found
+}
+
+pub spec fn leaves_at(room: Room, pallet: Stored, time: Moment) -> Bool {
+  stands_in(room, pallet) and room.pallets[pallet.id].leaves == some(time)
+}
+
+pub spec fn leaves_before(room: Room, pallet: Stored, time: Moment) -> Bool {
+  stands_in(room, pallet) and room.pallets[pallet.id].leaves is some(leaves) and leaves < time
+}
+
+pub spec fn load_at(room: Room, time: Moment) -> [Stored] {
+  claim every pallet: Stored { result.has(pallet) == leaves_at(room, pallet, time) }
+
+  standing(room).filter(pallet => leaves_at(room, pallet, time))
+}
+
 // The squares that are open, and where the jack starts from.
 pub spec data Scene { pallets: [Pallet], open: SpecSet<Square>, starts: [Pose] }
+
+pub spec fn scene_in(room: Room) -> Scene {
+  Scene { pallets: room.pallets.value, open: room.open(), starts: [room.pose] }
+}
+
+// The jack's pallet has been left at `pose`, where it stays, and the jack has pulled back.
+pub spec fn scene_after(room: Room, pose: Pose, withdrawn: Pose) -> Scene {
+  Scene { pallets: room.pallets.value, open: room.open().without(pose.forks), starts: [withdrawn] }
+}
 
 pub spec fn scene_of(room: Room, reach: Reach) -> Scene {
   Scene { pallets: room.pallets.value, open: reach.open(), starts: reach.starts() }
@@ -53,9 +97,29 @@ pub spec fn Scene.can_free(self, movable: [Stored], target: Stored) -> Bool {
   }
 }
 
+// The pallets for the trucks before `time` have gone.
+pub spec fn Scene.at(self, room: Room, time: Moment) -> Scene {
+  @without(standing(room).filter(pallet => leaves_before(room, pallet, time)))
+}
+
+// The target can be got out for its truck at `time`, moving only that truck's pallets and `others`.
+pub spec fn Scene.gets_out(
+  self,
+  room: Room,
+  target: Stored,
+  time: Moment,
+  others: [Stored],
+) -> Bool {
+  @at(room, time).can_free(others + load_at(room, time), target)
+}
+
 // All that's open here is open there too.
 pub spec fn Scene.is_within(self, wider: Scene) -> Bool {
   identical(@pallets, wider.pallets) and @starts == wider.starts and wider.open.has_all(@open)
+}
+
+pub spec fn Scene.is_like(self, other: Scene) -> Bool {
+  @is_within(other) and other.is_within(self)
 }
 
 // None of these pallets that's still standing can be lifted.
@@ -63,13 +127,27 @@ pub spec fn Scene.is_done_with(self, pallets: [Stored]) -> Bool {
   every pallet in pallets { @open.has(pallet.spot.square) or not @can_lift(pallet) }
 }
 
+// No two pallets share a square, so taking some away opens no other's.
+pub proof fn opens_only_own(room: Room, scene: Scene, gone: [Stored]) {
+  require every pallet in gone { stands_in(room, pallet) }
+  claim every pallet: Stored {
+    if stands_in(room, pallet) {
+      scene.without(gone).open.has(pallet.spot.square)
+        == (scene.open.has(pallet.spot.square) or gone.has(pallet))
+    }
+  }
+}
+
+pub proof fn goes_in_parts(scene: Scene, first: [Stored], second: [Stored], all: [Stored]) {
+  require every pallet: Stored { all.has(pallet) == (first.has(pallet) or second.has(pallet)) }
+  claim scene.without(first).without(second).is_like(scene.without(all))
+}
+
 pub proof fn lifts_with_more_room(scene: Scene, wider: Scene, pallet: Stored) {
   require scene.is_within(wider), scene.can_lift(pallet)
   claim wider.can_lift(pallet)
   prove every pose: Pose {
     if can_drive(scene.open, scene.starts, pose) { can_drive(wider.open, wider.starts, pose) }
-  } by {
-    driving.drives_with_more_room(scene.open, wider.open, scene.starts, pose)
   }
 }
 
@@ -89,10 +167,7 @@ pub proof fn takes_in_turn(scene: Scene, first: [Stored], second: [Stored]) {
   claim scene.can_take(first + second)
   claim identical(scene.without(first + second), scene.without(first).without(second))
 
-  if second.size > 0 {
-    takes_in_turn(scene, first, second[..second.size - 1])
-    prove (first + second)[..first.size + second.size - 1] == first + second[..second.size - 1]
-  }
+  if second.size > 0 { takes_in_turn(scene, first, second[..second.size - 1]) }
 }
 
 pub proof fn takes_layer(scene: Scene, layer: [Stored]) {
@@ -108,7 +183,46 @@ pub proof fn takes_layer(scene: Scene, layer: [Stored]) {
 pub proof fn frees_by(scene: Scene, order: [Stored], movable: [Stored], target: Stored) {
   require scene.can_take(order), order.has(target), every pallet in order { movable.has(pallet) }
   claim scene.can_free(movable, target)
-  prove scene.can_take(Choice { pallets: order }.pallets)
+}
+
+pub proof fn frees_with_more(
+  scene: Scene,
+  wider: Scene,
+  movable: [Stored],
+  more: [Stored],
+  target: Stored,
+) {
+  require scene.is_within(wider), every pallet in movable { more.has(pallet) }
+  claim if scene.can_free(movable, target) { wider.can_free(more, target) }
+  prove every order: Choice {
+    if scene.can_take(order.pallets) { wider.can_take(order.pallets) }
+  } by {
+    takes_with_more_room(scene, wider, order.pallets)
+  }
+}
+
+pub proof fn frees_after(
+  scene: Scene,
+  first: [Stored],
+  movable: [Stored],
+  all: [Stored],
+  target: Stored,
+) {
+  require scene.can_take(first), every pallet in first + movable { all.has(pallet) }
+  claim if first.has(target) or scene.without(first).can_free(movable, target) {
+    scene.can_free(all, target)
+  }
+
+  prove every order: Choice {
+    if scene.without(first).can_take(order.pallets)
+        and order.pallets.has(target)
+        and every pallet in order.pallets { movable.has(pallet) } {
+      scene.can_free(all, target)
+    }
+  } by {
+    takes_in_turn(scene, first, order.pallets)
+    frees_by(scene, first + order.pallets, all, target)
+  }
 }
 
 // Taking whatever can be lifted, until nothing can, gets out every pallet that has a way out.
