@@ -2,6 +2,8 @@
 //
 // The crew's work is counted in pallets. A quicker, rougher measure is layers, where one layer is
 // every pallet that the jack can lift at that point. A dig takes at least a pallet for each layer.
+part proofs/digging
+
 import ./geometry { Direction, Pose, Square, opposite }
 import ./pallets { Id, Spot }
 import ./reach { Reach }
@@ -247,35 +249,6 @@ pub spec fn Dig.is_enough(self, room: Room, scene: Scene, load: [Stored], target
   match self {
     :counted(ways) => any way in ways { scene.can_free(way + load, target) }
     :deep(_) => scene.can_free(standing(room), target)
-  }
-}
-
-proof fn is_enough_after(
-  dig: Dig,
-  room: Room,
-  scene: Scene,
-  free: [Stored],
-  waiting: [Stored],
-  load: [Stored],
-  target: Stored,
-) {
-  require dig.is_in(room), scene.can_take(free)
-  require every pallet in free + waiting { load.has(pallet) and stands_in(room, pallet) }
-  require free.has(target) or dig.is_enough(room, scene.without(free), waiting, target)
-  claim dig.is_enough(room, scene, load, target)
-
-  if dig is :counted(ways) {
-    prove every way in ways {
-      if free.has(target) or scene.without(free).can_free(way + waiting, target) {
-        scene.can_free(way + load, target)
-      }
-    } by {
-      way_out.frees_after(scene, free, way + waiting, way + load, target)
-    }
-
-    prove ways.has(ways[0])
-  } else {
-    way_out.frees_after(scene, free, standing(room), standing(room), target)
   }
 }
 
