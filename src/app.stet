@@ -3,12 +3,12 @@
 import time
 import ./advice { Adviser, Placement }
 import ./burial { Forecast }
-import ./geometry { Step }
+import ./geometry { Pose, Step }
 import ./guide { Guide }
 import ./move_list { day_name, tally }
 import ./pallets { Id }
 import ./rehearsal { Job, Move, Objection, Rehearsal }
-import ./room { Refusal }
+import ./room { Refusal, Room }
 
 pub type Screen = floor | move_list | help
 
@@ -18,9 +18,21 @@ pub type Notice = quiet | news(Text) | warning(Text)
 pub data Outlook { jobs: List<Job>, forecast: Forecast, adviser: Adviser?, guide: Guide }
 
 fn Outlook.of(rehearsal: Rehearsal, take guide: Guide) -> Outlook {
+  claim result.is_for(rehearsal.room) and identical(result.guide, old guide)
+
   room = rehearsal.room
   Outlook { jobs: rehearsal.jobs(), forecast: Forecast.of(room), adviser: Adviser.of(room), guide }
 }
+
+// It has an adviser just if the jack is loaded, who sees every pallet where it is now.
+spec fn Outlook.is_for(self, room: Room) -> Bool {
+  adviser = @adviser else return not room.places.has(:on_jack)
+  identical(adviser.room.floor, room.floor)
+    and identical(adviser.room.pallets, room.pallets)
+    and adviser.room.places == room.places
+}
+
+fn Outlook.preview(self, pose: Pose) -> Placement? { (try @adviser).judge(pose) }
 
 // `preview` is what would follow from setting the jack's pallet down where it is.
 pub type App {
@@ -37,6 +49,10 @@ pub type App {
   // How things were before each move began, including the one that's under way.
   past: List<Frozen<(Rehearsal, Guide)>> = [],
 }
+  // The preview is never out of date.
+  claim @outlook.is_for(@rehearsal.room)
+  claim @preview
+    == if @outlook.adviser is some(adviser) { adviser.judge(@rehearsal.room.pose) } else { none }
   // There's one thing to undo for each move, and it has just the moves before that one.
   claim @past.size == @rehearsal.moves.size + if @rehearsal.load is none { 0 } else { 1 }
   claim every at, earlier in @past {
@@ -64,7 +80,7 @@ pub fn App.would_bury(self, id: Id) -> Bool { @preview is some(here) and here.bu
 pub fn App.drive(edit self, step: Step) {
   @notice = :quiet
   @rehearsal.drive(step) catch refusal { @notice = :warning(refusal.message) }
-  @update_preview()
+  @preview = @outlook.preview(@rehearsal.room.pose)
 }
 
 // Sets off for the next errand. `choice` says which suggested spot to go to.
@@ -82,7 +98,7 @@ pub fn App.continue_walk(edit self, steps: Size) {
     @rehearsal.drive(step) catch _ { panic("a route takes only steps that are clear") }
   }
 
-  @update_preview()
+  @preview = @outlook.preview(@rehearsal.room.pose)
 }
 
 pub fn App.finish_walk(edit self) {
@@ -120,7 +136,8 @@ pub fn App.work_jack(edit self) {
     @notice = :news("It's back as it was, so that isn't a move.")
   }
 
-  @update_outlook(same_guide else @outlook.guide.next(@rehearsal))
+  @outlook = Frozen.of(Outlook.of(@rehearsal, same_guide else @outlook.guide.next(@rehearsal)))
+  @preview = @outlook.preview(@rehearsal.room.pose)
   if before.load is some(load) { @note_end_of_day(load.time) }
 }
 
@@ -163,18 +180,6 @@ pub fn App.undo(edit self) {
   @rehearsal = rehearsal
   @notice = :quiet
   @walk.clear()
-  @update_outlook(guide)
-}
-
-fn App.update_outlook(edit self, take guide: Guide) {
   @outlook = Frozen.of(Outlook.of(@rehearsal, guide))
-  @update_preview()
-}
-
-fn App.update_preview(edit self) {
-  @preview = if @outlook.adviser is some(adviser) {
-    adviser.judge(@rehearsal.room.pose)
-  } else {
-    none
-  }
+  @preview = none
 }

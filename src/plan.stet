@@ -31,7 +31,7 @@ pub fn Plan.rest_after(self, room: Room) -> Plan? {
   shift = @shifts[0]
   if room.carried() == shift.id { return self }
   is_made = room.pallet_at(shift.to.forks) == shift.id and room.pose == shift.to.pulled()
-  if is_made { Plan { ..self, shifts: copy @shifts[1..] } } else { none }
+  if is_made { Plan { ..copy self, shifts: copy @shifts[1..] } } else { none }
 }
 
 // Returns a plan that leaves fewer pallets to move than the task has, counting any on the jack.

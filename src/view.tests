@@ -89,6 +89,29 @@ test "a placement that would bury a shipment says so before it's made" {
   expect moved_on.contains("At E2 it buries nothing.") and not moved_on.contains("!")
 }
 
+test "the screen names and marks just the shipments that a placement would bury" (seed: u64) {
+  var run = Run {
+    app: App.new(rehearsal_of(crowded_room(seed))),
+    session: ui.Session.new((400, 40)),
+  }
+
+  var rng = random.new(seed)
+  _ = run.press(" ")
+  for _ in 0..4 {
+    screen = run.press(stray(run.app.rehearsal.room, edit rng).map(key_for).join(""))
+    room = run.app.rehearsal.room
+    buried = model.buried(room, model.jack_at(room.pose)) else Set()
+    warning = screen.lines().first_where(line => line.contains("it would bury")) else ""
+    expect warning.contains("bury {buried.size} shipment") == not buried.is_empty()
+
+    for id, pallet in room.pallets {
+      in_schedule = screen.lines()
+        .any(line => line.contains("out {pallet.name} ") and line.contains("! BURIES"))
+      expect in_schedule == buried.has(id) and warning.contains("{pallet.name} (") == buried.has(id)
+    }
+  }
+}
+
 test "the warning stays in sight when the jack bumps into the pallet ahead" {
   screen = screen_after(" {to_first_lane}{up}{up}")
   expect screen.contains("no room to move") and screen.contains("At C2 it would bury 1 shipment")
