@@ -250,6 +250,15 @@ test "a buried departure names what to move" {
 // Presses Enter and Space in turn, and returns the screen.
 fn Run.follow_guide(edit self, errands: Size) -> Text { @press("\r ".repeat(errands)) }
 
+// Rice can only be lifted with the forks in a dock, and Oil can only go where Rice stands.
+test "Space lifts the pallet that I was sent for, even from a dock where an arrival is waiting" {
+  rows = ["Rice,EW,E3,,Mon 08:00", "Oil,2-way,,Mon 08:00,"]
+  var run = start(rows, ["#----", "#----", "#-DD."])
+  expect run.press("").contains("Fetch Rice at E3 for the truck.")
+  expect run.follow_guide(errands: 1).contains("Take Rice to the dock.")
+  expect run.follow_guide(errands: 3).contains("Total: 2 moves, 0 double handled")
+}
+
 test "the guide digs on the side where there's room for the blockers" {
   var run = two_ways_in()
   expect run.follow_guide(errands: 6).contains("Total: 3 moves, 2 double handled")
