@@ -78,6 +78,37 @@ pub fn random_room(seed: u64) -> Room {
   room_with(plan.map(line => line[..]), rows.map(row => row[..]))
 }
 
+// A small room whose docks, aisles and pillars can be anywhere, so that a dock may have floor or
+// stock on any side. Arrivals and departures often share a time.
+pub fn scattered_room(seed: u64) -> Room {
+  var rng = random.new(seed)
+  times = ["Mon 08:00", "Mon 14:00", "Tue 08:00", ""]
+  marks = "#DDD----............"
+  loop {
+    width = 4 + rng.below(4)
+    var plan = List<Text>(), rows = List<Text>()
+    for y in 0..3 + rng.below(3) {
+      var line = ""
+      for x in 0..width {
+        line.push(marks[rng.below(marks.size)])
+        if line[x] == '.' and rng.below(3) == 0 {
+          name = Square { x, y }.name()
+          rows.push("s{name},{["NS", "EW", "4-way"][rng.below(3)]},{name},,{times[rng.below(4)]}")
+        }
+      }
+
+      plan.push(line)
+    }
+
+    for at in 0..2 {
+      rows.push("a{at},2-way,,{times[at]},{times[2 + rng.below(2)]}")
+    }
+
+    // The program refuses a room with no dock that a worker can stand at, so draw another.
+    return room_with(plan.map(line => line[..]), rows.map(row => row[..])) catch _ { continue }
+  }
+}
+
 // A block of storage beside an aisle, mostly full and fullest at the back. Walls sometimes divide
 // it into lanes. Most departures have to be dug out, often with little room to do it in.
 pub fn crowded_room(seed: u64) -> Room {

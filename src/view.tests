@@ -3,11 +3,13 @@ import random
 import sim { Sim }
 import ./crew
 import ./fixtures {
-  crowded_room, each_room, random_room, rehearsal_of, room_with, square, stray, two_lanes,
+  crowded_room, each_room, random_room, rehearsal_of, room_with, scattered_room, square, stray,
+  two_lanes,
 }
 import ./geometry { Direction, Pose, Step }
 import ./guide { Guide }
 import ./model
+import ./pallets { Spot }
 import ./reach { route }
 import ./rehearsal { Rehearsal }
 
@@ -257,6 +259,26 @@ test "Space lifts the pallet that I was sent for, even from a dock where an arri
   expect run.press("").contains("Fetch Rice at E3 for the truck.")
   expect run.follow_guide(errands: 1).contains("Take Rice to the dock.")
   expect run.follow_guide(errands: 3).contains("Total: 2 moves, 0 double handled")
+}
+
+test "Enter and Space do just what the errand says" (seed: u64) {
+  room = if each(false, true) { scattered_room(seed) } else { each_room(seed) }
+  var run = Run { app: App.new(rehearsal_of(room)), session: ui.Session.new((80, 24)) }
+  for _ in 0..20 {
+    var expected = copy run.app.rehearsal.room.places
+    match run.app.outlook.guide.errand {
+      :unload(id) | :fetch(id) | :dig_out(_, [id, ..]) => expected[id] = :on_jack
+      :ship(id) => expected[id] = :shipped
+      :store(id, [Placement { pose, .. }, ..]) =>
+        expected[id] = :standing(Spot { square: pose.forks, axis: pose.facing.axis })
+      else => break
+    }
+
+    _ = run.follow_guide(errands: 1)
+    expect run.app.rehearsal.room.places == expected
+  }
+
+  crew.follow_list(room, run.app.rehearsal)
 }
 
 test "the guide digs on the side where there's room for the blockers" {
