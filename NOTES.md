@@ -17,6 +17,8 @@ None.
 ## Other rules
 - Jobs are done in order of time, and none can be skipped or done early. Those with the same time
   can be done in any order, except that arrivals come off the truck in the file's order.
+- If the forks are in a dock where an arrival is waiting, Space unloads it, unless they point at an
+  open side of the pallet that the guide has sent me to lift.
 - The rehearsal starts at the first job and can go on through every day. The move list is split by day.
 - The count of digging takes each pallet that's moved to be out of the way, wherever it would go. It's
   made for each departure by itself, as if what was dug out for another had been put back.

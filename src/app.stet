@@ -115,8 +115,9 @@ pub fn App.work_jack(edit self) {
   claim every at in 0..min(@past.size, old @past.size) { identical(@past[at], (old @past)[at]) }
 
   before = copy @rehearsal
+  wanted = @outlook.guide.errand.to_lift()
   {
-    if @rehearsal.load is none { @rehearsal.pick_up() } else { @rehearsal.put_down() }
+    if @rehearsal.load is none { @rehearsal.pick_up(wanted) } else { @rehearsal.put_down() }
   } catch e {
     @notice = :warning(match e {
       Refusal(refusal) => refusal.message

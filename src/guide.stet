@@ -105,6 +105,11 @@ fn store(room: Room, preferred: Pose?) -> Errand {
   :store(adviser.id, adviser.suggest(preferred))
 }
 
+// Returns the pallet that the worker is sent to lift from the floor.
+pub fn Errand.to_lift(self) -> Id? {
+  if self is :fetch(id) | :dig_out(_, [id, ..]) { id } else { none }
+}
+
 // Returns the steps to where the errand's pallet is picked up or put down, or none if there's no
 // such place. `choice` says which suggestion to go to.
 pub fn Errand.route(self, room: Room, choice: Size) -> List<Step>? {

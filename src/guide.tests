@@ -2,7 +2,8 @@ import random
 import ./crew
 import ./digging { stored_in }
 import ./fixtures {
-  crowded_room, deep_room, each_room, random_room, rehearsal_of, room_with, stray, two_lanes,
+  crowded_room, deep_room, each_room, random_room, rehearsal_of, room_with, scattered_room, stray,
+  two_lanes,
 }
 import ./model
 import ./rehearsal { double_handling }
@@ -11,7 +12,12 @@ import ./rehearsal { double_handling }
 fn run_errand(edit rehearsal: Rehearsal, edit guide: Guide, choice: Size = 0) -> Bool {
   steps = guide.errand.route(rehearsal.room, choice) else return false
   for step in steps { rehearsal.drive(step) }
-  if rehearsal.load is none { rehearsal.pick_up() } else { rehearsal.put_down() }
+  if rehearsal.load is none {
+    rehearsal.pick_up(guide.errand.to_lift())
+  } else {
+    rehearsal.put_down()
+  }
+
   guide = guide.next(rehearsal)
   true
 }
@@ -164,7 +170,12 @@ fn distance_to_go(rehearsal: Rehearsal, guide: Guide) -> (Int, Int, Int, Int) {
 }
 
 test "every errand gets nearer to the end" (seed: u64) {
-  room = if each(false, true) { deep_room(seed) } else { each_room(seed) }
+  room = match each("deep", "scattered", "small") {
+    "deep" => deep_room(seed)
+    "scattered" => scattered_room(seed)
+    else => each_room(seed)
+  }
+
   var rehearsal = rehearsal_of(room), guide = Guide.of(rehearsal)
   _ = follow_to_end(edit rehearsal, edit guide)
   crew.follow_list(room, rehearsal)

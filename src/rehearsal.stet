@@ -4,7 +4,7 @@ import ./floor { Floor }
 import ./geometry { Axis, Pose, Square, Step }
 import ./pallets { Id, Pallet }
 import ./reach { Reach }
-import ./room { Refusal, Room, can_leave }
+import ./room { Refusal, Room, can_leave, is_offered }
 
 // Departures come first, since they make room.
 pub type JobKind = departure | arrival
@@ -222,19 +222,29 @@ pub fn Rehearsal.drive(edit self, step: Step) {
   proof driving.keeps_dock_after_step(@room.floor.value, @room.open(), before.pose, @room.pose)
 }
 
-// Takes the next arrival if the forks are in a dock, and otherwise lifts the pallet ahead.
-pub fn Rehearsal.pick_up(edit self) {
+// Takes the next arrival if the forks are in a dock, and otherwise lifts the pallet ahead. Where it
+// could do either, it lifts the pallet only if that's the one that's `wanted`.
+pub fn Rehearsal.pick_up(edit self, wanted: Id? = none) {
+  spec faces_wanted = wanted is some(id) and is_offered(old @room, id)
   claim if fails { identical(self, old self) }
   claim @moves == old @moves
   claim if succeeds { old @load is none and @load is not none }
 
-  // An arrival that's due can always be unloaded.
+  // While there's a job left, the pallet that's wanted can be lifted from any open side.
+  claim every job: Job {
+    if faces_wanted and is_left(old @room, old @load, job) {
+      succeeds and @load is some(load) and wanted == some(load.id)
+    }
+  }
+
+  // Otherwise an arrival that's due can always be unloaded.
   claim every job: Job {
     if job.kind is :arrival
         and is_left(old @room, none, job)
         and is_now(old @room, none, job.time)
         and old @load is none
-        and (old @room).is_at_dock() {
+        and (old @room).is_at_dock()
+        and not faces_wanted {
       succeeds and @load is some(load) and load.from is :truck
     }
   }
@@ -243,7 +253,7 @@ pub fn Rehearsal.pick_up(edit self) {
   time = due.first()?.time else fail Objection.finished
   if @load is not none { fail Refusal.already_loaded }
 
-  if @room.is_at_dock() {
+  if @room.is_at_dock() and not (wanted is some(it) and @room.can_lift(it)) {
     if due.first_where(job => job.kind is :arrival) is some(arrival) {
       prove every i in 0..arrival.id {
         not is_left(@room, @load, Job { time, kind: :arrival, id: i })

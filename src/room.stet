@@ -106,7 +106,7 @@ pub spec fn faces_open_side(pose: Pose, pallet: Pallet, spot: Spot) -> Bool {
     })
 }
 
-spec fn is_offered(room: Room, id: Int) -> Bool {
+pub spec fn is_offered(room: Room, id: Int) -> Bool {
   0 <= id < room.places.size
     and not has_load(room.places)
     and room.places[id] is :standing(spot)
@@ -185,6 +185,16 @@ pub fn Room.drive(edit self, step: Step) {
   }
 
   @pose = @pose.after(step)
+}
+
+// Says whether `lift` would raise this pallet.
+pub fn Room.can_lift(self, id: Id) -> Bool {
+  claim result == is_offered(self, id)
+
+  @carried() is none
+    and @pallet_at(@pose.ahead()) == id
+    and @places[id] is :standing(spot)
+    and @pallets[id].accepts(spot, @pose.facing)
 }
 
 // Slides the forks under the pallet ahead, and raises it.
