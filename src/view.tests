@@ -328,6 +328,19 @@ test "the guide says when it has found no way, and then walks nowhere" {
   expect list.contains("Total: 0 moves") and list.contains("NOT REHEARSED: 1 job")
 }
 
+// A worker who stands south of the dock can't turn, because of Salt.
+test "the worker doesn't start in a dead end beside the dock" {
+  rows = ["Rice,NS,C1,,Mon 08:00", "Salt,NS,B4,,", "Tea,NS,B5,,"]
+  var run = start(rows, ["#.....", "#-----", "D-----", "......", "......"])
+  expect run.press("").contains("Fetch Rice at C1 for the truck.")
+  expect run.follow_guide(errands: 2).contains("Total: 1 move, 0 double handled")
+}
+
+test "the worker doesn't start at a dock that stock has shut in, if there's another" {
+  var run = start(["Rice,NS,E1,,Mon 08:00", "Salt,NS,C1,,"], ["D-.#.#", "###---", "###--D"])
+  expect run.follow_guide(errands: 2).contains("Total: 1 move, 0 double handled")
+}
+
 test "a pallet that the jack can never lift is one that the guide has found no way to get out" {
   screen = screen_after("", ["Rice,EW,C1,,Mon 08:00"])
   expect screen.contains("can't get to an open side") and screen.contains("no way to get Rice out")
