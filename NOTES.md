@@ -40,7 +40,9 @@ None.
   that buries something and another spot doesn't.
 - If the jack can never lift a departure, or there's no spot for an arrival, the rehearsal can't go
   past that job. A list that's saved early ends by saying how many jobs weren't rehearsed.
-- The worker starts at the first dock, in reading order, that has room. Any dock serves any truck.
+- Any dock serves any truck. The worker starts at the dock, and on the side of it, from which the most
+  departures have a way out. Ties go to the most empty spots in reach, then to the most room to drive,
+  and then to the first dock in reading order.
 - Names are compared without regard to case. A mistake in either file stops the program with exit
   code 2 before the rehearsal starts.
 - Saving replaces the output file, which can't be one of the inputs. A rehearsal can't be resumed

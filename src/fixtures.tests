@@ -17,7 +17,7 @@ pub fn room_with(plan: [Str], rows: [Str]) -> Room {
   }
 
   floor = Floor.parse(plan.join("\n"))
-  Room.new(floor, pallets.parse(text, floor))
+  Rehearsal.new(floor, pallets.parse(text, floor)).room
 }
 
 table step_for(letter: Char) -> Step {

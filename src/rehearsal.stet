@@ -5,6 +5,7 @@ import ./geometry { Axis, Pose, Square, Step }
 import ./pallets { Id, Pallet }
 import ./reach { Reach }
 import ./room { Refusal, Room, can_leave, is_offered }
+import ./start { best_start }
 
 // Departures come first, since they make room.
 pub type JobKind = departure | arrival
@@ -157,7 +158,8 @@ pub table Objection | message: Str {
 }
 
 pub fn Rehearsal.new(take floor: Floor, take pallets: List<Pallet>) -> Rehearsal {
-  room = Room.new(floor, pallets)
+  start = best_start(floor, pallets)
+  room = Room.new(floor, pallets, start) else panic("there's room at the start")
   proof driving.drives_nowhere(room.open(), [room.pose], room.pose)
   Rehearsal { room }
 }

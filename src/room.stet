@@ -125,14 +125,13 @@ pub table Refusal | message: Str {
   not_at_dock     | "The forks aren't in a dock."
 }
 
-pub data DocksBlocked {}
-
-// The worker starts at the first dock that the stock leaves room at.
-pub fn Room.new(take floor: Floor, take pallets: List<Pallet>) -> Room {
-  claim if succeeds {
-    result.pallets.value == pallets
-      and result.is_at_dock()
-      and every id in 0..pallets.size { result.places[id] == starting_place(pallets[id]) }
+// Returns none if the stock leaves no room for the jack at this pose, which is at a dock.
+pub fn Room.new(take floor: Floor, take pallets: List<Pallet>, pose: Pose) -> Room? {
+  require floor.tile(pose.forks) is :dock
+  claim if result is some(room) {
+    room.pallets.value == pallets
+      and room.is_at_dock()
+      and every id in 0..pallets.size { room.places[id] == starting_place(pallets[id]) }
   }
 
   var places = List<Place>()
@@ -149,9 +148,9 @@ pub fn Room.new(take floor: Floor, take pallets: List<Pallet>) -> Room {
     }
   }
 
-  pose = floor.dock_poses().first_where(pose => {
-    is_clear(floor, places, pose.forks) and is_clear(floor, places, pose.worker())
-  }) else fail DocksBlocked {}
+  if not (is_clear(floor, places, pose.forks) and is_clear(floor, places, pose.worker())) {
+    return none
+  }
 
   Room { floor: Frozen.of(floor), pallets: Frozen.of(pallets), places, pose }
 }

@@ -1,4 +1,5 @@
 import ./fixtures { room_with, square, steps_for, two_lanes }
+import ./start { DocksBlocked }
 
 fn Room.follow(edit self, letters: Str) {
   for step in steps_for(letters) { @drive(step) }
