@@ -114,6 +114,16 @@ test "the screen names and marks just the shipments that a placement would bury"
   }
 }
 
+test "every shipment that a placement would bury is named in full, on an 80 by 24 terminal" {
+  names = List.filled_by(4, at => "PO-2027-0041{at}")
+  rows = List.filled_by(4, at => "{names[at]},NS,C{at + 1},,Thu {14 - at}:00")
+    + ["a,NS,E3,,Tue 08:00", "Oil,2-way,,Mon 08:00,"]
+  var run = start(rows.map(row => row[..]), List.filled(5, "##.#.") + ["#----", "D----"])
+  _ = run.press(" ")
+  screen = run.drive_to("C5", :north)
+  expect screen.contains("would bury 4 shipments") and names.all(it => screen.contains(it))
+}
+
 test "the warning stays in sight when the jack bumps into the pallet ahead" {
   screen = screen_after(" {to_first_lane}{up}{up}")
   expect screen.contains("no room to move") and screen.contains("At C2 it would bury 1 shipment")
