@@ -17,6 +17,7 @@ const up = "\x1b[A"
 const down = "\x1b[B"
 const right = "\x1b[C"
 const left = "\x1b[D"
+const page_down = "\x1b[6~"
 
 // From the dock to C3, facing up the first lane.
 const to_first_lane = "{right}{right}{up}x"
@@ -122,6 +123,24 @@ test "every shipment that a placement would bury is named in full, on an 80 by 2
   _ = run.press(" ")
   screen = run.drive_to("C5", :north)
   expect screen.contains("would bury 4 shipments") and names.all(it => screen.contains(it))
+}
+
+test "however many shipments would be buried, I can page through all their names" (seed: u64) {
+  var rng = random.new(seed)
+  depth = 1 + rng.below(40)
+  names = List.filled_by(depth, at => "{"P".repeat(rng.below(24))}-{at.zero_pad(3)}")
+  rows =
+    List.filled_by(depth, at => "{names[at]},NS,C{at + 1},,Thu 08:00") + ["Oil,2-way,,Mon 08:00,"]
+  var run = start(
+    rows.map(row => row[..]),
+    List.filled(depth + 1, "##.#") + ["#---", "D---"],
+    size: (80 + rng.below(40), 24 + rng.below(20)),
+  )
+
+  _ = run.press(" {page_down.repeat(rng.below(3))}")
+  var seen = run.drive_to("C{depth + 1}", :north)
+  for _ in 0..3 { seen.add(run.press(page_down)) }
+  expect names.filter(it => not seen.contains(it)).is_empty()
 }
 
 test "the warning stays in sight when the jack bumps into the pallet ahead" {
