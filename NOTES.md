@@ -27,8 +27,8 @@ None.
 - Suggestions that bury nothing are ranked by how little empty floor they cut off, and then by how
   closely they fit against a pallet that leaves later. If every spot buries something, they're ranked
   by how late the trouble comes. While a departure is due, the spot in the guide's plan goes first.
-- The warning begins with how many shipments would be buried. If their names don't all fit under the
-  plan, the schedule still marks each one.
+- The warning begins with how many shipments would be buried. Their names may not all fit under the
+  plan, so they're also listed in full above the schedule, which scrolls back to show them.
 - A placement that buries something is allowed. One that shuts the worker away from every dock isn't.
 - Double handling is any move from the floor to the floor, including turning a two-way pallet where it
   stands. Putting a pallet back just as it was isn't a move, unless that leaves the jack on a side

@@ -123,23 +123,36 @@ fn notice(app: App) {
   }
 }
 
-// Lists the jobs that are left, with a heading for each day.
+// Lists the jobs that are left. Above them go the names of all that the placement here would bury,
+// since the warning under the plan has room for only a few.
 fn schedule(app: App) {
-  jobs = app.outlook.jobs
-  ui.scroll_list("schedule", jobs.size, takes_focus: false, width: :fixed(30), at => {
-    job = jobs[at]
-    if at == 0 or time.date(jobs[at - 1].time) != time.date(job.time) {
-      ui.label(day_name(job.time), style: Style { underline: true })
+  buried = app.preview?.buries else []
+  if ui.has_changed("buried", "{buried}") and not buried.is_empty() { ui.scroll_to("schedule", 0) }
+
+  count = buried.size + app.outlook.jobs.size
+  ui.scroll_list("schedule", count, takes_focus: false, width: :fixed(30), at => {
+    if at >= buried.size { return job_row(app, at - buried.size) }
+    if at == 0 {
+      ui.label("Would be buried", style: Style { ..bad, underline: true })
     }
 
-    (state, style) = job_state(app, job)
-    ui.row(gap: 1, style: style, () => {
-      ui.label(
-        "{zone.format("%H:%M", job.time)} {if job.kind is :arrival { "in " } else { "out" }}"
-      )
-      ui.label(name(app, job.id), width: :fill)
-      ui.label(state)
-    })
+    ui.text(name(app, buried[at]), style: bad)
+  })
+}
+
+// The first job of each day has a heading.
+fn job_row(app: App, at: Size) {
+  jobs = app.outlook.jobs
+  job = jobs[at]
+  if at == 0 or time.date(jobs[at - 1].time) != time.date(job.time) {
+    ui.label(day_name(job.time), style: Style { underline: true })
+  }
+
+  (state, style) = job_state(app, job)
+  ui.row(gap: 1, style: style, () => {
+    ui.label("{zone.format("%H:%M", job.time)} {if job.kind is :arrival { "in " } else { "out" }}")
+    ui.label(name(app, job.id), width: :fill)
+    ui.label(state)
   })
 }
 

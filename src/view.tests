@@ -95,7 +95,7 @@ test "a placement that would bury a shipment says so before it's made" {
 test "the screen names and marks just the shipments that a placement would bury" (seed: u64) {
   var run = Run {
     app: App.new(rehearsal_of(crowded_room(seed))),
-    session: ui.Session.new((400, 40)),
+    session: ui.Session.new((400, 60)),
   }
 
   var rng = random.new(seed)
