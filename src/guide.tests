@@ -98,6 +98,20 @@ test "a week that hangs on the choice between two equally short digs gets finish
   expect guide.errand is :finished and double_handling(rehearsal.moves) == 2
 }
 
+// The stock is in a block of eight by six, beside a bay of 300 empty spots.
+test "a deep dig that has room to spare gets done, though a fresh way in would be longer" {
+  plan = List.filled(6, "#........#{".".repeat(50)}") + ["#{"-".repeat(59)}", "D{"-".repeat(59)}"]
+  var rows: List<Text> = ["C1,4-way,C1,,Mon 09:00", "I2,EW,I2,,Mon 09:00", "G1,EW,G1,,Tue 08:00"]
+  for spot in "B1 B4 C2 C3 D3 D5 E3 F2 F3 G2 G5 H4".words() { rows.push("{spot},4-way,{spot},,") }
+  for spot in "B3 D2 E5 F5 G4 H3".words() { rows.push("{spot},EW,{spot},,") }
+
+  rows.sort()
+  var rehearsal = rehearsal_of(room_with(plan.map(row => row[..]), rows.map(row => row[..])))
+  var guide = Guide.of(rehearsal)
+  while run_errand(edit rehearsal, edit guide) {}
+  expect guide.errand == :finished
+}
+
 test "a dig that can't be finished isn't begun" {
   rows = ["back,NS,C1,,Mon 08:00", "a,NS,C2,,", "b,NS,C3,,", "c,NS,E1,,", "d,NS,E2,,"]
   expect Guide.of(rehearsal_of(room_with(two_lanes[..1] + two_lanes, rows))).errand == :no_way(0)
