@@ -139,7 +139,9 @@ pub fn crowded_room(seed: u64) -> Room {
 // A block of storage up to eight deep, with a few departures among pallets that stay. It's set in a
 // plan of over 800 squares, mostly wall, where the guide's search is as short as it ever gets. So a
 // dig is often planned a part at a time, and yet each search of the floor is quick.
-pub fn deep_room(seed: u64) -> Room {
+//
+// With a `bay`, that many columns of empty storage lie beyond a wall, on the same aisle.
+pub fn deep_room(seed: u64, bay: Size = 0) -> Room {
   var rng = random.new(seed)
   width = 4 + rng.below(5)
   depth = 5 + rng.below(4)
@@ -156,8 +158,9 @@ pub fn deep_room(seed: u64) -> Room {
 
   for number in 0..rng.below(3) { rows.push("a{number},2-way,,{times[1 + rng.below(2)]},") }
 
-  aisle = "-".repeat(width)
-  plan = List.filled(depth, "#{".".repeat(width)}") + ["#{aisle}", "D{aisle}", "#".repeat(101)]
+  line = "#{".".repeat(width)}{if bay == 0 { "" } else { "#" }}{".".repeat(bay)}"
+  aisle = "-".repeat(line.size - 1)
+  plan = List.filled(depth, line) + ["#{aisle}", "D{aisle}", "#".repeat(101)]
   room_with(plan.map(row => row[..]), rows.map(row => row[..]))
 }
 

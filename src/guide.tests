@@ -195,6 +195,14 @@ test "every errand gets nearer to the end" (seed: u64) {
   crew.follow_list(room, rehearsal)
 }
 
+test "the guide doesn't give up on a dig when there's an empty bay for all the stock" (seed: u64) {
+  set_time_limit(120s)
+  var rehearsal = rehearsal_of(deep_room(seed, bay: 30)), guide = Guide.of(rehearsal)
+  _ = follow_to_end(edit rehearsal, edit guide)
+  expect guide.errand is :finished
+    or (guide.errand is :out_of_reach(id) and model.layers(rehearsal.room, id) is none)
+}
+
 test "the drawn deep rooms do have digs that are planned a part at a time, and get finished" {
   var count = 0
   for seed in 0..10 {
