@@ -254,6 +254,7 @@ pub spec fn Dig.is_enough(self, room: Room, scene: Scene, load: [Stored], target
 
 // Says whether the target can be lifted if only these pallets are moved.
 pub fn frees(room: Room, reach: Reach, take movable: List<Stored>, target: Stored) -> Bool {
+  require movable.has(target)
   claim if result { scene_of(room, reach).can_free(old movable, target) }
 
   var dug = copy reach

@@ -22,16 +22,14 @@ pub fn Task.easiest(room: Room, time: Moment) -> Task? {
 }
 
 // Returns what's left, given the room once a pallet has been moved. A dig that's too deep to count
-// keeps to its way while that's open, since a fresh one might be longer.
+// keeps to its way unless a fresh one is as short, since a fresh one might be longer.
 pub fn Task.after_moving(self, moved: Id, room: Room) -> Task {
   if counted(room, @time) is some(task) { return task }
 
   var in_way = @in_way.filter(id => id != moved)
-  movable = stored_in(room).filter(pallet => in_way.has(pallet.id))
-  if not frees(room, Reach.of(room), movable, @wanted) {
-    in_way.insert(0, moved)
-    if in_the_way(room, @wanted) is some(fresh) and fresh.size < in_way.size { in_way = fresh }
-  }
+  movable = stored_in(room).filter(pallet => pallet == @wanted or in_way.has(pallet.id))
+  if not frees(room, Reach.of(room), movable, @wanted) { in_way.insert(0, moved) }
+  if in_the_way(room, @wanted) is some(fresh) and fresh.size <= in_way.size { in_way = fresh }
 
   Task { ..self, helpful: Set.of(in_way), in_way }
 }
