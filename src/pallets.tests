@@ -57,6 +57,11 @@ test "a pallet leaves after it arrives" {
   }
 }
 
+test "other columns are ignored, even two with the same heading" {
+  text = "pallet,Qty,entry,spot,arrives,leaves,Qty\nRice,40,NS,A1,,,2"
+  expect parse(text, Floor.parse("..-D")) == read_rows("Rice,NS,A1,,")
+}
+
 test "a missing column is named" {
   expect parse("pallet,entry,spot,arrives\n", Floor.parse(".D")) fails RowError {
     line: 1,
