@@ -1,3 +1,5 @@
+import random
+
 fn read_rows(rows: Str) -> List<Pallet> {
   parse("pallet,entry,spot,arrives,leaves\n{rows}", Floor.parse("..-D"))
 }
@@ -60,6 +62,30 @@ test "a pallet leaves after it arrives" {
 test "other columns are ignored, even two with the same heading" {
   text = "pallet,Qty,entry,spot,arrives,leaves,Qty\nRice,40,NS,A1,,,2"
   expect parse(text, Floor.parse("..-D")) == read_rows("Rice,NS,A1,,")
+}
+
+test "what's read doesn't depend on the other columns, or on the order" (
+  others: List<(Text, Text)>,
+  seed: u64,
+) {
+  var cells: List<(Text, Text)> = [
+    ("pallet", "Rice"),
+    ("entry", "NS"),
+    ("spot", "A1"),
+    ("arrives", ""),
+    ("leaves", "2027-01-11 08:00"),
+  ]
+
+  var rng = random.new(seed), sheet = csv.Writer.for_programs(',')
+  for (heading, value) in others {
+    if columns.has(heading.trim().lower_ascii()) { continue }
+    for _ in 0..=rng.below(2) { cells.push((heading, value)) }
+  }
+
+  rng.shuffle(edit cells)
+  sheet.write_row(cells.map(column => column.0))
+  sheet.write_row(cells.map(column => column.1))
+  expect parse(sheet.take_text(), Floor.parse("..-D")) == read_rows("Rice,NS,A1,,2027-01-11 08:00")
 }
 
 test "a missing column is named" {
