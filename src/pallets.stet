@@ -25,6 +25,8 @@ pub fn Pallet.accepts(self, spot: Spot, facing: Direction) -> Bool {
 
 pub type Problem =
   | missing_column(Text)
+  | repeated_column(Text)
+  | wrong_cell_count
   | bad_name
   | repeated_name(Text)
   | bad_entry
@@ -41,6 +43,8 @@ pub RowError is Shown {
   fn text(self) -> Text {
     reason: Text = match @problem {
       :missing_column(name) => "there's no column called {name}"
+      :repeated_column(name) => "two columns are called {name}"
+      :wrong_cell_count => "this row has a different number of cells than the header"
       :bad_name => "a pallet needs a name, on one line"
       :repeated_name(name) => "pallet {name} is listed twice"
       :bad_entry => "entry has to be 4-way, 2-way, NS or EW"
@@ -60,17 +64,27 @@ const columns = ["pallet", "entry", "spot", "arrives", "leaves"]
 
 // Other columns are ignored, so the file can be a supervisor's own spreadsheet.
 pub fn parse(text: Str, floor: Floor) -> List<Pallet> {
-  var reader = csv.named_reader(text, ',')
-  reader.rename_columns(name => name.trim().lower_ascii())
+  var reader = csv.reader(text, ',')
+  _ = reader.next()
+  headings = reader.row.map(heading => heading.trim().lower_ascii())
   for column in columns {
-    if not reader.names.has(column) { fail RowError { line: 1, problem: :missing_column(column) } }
+    count = headings.count(heading => heading == column)
+    if count == 0 {
+      fail RowError { line: reader.line, problem: :missing_column(column) }
+    }
+
+    if count > 1 {
+      fail RowError { line: reader.line, problem: :repeated_column(column) }
+    }
   }
 
   var pallets = List<Pallet>(), names = Set<Text>(), holders = Map<Square, Text>()
   while reader.next() {
     if reader.row.all(cell => cell.is_blank()) { continue }
     line = reader.line
-    pallet = parse_row(reader, floor) catch problem { fail RowError { line, problem } }
+    if reader.row.size != headings.size { fail RowError { line, problem: :wrong_cell_count } }
+    row = Row { headings, cells: reader.row }
+    pallet = parse_row(row, floor) catch problem { fail RowError { line, problem } }
     if not names.add(unicode.name_key(pallet.name)) {
       fail RowError { line, problem: :repeated_name(pallet.name) }
     }
@@ -89,11 +103,14 @@ pub fn parse(text: Str, floor: Floor) -> List<Pallet> {
   pallets
 }
 
-fn cell(row: csv.Reader, column: Str) -> Text {
-  unicode.trim(row.get(column) else panic("the header has every column"))
+data Row { headings: [Text], cells: [Text] }
+
+fn cell(row: Row, column: Str) -> Text {
+  at = row.headings.find_where(it => it == column) else panic("the header has every column")
+  unicode.trim(row.cells[at])
 }
 
-fn parse_row(row: csv.Reader, floor: Floor) -> Pallet {
+fn parse_row(row: Row, floor: Floor) -> Pallet {
   name = cell(row, "pallet")
   if name.is_empty() or name.chars.any(char => char.is_unsafe_to_print() or char is '\n' | '\t') {
     fail Problem.bad_name

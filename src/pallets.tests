@@ -88,6 +88,25 @@ test "what's read doesn't depend on the other columns, or on the order" (
   expect parse(sheet.take_text(), Floor.parse("..-D")) == read_rows("Rice,NS,A1,,2027-01-11 08:00")
 }
 
+test "a column that's read can't be given twice" {
+  text = "pallet,entry,spot,arrives,leaves,Leaves\n"
+  expect parse(text, Floor.parse(".D")) fails RowError {
+    line: 1,
+    problem: :repeated_column("leaves"),
+  }
+}
+
+test "a row has a cell for each heading, since a stray comma would shift its times" {
+  expect read_rows(each("a,NS,A1,", "a,NS,A1,,,")) fails RowError {
+    line: 2,
+    problem: :wrong_cell_count,
+  }
+}
+
+test "an empty file lacks the first column" {
+  expect parse("", Floor.parse(".D")) fails RowError { line: 1, problem: :missing_column("pallet") }
+}
+
 test "a missing column is named" {
   expect parse("pallet,entry,spot,arrives\n", Floor.parse(".D")) fails RowError {
     line: 1,
