@@ -73,6 +73,28 @@ test "a missing file is reported" {
   expect complaint_about("pallets.csv", none).contains("pallets.csv: no such file")
 }
 
+const sample_floor: [u8] = embed "../sample/floor.txt"
+const sample_pallets: [u8] = embed "../sample/pallets.csv"
+
+test "a damaged sample is either rehearsed or refused with a message" (
+  in_floor: Bool,
+  place: u16,
+  damage: u8?,
+) {
+  run_as_written()
+  var floor = copy sample_floor, rows = copy sample_pallets
+  edit file = if in_floor { floor } else { rows }
+  at = Int(place) % file.size
+  if damage is some(byte) { file[at] = byte } else { file.truncate(at) }
+
+  Fs.files["floor.txt"] = floor
+  Fs.files["pallets.csv"] = rows
+  Stdin.after(1s, "q")
+  code = main()
+  expect (code, Log.lines.size, Stdout.out.contains("The Buried Pallet")) is (0, 0, true)
+    | (2, 1, false)
+}
+
 // Unloads the oil, and stores it where the program suggests.
 const one_move = " \r "
 
