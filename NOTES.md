@@ -1,17 +1,12 @@
 # Notes
 
 ## Open questions
-1. Should "buries nothing" be exact for a departure that's "4+ deep"? The rule of layers is quick, but
-   can miss a pallet. In a block of three by four from B1, with B1 (4-way), C1 to C4 (NS), D2 (EW) and
-   Rice (4-way) at D1, the first suggestion is D3, which "buries nothing" and takes Rice's dig from four
-   pallets to five. Exact counts take several times as long for each pallet more. A cheaper choice is to
-   say "may bury" in such a room.
-2. Should the guide make room for an arrival? If the only empty spots are behind other pallets, it says
+1. Should the guide make room for an arrival? If the only empty spots are behind other pallets, it says
    that there's no spot, though pushing one pallet back by hand would make one. It could plan that move,
    as it does for a dig, at the cost of a double handling.
-3. Should a rehearsal survive a closed terminal window? Unsaved moves are only printed on the terminal,
+2. Should a rehearsal survive a closed terminal window? Unsaved moves are only printed on the terminal,
    so they go with it, and a saved list can't be resumed. The alternative is a file that's kept up to date.
-4. Should `s` ask before it replaces a list from an earlier run? It doesn't, even with no moves to save.
+3. Should `s` ask before it replaces a list from an earlier run? It doesn't, even with no moves to save.
 
 ## Rules that must always hold
 1. A pallet is lifted only from an open side that accepts the jack.
