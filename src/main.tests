@@ -119,6 +119,30 @@ test "moves that weren't saved are printed at the end, and the last list is left
   expect Stdout.out.contains("Total: 1 move") and Fs.files["moves.txt"] == "yesterday's"
 }
 
+// Types each after the one before has been dealt with, so that Esc isn't read as Alt.
+fn type_in_turn(keys: [Str]) {
+  for at, key in keys { Stdin.after(1s * (at + 1), key) }
+}
+
+const escape = "\x1b"
+const ctrl_c = "\x03"
+
+test "s asks before it replaces a list from an earlier run, and Esc leaves that alone" {
+  run_as_written()
+  Fs.files["moves.txt"] = copy "old".bytes
+  type_in_turn(["{one_move}ms", escape, "q", "y"])
+  expect main() == 0 and Fs.files["moves.txt"] == "old"
+  expect Stdout.out.contains("Replace moves.txt?") and Stdout.out.contains("Quit without saving")
+}
+
+test "y replaces the earlier list, and after that s doesn't ask" {
+  run_as_written()
+  Fs.files["moves.txt"] = copy "old".bytes
+  (more, total) = each(("", "Total: 0 moves"), ("m{one_move}ms", "Total: 1 move"))
+  type_in_turn(["ms", escape, "sy", more, "q"])
+  expect main() == 0 and Fs.files["moves.txt"].contains(total)
+}
+
 test "a save that fails says so, and the moves still count as unsaved" {
   run_as_written()
   Fs.free_bytes = 0
