@@ -1,4 +1,5 @@
 // These tests run the real main on a fake terminal. Time is simulated, so waiting takes no time.
+import random
 import sockets { FakeSignals }
 import system { FakeDisk, FakeEnv, FakeLog, FakeStdin, FakeStdout }
 import unix { FakeTerminal }
@@ -141,6 +142,35 @@ test "y replaces the earlier list, and after that s doesn't ask" {
   (more, total) = each(("", "Total: 0 moves"), ("m{one_move}ms", "Total: 1 move"))
   type_in_turn(["ms", escape, "sy", more, "q"])
   expect main() == 0 and Fs.files["moves.txt"].contains(total)
+}
+
+test "whatever is typed, an earlier file is replaced just when I've said yes" (seed: u64) {
+  run_as_written()
+  out = each("moves.txt", "lists/week.txt")
+  if out != "moves.txt" { Env.arguments = ["floor.txt", "pallets.csv", "--out", out] }
+  Fs.files[out] = copy "old".bytes
+
+  var rng = random.new(seed), keys: List<Str> = [one_move, "m"]
+  var is_listing = true, is_asking = false, has_agreed = false
+  for _ in 0..rng.below(20) {
+    key = ["m", "m", "s", "s", "y", "n", escape, "\t"][rng.below(8)]
+    keys.push(key)
+    if is_asking {
+      has_agreed = key == "y"
+      is_asking = key != "y" and key != escape
+    } else if key == "m" or key == escape {
+      is_listing = key == "m" and not is_listing
+    } else if key == "s" {
+      is_asking = is_listing and not has_agreed
+    }
+  }
+
+  type_in_turn(keys + [ctrl_c])
+  expect main() == 130
+  expect if has_agreed { Fs.files[out].contains("Total: 1 move") } else { Fs.files[out] == "old" }
+
+  // The list is printed just if it's unsaved.
+  expect Stdout.out.contains("MOVE LIST\n") == not has_agreed
 }
 
 test "a save that fails says so, and the moves still count as unsaved" {
