@@ -6,7 +6,6 @@
    as it does for a dig, at the cost of a double handling.
 2. Should a rehearsal survive a closed terminal window? Unsaved moves are only printed on the terminal,
    so they go with it, and a saved list can't be resumed. The alternative is a file that's kept up to date.
-3. Should `s` ask before it replaces a list from an earlier run? It doesn't, even with no moves to save.
 
 ## Rules that must always hold
 1. A pallet is lifted only from an open side that accepts the jack.
@@ -18,6 +17,7 @@
 7. Within the limit that README.md gives, a spot that "buries nothing" adds no pallet to the digging
    for any earlier departure.
 8. Following the guide always ends, with the jobs done or with a plain statement of why it can't go on.
+9. No file from before this run is replaced unless I've said yes.
 
 ## Other rules
 - Jobs are done in order of time, and none can be skipped or done early. Those with the same time
@@ -50,5 +50,5 @@
   and then to the first dock in reading order.
 - Names are compared without regard to case. A mistake in either file stops the program with exit
   code 2 before the rehearsal starts.
-- Saving replaces the output file, which can't be one of the inputs. A rehearsal can't be resumed
-  after quitting.
+- The output file can't be one of the inputs. A rehearsal can't be resumed after quitting.
+- If saving fails after I've said yes to replacing a file, the next `s` asks again.

@@ -42,8 +42,9 @@ pub type App {
   pub readonly notice: Notice = :quiet,
   pub screen: Screen = :floor,
   pub is_confirming_quit: Bool = false,
-  // The moves that were last written to a file.
-  saved: List<Move> = [],
+  pub is_confirming_replace: Bool = false,
+  // The moves that this run last wrote to the output file.
+  saved: List<Move>? = none,
   // The steps that are left of a guided walk.
   walk: Deque<Step> = Deque(),
   // How things were before each move began, including the one that's under way.
@@ -155,7 +156,9 @@ fn App.note_end_of_day(edit self, last_job: Moment) {
   }
 }
 
-pub fn App.has_unsaved_moves(self) -> Bool { @rehearsal.moves != @saved }
+pub fn App.has_saved(self) -> Bool { @saved is not none }
+
+pub fn App.has_unsaved_moves(self) -> Bool { @rehearsal.moves != (@saved else []) }
 
 pub fn App.note_saved(edit self, file: Str) {
   @saved = @rehearsal.moves

@@ -47,8 +47,18 @@ fn check_output(options: Options) {
   }
 }
 
-fn save(edit app: App, out: Path) {
-  io.save(out, move_list.sheet(app.rehearsal)) catch e { return app.warn("Not saved: {e}") }
+// Saves the move list, or asks first if that would replace a file that this run didn't write.
+fn save(edit app: App, out: Path, is_agreed: Bool) {
+  claim before io.save(path, _) { path == out and (is_agreed or (old app).has_saved()) }
+
+  sheet = move_list.sheet(app.rehearsal)
+  {
+    if is_agreed or app.has_saved() { io.save(out, sheet) } else { io.save_new(out, sheet) }
+  } catch e {
+    if e.reason is :exists { app.is_confirming_replace = true } else { app.warn("Not saved: {e}") }
+    return
+  }
+
   app.note_saved(out.display())
 }
 
@@ -80,7 +90,13 @@ fn run_on_screen(edit app: App, out: Path) -> ui.Ending {
       view.show(edit draft)
 
       // On the floor, s could be a slip for south, and would replace an earlier list.
-      if draft.screen is :move_list and ui.is_pressed(:char('s')) { save(edit draft, out) }
+      if draft.screen is :move_list and ui.is_pressed(:char('s')) {
+        save(edit draft, out, is_agreed: false)
+      }
+
+      if draft.is_confirming_replace and view.replace_dialog(edit draft, out.display()) {
+        save(edit draft, out, is_agreed: true)
+      }
     })
   })
 

@@ -56,6 +56,21 @@ fn quit_dialog(edit app: App) {
   })
 }
 
+// Asks whether to replace a file, and returns true when the answer is yes.
+pub fn replace_dialog(edit app: App, file: Str) -> Bool {
+  var is_agreed = false
+
+  // The question isn't the title, where a long name would be cut short.
+  ui.dialog("replace", "Save the move list", width: :fit, () => {
+    ui.text("Replace {file}?")
+    is_agreed = ui.is_pressed(:char('y'), help: "replace")
+    if is_agreed or ui.is_pressed(:escape, help: "go back") { app.is_confirming_replace = false }
+    ui.key_help()
+  })
+
+  is_agreed
+}
+
 fn move_list_screen(edit app: App) {
   text = sheet(app.rehearsal)
   lines = text.lines()

@@ -487,6 +487,16 @@ test "q asks first if there are moves that haven't been saved" {
   expect run.session.has_quit()
 }
 
+test "the question before replacing a file has its whole name, however long" {
+  var run = start()
+  file = "{"lists/".repeat(each(0, 9, 30))}moves.txt"
+  frame = run.session.render((edit provider) => with ui.View = edit provider {
+    _ = replace_dialog(edit run.app, file)
+  })
+
+  expect frame.text().words().list().join("").replace("│", "").contains("Replace{file}?")
+}
+
 test "the help and the line of keys fit an 80 by 24 terminal" {
   screen = screen_after("?")
   expect help.lines().all(line => screen.contains(line))
