@@ -3,17 +3,19 @@ import fcntl
 import os
 import pty
 import select
+import signal
 import struct
 import termios
 import time
 
 
 class Terminal:
-    def __init__(self, *arguments):
+    def __init__(self, *arguments, ignores_hang_up=False):
         program = os.environ["PROGRAM"]
         self.pid, self.fd = pty.fork()
         if self.pid == 0:
             fcntl.ioctl(0, termios.TIOCSWINSZ, struct.pack("HHHH", 24, 80, 0, 0))
+            signal.signal(signal.SIGHUP, signal.SIG_IGN if ignores_hang_up else signal.SIG_DFL)
             os.execve(program, [program, *arguments], {**os.environ, "TERM": "xterm-256color"})
         self.output = b""
 
@@ -43,3 +45,12 @@ class Terminal:
         while self.read(deadline):
             pass
         return os.waitstatus_to_exitcode(os.waitpid(self.pid, 0)[1])
+
+    def close(self):
+        """Closes the terminal, as closing its window does, and waits for the program to end."""
+        os.close(self.fd)
+        os.waitpid(self.pid, 0)
+
+    def terminate(self, seconds=20):
+        os.kill(self.pid, signal.SIGTERM)
+        assert self.exit_code(seconds) == -signal.SIGTERM

@@ -1,0 +1,52 @@
+#!/usr/bin/env python3
+# Ends rehearsals of the sample by closing a real terminal and by signals, and reads what's left.
+from pathlib import Path
+
+from terminal import Terminal
+
+sample = Path(__file__).resolve().parent.parent / "sample"
+
+
+def start(*options, **settings):
+    terminal = Terminal(str(sample / "floor.txt"), str(sample / "pallets.csv"), *options, **settings)
+    terminal.wait_for("The Buried Pallet")
+    return terminal
+
+
+def ten_moves(*options, **settings):
+    terminal = start(*options, **settings)
+    terminal.type("\r " * 20)
+    terminal.wait_for("10 moves")
+    return terminal
+
+
+def lists():
+    return {path.name: path.read_text() for path in Path().glob("moves.txt*")}
+
+
+# Nothing is unsaved before the first move or just after saving, and q writes no file.
+start().close()
+terminal = ten_moves()
+terminal.type("qy")
+assert terminal.exit_code() == 0 and b"Total: 10 moves" in terminal.output
+assert lists() == {}
+
+terminal = ten_moves()
+terminal.type("ms")
+terminal.wait_for("is saved in")
+terminal.close()
+sheet = Path("moves.txt").read_text()
+assert lists() == {"moves.txt": sheet}
+assert sheet.endswith(
+    "Total: 10 moves, 1 double handled\nNOT REHEARSED: 22 jobs, from Tue 12 Jan 09:00\n"
+)
+
+Path("moves.txt").write_text("old")
+ten_moves().close()
+assert lists() == {"moves.txt": "old", "moves.txt.unsaved-1": sheet}, lists()
+
+Path("moves.txt.unsaved-1").write_text("first")
+terminal = ten_moves()
+terminal.terminate()
+assert b"Total: 10 moves" in terminal.output
+assert lists() == {"moves.txt": "old", "moves.txt.unsaved-1": "first", "moves.txt.unsaved-2": sheet}
