@@ -170,7 +170,63 @@ test "whatever is typed, an earlier file is replaced just when I've said yes" (s
   expect if has_agreed { Fs.files[out].contains("Total: 1 move") } else { Fs.files[out] == "old" }
 
   // The list is printed just if it's unsaved.
-  expect Stdout.out.contains("MOVE LIST\n") == not has_agreed
+  expect (printed_list() is none) == has_agreed
+}
+
+// Returns the list that was printed when the program ended.
+fn printed_list() -> Text? {
+  at = try Stdout.out.find_bytes("MOVE LIST\n")
+  Stdout.out[at..].utf8_lossy()
+}
+
+test "a hang-up or SIGTERM puts what's unsaved in a new file, and nothing else does" (seed: u64) {
+  run_as_written()
+  var rng = random.new(seed), keys = List<Str>()
+  for ending in ["", ".unsaved-1", ".unsaved-2", ".unsaved-3"] {
+    if rng.below(2) == 0 { Fs.files["moves.txt{ending}"] = copy "old".bytes }
+  }
+
+  // These can leave a pallet on the jack, any screen showing, or a question open.
+  for _ in 0..rng.below(10) {
+    keys.push([one_move, "\r ", "\r", "u", "m", "ms", "?", "q", escape][rng.below(9)])
+  }
+
+  var expected = copy Fs.files
+  ending = each("hang-up", "SIGTERM", "SIGINT", "Ctrl-C", "quit")
+  type_in_turn([one_move] + keys)
+  match ending {
+    "hang-up" => Signals.after(20s, :hup)
+    "SIGTERM" => Signals.after(20s, :term)
+    "SIGINT" => Signals.after(20s, :int)
+    "Ctrl-C" => Stdin.after(20s, ctrl_c)
+    else => {
+      Stdin.after(20s, escape)
+      Stdin.after(21s, "qy")
+    }
+  }
+
+  _ = main()
+  if not expected.has("moves.txt") and Fs.files.get("moves.txt") is some(saved) {
+    expected["moves.txt"] = saved
+  }
+
+  if ending is "hang-up" | "SIGTERM" and printed_list() is some(list) {
+    names = List.filled_by(4, at => "moves.txt.unsaved-{at + 1}")
+    expected[names.first_where(name => not expected.has(name)) else panic("the last is free")] =
+      list.into_bytes()
+  }
+
+  expect Fs.files == expected
+}
+
+test "the list is still printed if its new file can't be written" {
+  run_as_written()
+  Fs.free_bytes = 0
+  Stdin.after(1s, one_move)
+  Signals.after(2s, each(:hup, :term))
+  _ = main()
+  expect printed_list() is some(list) and list.contains("Total: 1 move")
+  expect Fs.files == disk_with_inputs().files and Log.lines.any(line => line.contains("not saved"))
 }
 
 test "a save that fails says so, and the moves still count as unsaved" {

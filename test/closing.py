@@ -1,5 +1,7 @@
 #!/usr/bin/env python3
 # Ends rehearsals of the sample by closing a real terminal and by signals, and reads what's left.
+import tempfile
+from concurrent.futures import ThreadPoolExecutor
 from pathlib import Path
 
 from terminal import Terminal
@@ -50,3 +52,15 @@ terminal = ten_moves()
 terminal.terminate()
 assert b"Total: 10 moves" in terminal.output
 assert lists() == {"moves.txt": "old", "moves.txt.unsaved-1": "first", "moves.txt.unsaved-2": sheet}
+
+# Under nohup there's no signal, and the input just ends.
+ten_moves(ignores_hang_up=True).close()
+assert lists()["moves.txt.unsaved-3"] == sheet
+
+# Several runs that end together get a file each, even outside the working folder.
+with tempfile.TemporaryDirectory() as folder:
+    terminals = [ten_moves("--out", f"{folder}/week.txt") for _ in range(4)]
+    with ThreadPoolExecutor(len(terminals)) as pool:
+        list(pool.map(Terminal.terminate, terminals))
+    found = {path.name: path.read_text() for path in Path(folder).iterdir()}
+    assert found == {f"week.txt.unsaved-{number}": sheet for number in range(1, 5)}, found

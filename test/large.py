@@ -1,7 +1,10 @@
 #!/usr/bin/env python3
 # Follows the guide through a week in a room of 480 spots, four deep and stocked at random.
+import os
 import random
 import re
+import signal
+import time
 from pathlib import Path
 
 from terminal import Terminal
@@ -38,3 +41,15 @@ sheet = Path("week.txt").read_text()
 moves, doubles = map(int, re.search(r"Total: (\d+) moves, (\d+) double handled\n$", sheet).groups())
 assert doubles == sheet.count("DOUBLE HANDLING") > 0
 assert moves == stock + 2 * arrivals + doubles
+
+# A signal that comes during long work waits for it. The pause makes it long on any machine.
+terminal = Terminal("floor.txt", "pallets.csv")
+terminal.wait_for("The Buried Pallet")
+terminal.type(" \r ")
+terminal.wait_for("1 move")
+terminal.type("\r " * 200)
+for pause, sent in [(0.2, signal.SIGTERM), (0.2, signal.SIGSTOP), (6, signal.SIGCONT)]:
+    time.sleep(pause)
+    os.kill(terminal.pid, sent)
+assert terminal.exit_code(seconds=120) == -signal.SIGTERM
+assert "Total: " in Path("moves.txt.unsaved-1").read_text()
