@@ -4,8 +4,6 @@
 1. Should the guide make room for an arrival? If the only empty spots are behind other pallets, it says
    that there's no spot, though pushing one pallet back by hand would make one. It could plan that move,
    as it does for a dig, at the cost of a double handling.
-2. Should a rehearsal survive a closed terminal window? Unsaved moves are only printed on the terminal,
-   so they go with it, and a saved list can't be resumed. The alternative is a file that's kept up to date.
 
 ## Rules that must always hold
 1. A pallet is lifted only from an open side that accepts the jack.
@@ -52,3 +50,6 @@
   code 2 before the rehearsal starts.
 - The output file can't be one of the inputs. A rehearsal can't be resumed after quitting.
 - If saving fails after I've said yes to replacing a file, the next `s` asks again.
+- After a hang-up or terminate signal, the program first finishes with the keys that it has read, for up
+  to ten minutes. It then says on standard error where the unsaved list went, or why it wasn't written.
+- An interrupt or quit signal counts as Ctrl-C, and writes no file.

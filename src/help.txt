@@ -3,10 +3,10 @@ KEYS
   z, x        Turn left or right. The worker swings around the forks
   Space       Lift the pallet ahead, or lower this one and withdraw.
               At a dock, unload an arrival or load a departure
-  Enter       Walk to the next errand, or to the best suggested spot
-  1, 2, 3     Walk to that suggested spot
+  Enter, 1-3  Walk to the next errand or the best spot, or to spot 1, 2 or 3
   u           Undo the move that's under way, or else the last one
-  m           Show the move list, where s saves it
+  m           Show the move list, where s saves it. If the terminal is closed,
+              look for moves.txt.unsaved-1, -2 and so on, or beside --out FILE
   PgUp, PgDn  Scroll the schedule
 
 THE PLAN

@@ -14,7 +14,12 @@ import ./pallets
 import ./rehearsal { Rehearsal }
 import ./view
 
-// Rehearses a stockroom's arrivals and departures with a pallet jack.
+// The program only reads files and makes new ones, except in `save`.
+claim never uses files except [io.read_text, io.is_same_file, io.save_new, io.save]
+claim never uses io.save except [save]
+
+// Rehearses a stockroom's arrivals and departures with a pallet jack. If the terminal is closed,
+// unsaved moves go beside the output file, in moves.txt.unsaved-1 or the next free number.
 data Options {
   floor: cli.File,    // the floor plan, drawn in text
   pallets: cli.File,  // the stock, arrivals and departures, as CSV
@@ -62,6 +67,20 @@ fn save(edit app: App, out: Path, is_agreed: Bool) {
   app.note_saved(out.display())
 }
 
+// Saves the list beside the output file, under the lowest number that's free, and says where.
+fn save_aside(sheet: Str, out: Path) -> Path {
+  var number = 1
+  loop {
+    path: Path = "{out}.unsaved-{number}"
+    io.save_new(path, sheet) catch io.Error { reason: :exists, .. } {
+      number += 1
+      continue
+    }
+
+    return path
+  }
+}
+
 fn load(options: Options) -> Rehearsal {
   drawing = read(options.floor)
   floor = Floor.parse(drawing) catch e { fail Failure { message: "{options.floor.text()}: {e}" } }
@@ -80,11 +99,20 @@ fn report(code: u8, failure: Failure) -> u8 {
   io.report(code, "buried-pallet: {system.unquoted_line(failure.message)}")
 }
 
-// How long the program has to finish after a signal such as SIGTERM.
-const time_to_stop = 5s
+// How long the program has to finish after a signal such as SIGTERM. It notices one only between
+// keys, and unsaved moves would be lost if this ran out while the guide was planning.
+const time_to_stop = 10m
+
+// `is_cut_off` means that the supervisor didn't choose to stop.
+table Ending  | code: u8 | is_cut_off: Bool {
+  quit        | 0        | false
+  interrupted | 130      | false  // as a shell reports Ctrl-C
+  stopped     | 130      | true
+  failed      | 1        | true
+}
 
 // Takes over the terminal, runs the view until it ends, and then puts the terminal back.
-fn run_on_screen(edit app: App, out: Path) -> ui.Ending {
+fn run_on_screen(edit app: App, out: Path) -> Ending {
   (ending, received) = terminal.full_screen(time_to_stop, screen => with ScreenIo = screen.io() {
     ui.run(edit app, (edit draft, edit provider) => with ui.View = edit provider {
       view.show(edit draft)
@@ -102,7 +130,22 @@ fn run_on_screen(edit app: App, out: Path) -> ui.Ending {
 
   // If a signal stopped the program, it exits by that signal once main has returned.
   if received is some(signal) { Signals.exit_with_signal(signal) }
-  ending
+  if ending is :quit { return :quit }
+
+  // Under nohup, closing the terminal sends no signal.
+  is_stopped = received is some(:hup | :term) or not Terminal.is_terminal(:input)
+  if is_stopped { :stopped } else { :interrupted }
+}
+
+// However it ended, the rehearsal's work isn't lost. The file comes first, since there may be no
+// terminal left to print on.
+fn keep_unsaved(app: App, out: Path, ending: Ending) {
+  sheet = move_list.sheet(app.rehearsal)
+  if not ending.is_cut_off { return Console.print(sheet.trim_end()) }
+
+  outcome: LogLine = "is in {save_aside(sheet, out)}" catch e { "was not saved: {e}" }
+  Console.print(sheet.trim_end())
+  Log.line("buried-pallet: the move list {outcome}")
 }
 
 fn main() -> u8 {
@@ -110,14 +153,11 @@ fn main() -> u8 {
   var app = App.new(load(options) catch failure { return report(2, failure) })
   check_output(options) catch failure { return report(2, failure) }
 
-  code: u8 = match run_on_screen(edit app, options.out_path()) {
-    :quit => 0
-    :interrupted => 130  // as a shell reports Ctrl-C
-  } catch e {
-    io.report(1, "buried-pallet: can't use the terminal: {e}")
+  ending = run_on_screen(edit app, options.out_path()) catch e {
+    Log.line("buried-pallet: can't use the terminal: {e}")
+    Ending.failed
   }
 
-  // However it ended, the rehearsal's work isn't lost.
-  if app.has_unsaved_moves() { Console.print(move_list.sheet(app.rehearsal).trim_end()) }
-  code
+  if app.has_unsaved_moves() { keep_unsaved(app, options.out_path(), ending) }
+  ending.code
 }
