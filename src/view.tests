@@ -402,6 +402,51 @@ test "the guide names the buried pallet when there's no spot for an arrival eith
   expect screen.contains("There's no spot") and screen.contains("no way to get Rice out")
 }
 
+// One lane at C, with Oil on the truck.
+fn one_lane(depth: Size, stock: [Str], later: [Str] = []) -> Run {
+  start(
+    stock + ["Oil,2-way,,Mon 08:00,"] + later,
+    List.filled(depth, "##.###") + ["#----#", "D----#"],
+  )
+}
+
+// Returns the rows of the move list that's showing, with single spaces.
+fn moves_on(screen: Str) -> List<Text> {
+  screen.lines()
+    .filter(line => line.contains(", forks "))
+    .map(line => line.words().list().join(" "))
+}
+
+test "the guide makes room for an arrival before it has me unload it" {
+  var run = one_lane(2, ["Salt,NS,C2,,"])
+  expect run.press("").contains("There's no spot for Oil. First move Salt at C2.")
+
+  screen = run.follow_guide(errands: 4)
+  expect screen.contains("Total: 2 moves, 1 double handled")
+  expect moves_on(screen) == [
+    "1 08:00 Salt C2, forks north C1, forks north DOUBLE HANDLING",
+    "2 08:00 Oil truck C2, forks north",
+  ]
+}
+
+test "of the moves that make room, the guide takes one that leaves the most spots in reach" {
+  var run = one_lane(3, ["Salt,NS,C3,,"], later: ["Tea,2-way,,Mon 08:00,"])
+  screen = run.follow_guide(errands: 6)
+  expect screen.contains("Total: 3 moves, 1 double handled")
+  expect moves_on(screen) == [
+    "1 08:00 Salt C3, forks north C1, forks north DOUBLE HANDLING",
+    "2 08:00 Oil truck C2, forks north",
+    "3 08:00 Tea truck C3, forks north",
+  ]
+}
+
+test "if no single move makes room, the guide has me unload the arrival" {
+  var run = one_lane(3, ["Salt,NS,C2,,", "Rice,NS,C3,,"])
+  expect run.press("").contains("Unload Oil at the dock.")
+  expect run.follow_guide(errands: 1)
+    .contains("There's no spot that the jack can reach. Press u to undo.")
+}
+
 test "the guide buries one departure when that's the way to get another out" {
   rows = ["Rice,NS,C1,,Mon 09:00", "Salt,NS,C2,,", "Tea,NS,E1,,Mon 09:00", "Oil,NS,E2,,"]
   var run = start(rows, two_lanes[..1] + two_lanes)
