@@ -169,6 +169,24 @@ pub fn each_room(seed: u64) -> Room {
   if each(false, true) { crowded_room(seed) } else { random_room(seed) }
 }
 
+// One of the other kinds of room, with as many more arrivals as it has empty spots, so that it
+// fills up. They often share a time with a departure.
+pub fn overbooked(room: Room, seed: u64) -> Room {
+  var rng = random.new(seed), listed = copy room.pallets.value
+  monday = Moment.from_seconds(1_799_625_600)
+  stock = room.places.count(place => place is :standing(_))
+  for number in stock..room.floor.squares(:storage).size {
+    listed.push(pallets.Pallet {
+      name: "more{number}",
+      is_four_way: rng.below(2) == 0,
+      origin: :arrives(monday + [8h, 8h, 9h, 14h][rng.below(4)]),
+      leaves: if rng.below(2) == 0 { none } else { monday + [32h, 56h][rng.below(2)] },
+    })
+  }
+
+  Rehearsal.new(room.floor.value, listed).room
+}
+
 // Puts the first arrival in the list on the jack.
 pub fn loaded(take room: Room) -> Room {
   room.receive(room.places.find(:expected) else panic("there's an arrival"))

@@ -2,8 +2,8 @@ import random
 import ./crew
 import ./digging { stored_in }
 import ./fixtures {
-  crowded_room, deep_room, each_room, random_room, rehearsal_of, room_with, scattered_room, stray,
-  two_lanes,
+  crowded_room, deep_room, each_room, overbooked, random_room, rehearsal_of, room_with,
+  scattered_room, stray, two_lanes,
 }
 import ./model
 import ./rehearsal { double_handling }
@@ -214,19 +214,24 @@ test "the drawn deep rooms do have digs that are planned a part at a time, and g
   expect count >= 3
 }
 
+// Drives somewhere else, and presses Space there.
+fn go_astray(edit rehearsal: Rehearsal, edit guide: Guide, edit rng: random.Rng) {
+  for step in stray(rehearsal.room, edit rng) { rehearsal.drive(step) }
+  {
+    if rehearsal.load is none { rehearsal.pick_up() } else { rehearsal.put_down() }
+  } catch _ {
+    return
+  }
+
+  guide = guide.next(rehearsal)
+}
+
 test "every errand gets nearer to the end, after I've strayed from a deep dig" (seed: u64) {
   room = deep_room(seed)
   var rehearsal = rehearsal_of(room), guide = Guide.of(rehearsal), rng = random.new(seed)
   for _ in 0..rng.below(12) {
     if rng.below(2) == 0 and run_errand(edit rehearsal, edit guide) { continue }
-    for step in stray(rehearsal.room, edit rng) { rehearsal.drive(step) }
-    {
-      if rehearsal.load is none { rehearsal.pick_up() } else { rehearsal.put_down() }
-    } catch _ {
-      continue
-    }
-
-    guide = guide.next(rehearsal)
+    go_astray(edit rehearsal, edit guide, edit rng)
   }
 
   _ = follow_to_end(edit rehearsal, edit guide)
@@ -265,6 +270,26 @@ test "the guide doesn't give up on a pallet that two moves would free" (seed: u6
 
   once = after_each_move(rehearsal.room)
   for room in once + once.flat_map(after_each_move) { expect model.fewest(room, id) != 0 }
+}
+
+fn each_overbooked_room(seed: u64) -> Room {
+  overbooked(if each(false, true) { scattered_room(seed) } else { each_room(seed) }, seed)
+}
+
+test "I'm never sent to unload a pallet with no spot, if one move would make one" (seed: u64) {
+  var rehearsal = rehearsal_of(each_overbooked_room(seed)), guide = Guide.of(rehearsal)
+  var rng = random.new(seed)
+  for _ in 0..80 {
+    if guide.errand is :unload(_) and not model.has_spot(rehearsal.room) {
+      expect not after_each_move(rehearsal.room).any(model.has_spot)
+    }
+
+    if rng.below(8) == 0 {
+      go_astray(edit rehearsal, edit guide, edit rng)
+    } else if not run_errand(edit rehearsal, edit guide) {
+      break
+    }
+  }
 }
 
 test "the errands end, and can all be done, after I've gone my own way" (seed: u64) {

@@ -200,6 +200,21 @@ pub fn buried(room: Room, jack: Jack) -> Set<Size>? {
   found
 }
 
+// Says whether a pallet from a truck could be left anywhere, with the worker free to go back.
+pub fn has_spot(room: Room) -> Bool {
+  clear = clear_points(room)
+  reachable(clear, jack_at(room.pose)).any(jack => {
+    rest = clear.difference(Set.of([jack.forks]))
+    is_storage(room, jack.forks)
+      and rest.has(backed_out(jack).worker)
+      and has_dock(room, reachable(rest, backed_out(jack)))
+  })
+}
+
+fn is_storage(room: Room, at: Point) -> Bool {
+  room.floor.tile(Square { x: at.0, y: at.1 }) is :storage
+}
+
 // Returns the jobs that these moves leave undone. At each time, the departures are first.
 pub fn jobs_after(start: Room, moves: [Move]) -> List<Job> {
   var arrivals = List<Job>(), departures = List<Job>()
