@@ -1,10 +1,5 @@
 # Notes
 
-## Open questions
-1. Should the guide make room for an arrival? If the only empty spots are behind other pallets, it says
-   that there's no spot, though pushing one pallet back by hand would make one. It could plan that move,
-   as it does for a dig, at the cost of a double handling.
-
 ## Rules that must always hold
 1. A pallet is lifted only from an open side that accepts the jack.
 2. The worker and the jack never pass through a wall or a pallet, on the way in or on the way out.
@@ -16,6 +11,8 @@
    for any earlier departure.
 8. Following the guide always ends, with the jobs done or with a plain statement of why it can't go on.
 9. No file from before this run is replaced unless I've said yes.
+10. If one move to a spot that the guide could suggest would make room for an arrival, the guide doesn't
+    send me to unload it with nowhere to go.
 
 ## Other rules
 - Jobs are done in order of time, and none can be skipped or done early. Those with the same time
@@ -30,6 +27,11 @@
 - Suggestions that bury nothing are ranked by how little empty floor they cut off, and then by how
   closely they fit against a pallet that leaves later. If every spot buries something, they're ranked
   by how late the trouble comes. While a departure is due, the spot in the guide's plan goes first.
+- Of the moves that make room and leave as many empty spots in reach, the guide takes one that buries
+  nothing, if there is one. If I lift another pallet instead, the first suggestion is a spot that makes
+  room with that one. Failing that it's to put it back, unless that buries something and another doesn't.
+- Making room can undo part of a dig that the guide couldn't finish. After that move, the dig comes
+  before the arrival only if the guide can now take it further than before, or rule 8 wouldn't hold.
 - The warning begins with how many shipments would be buried. Their names may not all fit under the
   plan, so they're also listed in full above the schedule, which scrolls back to show them.
 - A placement that buries something is allowed. One that shuts the worker away from every dock isn't.

@@ -161,8 +161,7 @@ spec fn loads(trucks: [Truck]) -> [Stored] {
   loads(trucks[..trucks.size - 1]) + last.load
 }
 
-// Returns where the jack could go once it had left its pallet at `pose` and withdrawn. That's none
-// if it couldn't withdraw, or if the worker would be shut away from every dock.
+// Returns where the jack could go once it had left its pallet at `pose`, if it can be left there.
 pub fn Forecast.reach_after(self, pose: Pose) -> Reach? {
   claim every room: Room {
     if @is_of(room) and room.floor.tile(pose.forks) is :storage {
@@ -175,13 +174,7 @@ pub fn Forecast.reach_after(self, pose: Pose) -> Reach? {
     }
   }
 
-  withdrawn = pose.pulled()
-  if not (@grid.has_room_for(pose) and @grid.has_room_for(withdrawn)) { return none }
-
-  var grid = copy @grid
-  grid.fill(pose.forks)
-  reach = Reach.from(grid, [withdrawn])
-  if reach.has_dock(@docks) { reach } else { none }
+  @grid.reach_after(pose, @docks)
 }
 
 // Returns the earlier departures that the pallet on the jack would bury, soonest first, given the

@@ -1,6 +1,7 @@
 // Decides what the worker should do next, and finds the way there.
 import ./advice { Adviser, Placement }
 import ./geometry { Pose, Step }
+import ./making_room { best_spot, pallet_to_move }
 import ./pallets { Id }
 import ./plan { Plan }
 import ./reach { Reach, route, route_to_pallet }
@@ -10,6 +11,8 @@ import ./task { Task }
 
 pub type Errand =
   | unload(Id)
+  // The arrival has no spot until another pallet has been moved.
+  | make_room(Id, to_move: Id)
   | fetch(Id)
   // The pallets in the way have to be moved, beginning with the first.
   | dig_out(Id, in_the_way: List<Id>)
@@ -25,9 +28,18 @@ pub type Errand =
 // each plan leaves less to dig than the last, so the errands come to an end.
 //
 // `given_up_on` is a due pallet that there's still no way to get out, while another is on the jack.
-pub data Guide { errand: Errand, plan: Plan? = none, given_up_on: Id? = none }
+//
+// `stalled_at` is how many pallets were left in a dig that could go no further, while room is being
+// made for an arrival. That move may undo part of the dig, and the two could then take turns for
+// ever. So the dig goes on ahead of the arrival only with a plan that leaves fewer.
+pub data Guide {
+  errand: Errand,
+  plan: Plan? = none,
+  given_up_on: Id? = none,
+  stalled_at: Size? = none,
+}
 
-pub fn Guide.of(rehearsal: Rehearsal) -> Guide { advise(rehearsal, none) }
+pub fn Guide.of(rehearsal: Rehearsal) -> Guide { advise(rehearsal, none, stalled_at: none) }
 
 // Returns the guide for after a pallet has been picked up or put down.
 pub fn Guide.next(self, rehearsal: Rehearsal) -> Guide {
@@ -36,10 +48,17 @@ pub fn Guide.next(self, rehearsal: Rehearsal) -> Guide {
     return Guide { errand: store(rehearsal.room, preferred: pose), given_up_on: id }
   }
 
-  advise(rehearsal, if @plan is some(plan) { plan.rest_after(rehearsal.room) } else { none })
+  // Another pallet than the one that was named may make room too. If not, it's best put back.
+  if @errand is :make_room(_, _) and rehearsal.load?.from is some(:floor(pose)) {
+    preferred = best_spot(rehearsal.room).map(((spot, _)) => spot) else pose
+    return Guide { errand: store(rehearsal.room, preferred), stalled_at: @stalled_at }
+  }
+
+  so_far = if @plan is some(plan) { plan.rest_after(rehearsal.room) } else { none }
+  advise(rehearsal, so_far, stalled_at: if rehearsal.load is none { @stalled_at } else { none })
 }
 
-fn advise(rehearsal: Rehearsal, so_far: Plan?) -> Guide {
+fn advise(rehearsal: Rehearsal, so_far: Plan?, stalled_at: Size?) -> Guide {
   // A plan that's being kept to is only ever replaced once it's done, by one that leaves less to
   // dig.
   claim if so_far is some(begun)
@@ -50,6 +69,11 @@ fn advise(rehearsal: Rehearsal, so_far: Plan?) -> Guide {
     } else {
       next == begun
     }
+  }
+
+  // A dig that has stalled is only taken up again by a plan that gets further.
+  claim if so_far is none and stalled_at is some(left) and result.plan is some(next) {
+    next.task.in_way.size < left
   }
 
   room = rehearsal.room
@@ -67,8 +91,8 @@ fn advise(rehearsal: Rehearsal, so_far: Plan?) -> Guide {
   task = copy so_far?.task else Task.easiest(room, time)
   plan = if so_far is some(begun) and not begun.shifts.is_empty() {
     so_far
-  } else if task is some(dig) {
-    Plan.find(room, dig)
+  } else if task is some(dig) and Plan.find(room, dig) is some(found) {
+    if stalled_at is some(left) and found.task.in_way.size >= left { none } else { found }
   } else {
     none
   }
@@ -78,6 +102,10 @@ fn advise(rehearsal: Rehearsal, so_far: Plan?) -> Guide {
   } else if plan is some(found) {
     :dig_out(found.task.wanted.id, found.to_move())
   } else if due.first_where(job => job.kind is :arrival) is some(job) {
+    if pallet_to_move(room) is some(id) {
+      return Guide { errand: :make_room(job.id, id), stalled_at: task?.in_way.size }
+    }
+
     :unload(job.id)
   } else if task is some(dig) {
     :no_way(dig.wanted.id)
@@ -107,7 +135,7 @@ fn store(room: Room, preferred: Pose?) -> Errand {
 
 // Returns the pallet that the worker is sent to lift from the floor.
 pub fn Errand.to_lift(self) -> Id? {
-  if self is :fetch(id) | :dig_out(_, [id, ..]) { id } else { none }
+  if self is :fetch(id) | :make_room(_, id) | :dig_out(_, [id, ..]) { id } else { none }
 }
 
 // Returns the steps to where the errand's pallet is picked up or put down, or none if there's no
@@ -115,7 +143,7 @@ pub fn Errand.to_lift(self) -> Id? {
 pub fn Errand.route(self, room: Room, choice: Size) -> List<Step>? {
   match self {
     :unload(_) | :ship(_) => route(room, pose => room.floor.tile(pose.forks) is :dock)
-    :fetch(id) => route_to_pallet(room, id)
+    :fetch(id) | :make_room(_, id) => route_to_pallet(room, id)
     :dig_out(_, others) => route_to_pallet(room, others[0])
     :store(_, suggestions) => {
       goal = (try suggestions.get(choice)).pose

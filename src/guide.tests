@@ -150,14 +150,16 @@ test "following the guide comes to an end" (seed: u64) {
 // Follows the guide to its end, and returns how many pallets it lifted for only part of a dig. It
 // expects progress from every errand, so it doesn't have to meet a whole loop to notice one.
 fn follow_to_end(edit rehearsal: Rehearsal, edit guide: Guide) -> Int {
-  var in_parts = 0
+  var in_parts = 0, before = distance_to_go(rehearsal, guide, is_making_room: false)
   loop {
-    before = distance_to_go(rehearsal, guide)
+    is_making_room = guide.errand is :make_room(_, _)
     is_dead_end = guide.errand is :finished | :no_way(_) | :out_of_reach(_) | :store(_, [])
     expect run_errand(edit rehearsal, edit guide) == not is_dead_end
     if is_dead_end { return in_parts }
 
-    expect distance_to_go(rehearsal, guide) < before
+    after = distance_to_go(rehearsal, guide, is_making_room)
+    expect after < before
+    before = after
     if rehearsal.load is not none and guide.plan is some(plan) and plan.task.in_way.size > 0 {
       in_parts += 1
     }
@@ -169,7 +171,11 @@ type Stage = finishing | collecting | digging | emptying_the_jack
 
 // Returns the jobs that are left, the stage, and within a dig, the pallets that the plan leaves for
 // later and the errands that it has left.
-fn distance_to_go(rehearsal: Rehearsal, guide: Guide) -> (Int, Int, Int, Int) {
+fn distance_to_go(
+  rehearsal: Rehearsal,
+  guide: Guide,
+  is_making_room: Bool,
+) -> (Int, Int, Int, Int) {
   jobs = rehearsal.jobs().size
   if guide.errand is :ship(_) or rehearsal.load?.from == :truck {
     return (jobs, Int(Stage.finishing), 0, 0)
@@ -178,6 +184,11 @@ fn distance_to_go(rehearsal: Rehearsal, guide: Guide) -> (Int, Int, Int, Int) {
   lifted = if rehearsal.load is none { 0 } else { 1 }
   if guide.plan is some(plan) {
     return (jobs, Int(Stage.digging), plan.task.in_way.size, 2 * plan.shifts.size - lifted)
+  }
+
+  // Making room comes after the last errand of any dig that has stalled.
+  if guide.errand is :make_room(_, _) or is_making_room {
+    return (jobs, Int(Stage.digging), guide.stalled_at else Int.max_value(), -lifted)
   }
 
   (jobs, Int(if lifted == 0 { Stage.collecting } else { Stage.emptying_the_jack }), 0, 0)
@@ -290,6 +301,64 @@ test "I'm never sent to unload a pallet with no spot, if one move would make one
       break
     }
   }
+}
+
+test "a move that makes room is needed, and leaves the most spots in reach" (seed: u64) {
+  var rehearsal = rehearsal_of(each_overbooked_room(seed)), guide = Guide.of(rehearsal)
+  loop {
+    if guide.errand is :make_room(_, _) {
+      before = copy rehearsal
+      expect not model.has_spot(before.room)
+      expect run_errand(edit rehearsal, edit guide) and run_errand(edit rehearsal, edit guide)
+      expect double_handling(rehearsal.moves) == double_handling(before.moves) + 1
+
+      options = after_each_move(before.room).filter(model.has_spot)
+      expect options.any(room => room.places == rehearsal.room.places)
+      expect model.has_spot(rehearsal.room)
+      expect options.map(model.spots_in_reach).max() == model.spots_in_reach(rehearsal.room)
+    } else if not run_errand(edit rehearsal, edit guide) {
+      break
+    }
+  }
+}
+
+test "every errand gets nearer to the end, in a room that fills up" (seed: u64) {
+  set_time_limit(120s)
+  room = if each(false, true) {
+    overbooked(deep_room(seed), seed)
+  } else {
+    each_overbooked_room(seed)
+  }
+
+  var rehearsal = rehearsal_of(room), guide = Guide.of(rehearsal)
+  _ = follow_to_end(edit rehearsal, edit guide)
+  crew.follow_list(room, rehearsal)
+}
+
+// In these rooms, a dig that can't be finished takes the last spot, and making room undoes it.
+test "digging and making room don't take turns for ever" {
+  seed: u64 = each(154, 882, 1318)
+  var rehearsal = rehearsal_of(overbooked(deep_room(seed), seed)), guide = Guide.of(rehearsal)
+  while guide.stalled_at is none { expect run_errand(edit rehearsal, edit guide) }
+  _ = follow_to_end(edit rehearsal, edit guide)
+}
+
+// The first lane has room at the back, and the second lane has no spot in reach.
+fn first_errand_for_oil(stock: [Str]) -> Errand {
+  rows = ["Salt,NS,C3,,"] + stock + ["Oil,2-way,,Mon 08:00,"]
+  Guide.of(rehearsal_of(room_with(two_lanes[..1] + two_lanes, rows))).errand
+}
+
+test "fetching and digging come before making room" {
+  expect first_errand_for_oil(["Tea,NS,E3,,", "Jam,NS,E2,,"]) == :make_room(3, 0)
+  expect first_errand_for_oil(["Tea,NS,E3,,Mon 08:00", "Jam,NS,E2,,"]) == :fetch(1)
+  expect first_errand_for_oil(["Tea,NS,E3,,", "Jam,NS,E2,,Mon 08:00"]) == :dig_out(2, [0, 1])
+}
+
+test "of two moves that leave as many spots, the guide takes one that buries nothing" {
+  rows = ["Salt,NS,C3,,", "Rice,NS,C1,,Tue 08:00", "Tea,NS,E3,,", "Jam,NS,E1,,"]
+  room = room_with(two_lanes[..1] + two_lanes, rows + ["Oil,2-way,,Mon 08:00,"])
+  expect Guide.of(rehearsal_of(room)).errand == :make_room(4, 2)
 }
 
 test "the errands end, and can all be done, after I've gone my own way" (seed: u64) {

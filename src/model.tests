@@ -211,6 +211,12 @@ pub fn has_spot(room: Room) -> Bool {
   })
 }
 
+// Returns how many empty storage squares the forks can get onto.
+pub fn spots_in_reach(room: Room) -> Int {
+  jacks = reachable(clear_points(room), jack_at(room.pose))
+  Set.of(jacks.map(jack => jack.forks)).count(at => is_storage(room, at))
+}
+
 fn is_storage(room: Room, at: Point) -> Bool {
   room.floor.tile(Square { x: at.0, y: at.1 }) is :storage
 }

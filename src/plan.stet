@@ -1,7 +1,7 @@
 // Finds moves that get a due pallet out. Unlike the count of digging, a plan has to find a spot for
 // each pallet that it moves, and only a spot that could be suggested will do.
 import ./advice { Adviser, max_suggestions }
-import ./digging { stored_in }
+import ./digging { Stored, stored_in }
 import ./geometry { Pose, Step }
 import ./pallets { Id, Spot }
 import ./reach { Reach, route, route_to_pallet }
@@ -123,9 +123,7 @@ fn Search.visit(edit self, room: Room) -> Bool {
 fn Search.add_lifts(edit self, take position: Position) {
   from = Frozen.of(position)
   task = from.plan.task
-  reach = Reach.of(from.room)
-  free = stored_in(from.room).filter(it => reach.can_lift(from.room.pallets[it.id], it.spot))
-  for pallet in free.sorted_by(
+  for pallet in liftable(from.room).sorted_by(
     it => (task.in_way.find(it.id) else task.in_way.size, it.remoteness(task.wanted))
   ) {
     left = task.in_way.size - if task.helpful.has(pallet.id) { 1 } else { 0 }
@@ -158,7 +156,12 @@ fn Search.add(edit self, from: Frozen<Position>, take action: Action, left: Int)
   @lead_count += 1
 }
 
-fn after_lifting(take room: Room, id: Id) -> Room {
+pub fn liftable(room: Room) -> List<Stored> {
+  reach = Reach.of(room)
+  stored_in(room).filter(it => reach.can_lift(room.pallets[it.id], it.spot))
+}
+
+pub fn after_lifting(take room: Room, id: Id) -> Room {
   walk(edit room, route_to_pallet(room, id))
   _ = room.lift() catch _ { panic("the forks point at an open side") }
   room

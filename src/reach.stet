@@ -160,6 +160,18 @@ pub fn Grid.barriers_around(self, poses: [Pose]) -> List<List<Square>> {
     .filter(squares => not squares.is_empty())
 }
 
+// Returns where the jack could go once it had left its pallet at `pose` and withdrawn. That's none
+// if it couldn't withdraw, or if the worker would be shut away from every dock.
+pub fn Grid.reach_after(self, pose: Pose, docks: [Square]) -> Reach? {
+  withdrawn = pose.pulled()
+  if not (@has_room_for(pose) and @has_room_for(withdrawn)) { return none }
+
+  var grid = copy self
+  grid.fill(pose.forks)
+  reach = Reach.from(grid, [withdrawn])
+  if reach.has_dock(docks) { reach } else { none }
+}
+
 pub fn Reach.has(self, pose: Pose) -> Bool {
   claim result == can_drive(@open(), @starts(), pose)
 
@@ -171,6 +183,11 @@ pub fn Reach.touches(self, forks: Square) -> Bool {
   claim result == any facing: Direction { can_drive(@open(), @starts(), Pose { forks, facing }) }
 
   Direction.all.any(facing => @has(Pose { forks, facing }))
+}
+
+// Returns how many empty spots the forks can get onto.
+pub fn Reach.count_spots(self, floor: Floor) -> Int {
+  floor.squares(:storage).count(square => @touches(square))
 }
 
 // Says whether the forks can get into one of a floor's docks.

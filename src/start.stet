@@ -27,6 +27,5 @@ pub fn best_start(floor: Floor, pallets: [Pallet]) -> Pose {
 // Returns how many departures have a way out, and then how many empty spots and poses are in reach.
 fn prospects(room: Room, reach: Reach) -> (Int, Int, Int) {
   departures = Forecast.of(room).digs.count(dig => dig is not none)
-  spots = room.floor.squares(:storage).count(square => reach.touches(square))
-  (departures, spots, reach.poses().size)
+  (departures, reach.count_spots(room.floor.value), reach.poses().size)
 }

@@ -191,6 +191,10 @@ fn errand(app: App) {
   match app.outlook.guide.errand {
     :unload(id) =>
       ui.label("Unload {name(app, id)} at the dock. It {leaving(app, id)}.", style: strong)
+    :make_room(id, other) => ui.text(
+      "There's no spot for {name(app, id)}. First move {located(app, other)}.",
+      style: strong,
+    )
     :fetch(id) => ui.label("Fetch {located(app, id)} for the truck.", style: strong)
     :ship(id) => ui.label("Take {name(app, id)} to the dock.", style: strong)
     :dig_out(id, in_the_way) => {

@@ -3,8 +3,8 @@ import random
 import sim { Sim }
 import ./crew
 import ./fixtures {
-  crowded_room, each_room, random_room, rehearsal_of, room_with, scattered_room, square, stray,
-  two_lanes,
+  crowded_room, each_room, overbooked, random_room, rehearsal_of, room_with, scattered_room, square,
+  stray, two_lanes,
 }
 import ./geometry { Direction, Pose, Step }
 import ./guide { Guide }
@@ -291,12 +291,18 @@ test "Space lifts the pallet that I was sent for, even from a dock where an arri
 }
 
 test "Enter and Space do just what the errand says" (seed: u64) {
-  room = if each(false, true) { scattered_room(seed) } else { each_room(seed) }
+  room = match each("scattered", "overbooked", "small") {
+    "scattered" => scattered_room(seed)
+    "overbooked" => overbooked(scattered_room(seed), seed)
+    else => each_room(seed)
+  }
+
   var run = Run { app: App.new(rehearsal_of(room)), session: ui.Session.new((80, 24)) }
   for _ in 0..20 {
     var expected = copy run.app.rehearsal.room.places
     match run.app.outlook.guide.errand {
-      :unload(id) | :fetch(id) | :dig_out(_, [id, ..]) => expected[id] = :on_jack
+      :unload(id) | :make_room(_, id) | :fetch(id) | :dig_out(_, [id, ..]) =>
+        expected[id] = :on_jack
       :ship(id) => expected[id] = :shipped
       :store(id, [Placement { pose, .. }, ..]) =>
         expected[id] = :standing(Spot { square: pose.forks, axis: pose.facing.axis })
@@ -438,6 +444,32 @@ test "of the moves that make room, the guide takes one that leaves the most spot
     "2 08:00 Oil truck C2, forks north",
     "3 08:00 Tea truck C3, forks north",
   ]
+}
+
+test "if I unload the arrival anyway it has no spot, and undo brings back the advice" {
+  var run = one_lane(2, ["Salt,NS,C2,,"])
+  expect run.press(" ").contains("There's no spot that the jack can reach. Press u to undo.")
+  expect run.press("u").contains("There's no spot for Oil. First move Salt at C2.")
+}
+
+test "if I lift another pallet, the first suggestion makes room with it or else puts it back" {
+  (behind, first, next) = each(
+    ("Jam,NS,E1,,", "[1] E2, forks north", "Unload Oil"),
+    ("Jam,NS,E2,,", "[1] E3, forks north", "First move Salt at C3."),
+  )
+
+  rows = ["Salt,NS,C3,,", "Tea,NS,E3,,", behind, "Oil,2-way,,Mon 08:00,"]
+  var run = start(rows, two_lanes[..1] + two_lanes)
+  expect run.drive_to("E4", :north).contains("First move Salt at C3.")
+  expect run.press(" ").contains(first)
+  expect run.follow_guide(errands: 1).contains(next)
+}
+
+// Salt can only be lifted with the forks in a dock, where Oil is waiting.
+test "Space lifts the pallet that makes room, even from a dock" {
+  var run = start(["Salt,EW,E3,,", "Oil,2-way,,Mon 08:00,"], ["#----#", "#----#", "#-DD.."])
+  expect run.press("").contains("There's no spot for Oil. First move Salt at E3.")
+  expect run.follow_guide(errands: 4).contains("Total: 2 moves, 1 double handled")
 }
 
 test "if no single move makes room, the guide has me unload the arrival" {
