@@ -59,6 +59,27 @@ test "pallets are named when there's room, and marked when they're due" {
   expect screen.contains("Rice") and screen.contains("↔Mo *") and screen.contains("↕2w")
 }
 
+const sample_floor: Str = embed "../sample/floor.txt"
+const sample_pallets: Str = embed "../sample/pallets.csv"
+
+test "a name that's shortened keeps its final digits" {
+  rows = sample_pallets
+    .replace("Rice", "PO-2027-00413")
+    .replace("Jars", "Chocolate 12")
+    .replace("Soap", "Chocolate")
+
+  var small = start(rows.lines()[1..], sample_floor.lines())
+  expect small.press("").contains("14:00 out PO-2027…0413 1 deep")
+
+  var large = start(rows.lines()[1..], sample_floor.lines(), size: (140, 40))
+  plan = large.press("")
+  expect ["PO…0413", "Choc…12", "Chocol…"].all(name => plan.contains(name))
+
+  _ = large.follow_guide(errands: 64)
+  list = sheet(large.app.rehearsal)
+  expect ["PO-2027-00413", "Chocolate 12", "Chocolate  "].all(name => list.contains(name))
+}
+
 test "a pallet is taken off the truck, walked to a lane and set down" {
   screen = screen_after(" {to_first_lane}{up} ")
   expect screen.contains("1 move, 0 double handled") and screen.contains("Tue 12 Jan 08:00")
