@@ -80,6 +80,38 @@ test "a name that's shortened keeps its final digits" {
   expect ["PO-2027-00413", "Chocolate 12", "Chocolate  "].all(name => list.contains(name))
 }
 
+// `ending` is what has to be kept of the name's end, if it doesn't all fit.
+fn expect_fitted(shown: Str, name: Str, ending: Str, columns: Size) {
+  if tui.display_width(name) <= columns {
+    expect shown == name
+    return
+  }
+
+  (beginning, rest) = shown.cut_text("…")
+  expect name.starts_with(beginning) and rest == ending
+
+  next = name[beginning.size..].char_list()[0]
+  expect tui.display_width(shown) <= columns < tui.display_width("{shown}{next}")
+}
+
+test "any name is shown in full, or else by its beginning and its final digits" (seed: u64) {
+  var rng = random.new(seed)
+  stem = List.filled_by(rng.below(16), _ => ["P", "o", "é", "米", "-", "7x"][rng.below(6)]).join("")
+  digits = List.filled_by(rng.below(each(6, 22)), _ => "{rng.below(10)}").join("")
+  name = "{if stem.is_empty() and digits.is_empty() { "P" } else { stem }}{digits}"
+
+  (terminal_width, on_plan) = each((80, 5), (140, 7))
+  (entry, state, in_schedule) = each(("NS", "", 18), ("EW", "stuck", 13))
+  var run = start(["{name},{entry},C1,,Mon 08:00"], size: (terminal_width, 24))
+  screen = run.press("")
+
+  square = screen.lines()[3].trim().trim_prefix("█".repeat(2 * on_plan + 2)).cut_text("█").0
+  expect_fitted(square.trim(), name, digits.last_bytes(4), on_plan)
+
+  (_, some(rest)) = screen.cut_text("08:00 out ") else panic("it's on the schedule")
+  expect_fitted(rest.lines()[0].trim_suffix(state).trim(), name, digits.last_bytes(4), in_schedule)
+}
+
 test "a pallet is taken off the truck, walked to a lane and set down" {
   screen = screen_after(" {to_first_lane}{up} ")
   expect screen.contains("1 move, 0 double handled") and screen.contains("Tue 12 Jan 08:00")
