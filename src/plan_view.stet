@@ -4,6 +4,7 @@ import zone
 import extra/tui { Color, Frame, Style }
 import ./app { App }
 import ./geometry { Axis, Direction, Square, column_name }
+import ./names { shorten }
 import ./pallets { Id, Pallet }
 
 // The columns and rows that a square takes, largest first. A second row shows a pallet's name.
@@ -43,7 +44,7 @@ pub fn draw(edit frame: Frame, app: App) {
 
       frame.put(column, row, centered(look.top, width - 1), look.style)
       if height > 1 {
-        frame.put(column, row + 1, centered(look.bottom, width - 1), look.style)
+        frame.put(column, row + 1, centered(shorten(look.bottom, width - 1), width - 1), look.style)
       }
 
       frame.put(column + width - 1, row, look.mark, Style { bold: true })

@@ -7,6 +7,7 @@ import ./advice { Placement }
 import ./app { App }
 import ./digging { max_counted }
 import ./move_list { day_name, sheet, short_time, tally }
+import ./names { shorten }
 import ./pallets { Id }
 import ./plan_view
 import ./rehearsal { Job }
@@ -166,7 +167,10 @@ fn job_row(app: App, at: Size) {
   (state, style) = job_state(app, job)
   ui.row(gap: 1, style: style, () => {
     ui.label("{zone.format("%H:%M", job.time)} {if job.kind is :arrival { "in " } else { "out" }}")
-    ui.label(name(app, job.id), width: :fill)
+    ui.canvas(height: :fixed(1), (edit frame) => {
+      frame.put(0, 0, shorten(name(app, job.id), frame.columns), style)
+    })
+
     ui.label(state)
   })
 }
