@@ -1,5 +1,5 @@
 #!/usr/bin/env python3
-# Follows the guide through a week in a room of 480 spots, four deep and stocked at random.
+# Follows the guide in a room of 480 spots, four deep and stocked at random, first for a whole week.
 import os
 import random
 import re
@@ -53,3 +53,17 @@ for pause, sent in [(0.2, signal.SIGTERM), (0.2, signal.SIGSTOP), (6, signal.SIG
     os.kill(terminal.pid, sent)
 assert terminal.exit_code(seconds=120) == -signal.SIGTERM
 assert "Total: " in Path("moves.txt.unsaved-1").read_text()
+
+# With stock all along the aisles and only the rows behind them empty, the guide has to make room.
+rows = ["pallet,entry,spot,arrives,leaves"]
+for y, line in enumerate(plan):
+    for x, mark in enumerate(line):
+        if mark == "." and (x == 3 or y % 10 not in (2, 7)):
+            rows.append(f"S{len(rows)},4-way,{chr(65 + x)}{y + 1},,{departure()}")
+Path("pallets.csv").write_text("\n".join(rows + ["Oil,2-way,,2027-01-11 08:00,"]))
+
+terminal = Terminal("floor.txt", "pallets.csv", "--out", "full.txt")
+terminal.wait_for("There's no spot for Oil.", seconds=60)
+terminal.type("\r " * 4 + "msq")
+assert terminal.exit_code(seconds=60) == 0
+assert "Total: 2 moves, 1 double handled\n" in Path("full.txt").read_text()
