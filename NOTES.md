@@ -13,6 +13,12 @@
 9. No file from before this run is replaced unless I've said yes.
 10. If one move to a spot that the guide could suggest would make room for an arrival, the guide doesn't
     send me to unload it with nowhere to go.
+11. Any list that the program saves, resumed with the same two files, comes back whole and saves again as
+    the same text.
+12. However a list has been edited, resuming makes only moves that obey the rules for lifting, driving,
+    setting down and the order of jobs.
+13. The program reads only the files that I name, and writes only the output file and `.unsaved-N` files
+    in the working folder.
 
 ## Other rules
 - Jobs are done in order of time, and none can be skipped or done early. Those with the same time
@@ -50,7 +56,19 @@
   and then to the first dock in reading order.
 - Names are compared without regard to case. A mistake in either file stops the program with exit
   code 2 before the rehearsal starts.
-- The output file can't be one of the inputs. A rehearsal can't be resumed after quitting.
+- The output file can't be the floor plan or the pallets file, but it can be the list that's resumed.
+- A move's line may leave out its number, its time or both. A number at the start of a line is taken
+  for the move's, unless it's all that there is for a name. Spacing inside a name counts only where
+  it tells two pallets apart.
+- A list's other lines are its title, the column headings, a line that begins with a weekday and a date,
+  and one that begins with "Total:" or "NOT REHEARSED:". Their counts aren't checked, and blank lines may
+  come before the title. A bad line is refused even if it's beyond `--through`.
+- A listed move that puts a pallet back just as it was doesn't stop resuming. It counts as resumed, and
+  the report says that it isn't a move, so it isn't in the new list.
+- Once every job is done, no further move can be resumed.
+- A list doesn't say which dock a move used, so the jack goes to the nearest. Undoing a resumed move
+  leaves the jack where it picked that pallet up, and the guide plans afresh from there.
+- Once this run has saved, what's unsaved is measured from that save, and not from the resumed moves.
 - If saving fails after I've said yes to replacing a file, the next `s` asks again.
 - After a hang-up or terminate signal, the program first finishes with the keys that it has read, for up
   to ten minutes. It then says on standard error where the unsaved list went, or why it wasn't written.
