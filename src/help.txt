@@ -6,7 +6,7 @@ KEYS
   Enter, 1-3  Walk to the next errand or the best spot, or to spot 1, 2 or 3
   u           Undo the move that's under way, or else the last one
   m           Show the move list, where s saves it. If the terminal is closed,
-              look for moves.txt.unsaved-1, -2 and so on, or beside --out FILE
+              look in the working folder for moves.txt.unsaved-1, -2 and so on
   PgUp, PgDn  Scroll the schedule
 
 THE PLAN

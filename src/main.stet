@@ -19,7 +19,7 @@ claim never uses files except [io.read_text, io.is_same_file, io.save_new, io.sa
 claim never uses io.save except [save]
 
 // Rehearses a stockroom's arrivals and departures with a pallet jack. If the terminal is closed,
-// unsaved moves go beside the output file, in moves.txt.unsaved-1 or the next free number.
+// unsaved moves go in the working folder, in moves.txt.unsaved-1 or the next free number.
 data Options {
   floor: cli.File,    // the floor plan, drawn in text
   pallets: cli.File,  // the stock, arrivals and departures, as CSV
@@ -67,11 +67,13 @@ fn save(edit app: App, out: Path, is_agreed: Bool) {
   app.note_saved(out.display())
 }
 
-// Saves the list beside the output file, under the lowest number that's free, and says where.
+// Saves the list in the working folder, under the last part of the output file's path and the
+// lowest number that's free, and says where.
 fn save_aside(sheet: Str, out: Path) -> Path {
+  name = out.display().split('/').list().last_where(part => not part.is_empty()) else ""
   var number = 1
   loop {
-    path: Path = "{out}.unsaved-{number}"
+    path: Path = "./{name}.unsaved-{number}"
     io.save_new(path, sheet) catch io.Error { reason: :exists, .. } {
       number += 1
       continue

@@ -219,6 +219,21 @@ test "a hang-up or SIGTERM puts what's unsaved in a new file, and nothing else d
   expect Fs.files == expected
 }
 
+test "unsaved moves go in the working folder, under the last part of the output file's path" {
+  run_as_written()
+  (out, name) = each(
+    ("lists/monday.txt", "monday.txt"),
+    ("/lists/../monday.txt", "monday.txt"),
+    ("lists/monday/", "monday"),
+  )
+
+  Env.arguments = ["floor.txt", "pallets.csv", "--out", out]
+  Stdin.after(1s, one_move)
+  Signals.after(2s, :hup)
+  _ = main()
+  expect Fs.files.keys() == ["floor.txt", "pallets.csv", "{name}.unsaved-1"]
+}
+
 test "the list is still printed if its new file can't be written" {
   run_as_written()
   Fs.free_bytes = 0

@@ -57,10 +57,24 @@ assert lists() == {"moves.txt": "old", "moves.txt.unsaved-1": "first", "moves.tx
 ten_moves(ignores_hang_up=True).close()
 assert lists()["moves.txt.unsaved-3"] == sheet
 
-# Several runs that end together get a file each, even outside the working folder.
+# Several runs that end together get a file each, in the working folder.
 with tempfile.TemporaryDirectory() as folder:
     terminals = [ten_moves("--out", f"{folder}/week.txt") for _ in range(4)]
     with ThreadPoolExecutor(len(terminals)) as pool:
         list(pool.map(Terminal.terminate, terminals))
-    found = {path.name: path.read_text() for path in Path(folder).iterdir()}
+    found = {path.name: path.read_text() for path in Path().glob("week.txt*")}
     assert found == {f"week.txt.unsaved-{number}": sheet for number in range(1, 5)}, found
+    assert list(Path(folder).iterdir()) == []
+
+    # The limits in package.stet let both files be written, however the output is named.
+    for name, options in [
+        ("a.txt", ["-o", f"{folder}/a.txt"]),
+        (".b", [f"--out={folder}/.b"]),
+        ("c *é", [f"-o{folder}/c *é"]),
+    ]:
+        ten_moves(*options).close()
+        assert Path(f"{name}.unsaved-1").read_text() == sheet
+
+        terminal = ten_moves(*options)
+        terminal.type("msq")
+        assert terminal.exit_code() == 0 and Path(folder, name).read_text() == sheet
