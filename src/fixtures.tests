@@ -40,6 +40,9 @@ pub const two_lanes: List<Str> = [
   "D-----",
 ]
 
+// The list that's saved after following the guide through the sample's week.
+pub const week_list: Str = embed "../test/week.txt"
+
 // A small room with pillars, stock and arrivals in random places, and often two docks. There are
 // few times, so that many jobs share one.
 pub fn random_room(seed: u64) -> Room {

@@ -14,3 +14,4 @@ assert terminal.exit_code() == 0
 
 sheet = Path("moves.txt").read_text()
 assert sheet.endswith("Total: 32 moves, 1 double handled\n"), sheet
+assert sheet == (sample.parent / "test" / "week.txt").read_text(), sheet
