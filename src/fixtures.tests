@@ -40,6 +40,9 @@ pub const two_lanes: List<Str> = [
   "D-----",
 ]
 
+pub const sample_floor: Str = embed "../sample/floor.txt"
+pub const sample_pallets: Str = embed "../sample/pallets.csv"
+
 // The list that's saved after following the guide through the sample's week.
 pub const week_list: Str = embed "../test/week.txt"
 

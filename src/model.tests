@@ -277,7 +277,10 @@ pub fn can_follow(start: Room, moves: [Move]) -> Bool {
     if move.to is :floor(pose) {
       under = jack_at(pose)
       jack = backed_out(under)
-      if not (jacks.has(under) and jacks.has(jack)) { return false }
+      if not (is_storage(start, under.forks) and jacks.has(under) and jacks.has(jack)) {
+        return false
+      }
+
       clear.retain(other => other != under.forks)
       standing[move.id] = (under.forks, under.forks.0 == under.worker.0)
     }

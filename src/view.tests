@@ -3,8 +3,8 @@ import random
 import sim { Sim }
 import ./crew
 import ./fixtures {
-  crowded_room, each_room, overbooked, random_room, rehearsal_of, room_with, scattered_room, square,
-  stray, two_lanes,
+  crowded_room, each_room, overbooked, random_room, rehearsal_of, room_with, sample_floor,
+  sample_pallets, scattered_room, square, stray, two_lanes,
 }
 import ./geometry { Direction, Pose, Step }
 import ./guide { Guide }
@@ -58,9 +58,6 @@ test "pallets are named when there's room, and marked when they're due" {
   screen = screen_after("", ["Rice,EW,C1,,Mon 08:00", "Tea,NS,E1,,2027-01-25 08:00"])
   expect screen.contains("Rice") and screen.contains("↔Mo *") and screen.contains("↕2w")
 }
-
-const sample_floor: Str = embed "../sample/floor.txt"
-const sample_pallets: Str = embed "../sample/pallets.csv"
 
 test "a name that's shortened keeps its final digits" {
   rows = sample_pallets

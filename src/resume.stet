@@ -1,0 +1,144 @@
+// Makes a saved list's moves again. It works the jack just as the supervisor does, by driving,
+// picking up and putting down, so the rehearsal holds each move to the usual rules.
+import unicode
+import ./advice { Adviser }
+import ./geometry { Pose, Square }
+import ./list_reader { Listed, plain }
+import ./pallets { Id, Pallet }
+import ./reach { route }
+import ./rehearsal { End, Rehearsal }
+
+pub table Obstacle | reason: Str {
+  no_such_pallet   | "there's no such pallet"
+  not_there        | "it isn't there"
+  not_due          | "it isn't due"
+  not_next         | "it isn't due, since another pallet comes off the truck first"
+  finished         | "every job is done"
+  cannot_lift      | "the jack can't lift it from that side"
+  cannot_leave     | "it can't be left there"
+}
+
+pub type Finding = buries(at: Square, shipments: List<Id>) | put_back | stopped(Obstacle)
+
+// `number` counts the list's moves from 1, in the order of their lines.
+pub data Remark { number: Size, name: Text, finding: Finding }
+
+// The first `made` of the `listed` moves were resumed.
+pub data Report { made: Size, listed: Size, remarks: List<Remark> }
+
+// `past` is how things were as each move began.
+pub data Resumed { rehearsal: Rehearsal, past: List<Rehearsal>, report: Report }
+
+// Makes up to `through` of the moves, and stops at the first that isn't possible.
+pub fn replay(take rehearsal: Rehearsal, moves: [Listed], through: Size) -> Resumed {
+  require rehearsal.moves.is_empty() and rehearsal.load is none
+
+  ids = ids_by_name(rehearsal.room.pallets.value)
+  var past = List<Rehearsal>(), report = Report { made: 0, listed: moves.size, remarks: [] }
+  for at, move in moves.first_items(through) {
+    number = at + 1
+    id = ids.get(unicode.name_key(move.name)) else ids.get(plain(move.name)) else {
+      report.remarks.push(Remark { number, name: move.name, finding: :stopped(:no_such_pallet) })
+      break
+    }
+
+    name = copy rehearsal.room.pallets[id].name
+    Made { before, after, buries } = make(rehearsal, id, move.from, move.to) catch obstacle {
+      report.remarks.push(Remark { number, name, finding: :stopped(obstacle) })
+      break
+    }
+
+    if after.moves.size == before.moves.size {
+      report.remarks.push(Remark { number, name, finding: :put_back })
+    } else {
+      past.push(before)
+      if move.to is :floor(pose) and not buries.is_empty() {
+        report.remarks.push(Remark { number, name, finding: :buries(pose.forks, buries) })
+      }
+    }
+
+    rehearsal = after
+    report.made = number
+  }
+
+  Resumed { rehearsal, past, report }
+}
+
+// Two pallets' names may differ only in their spacing, so a name's own spacing wins.
+fn ids_by_name(pallets: [Pallet]) -> Map<Text, Id> {
+  var ids = Map<Text, Id>()
+  for id, pallet in pallets { ids[plain(pallet.name)] = id }
+  for id, pallet in pallets { ids[unicode.name_key(pallet.name)] = id }
+  ids
+}
+
+// `before` has the jack where it picks the pallet up.
+data Made { before: Rehearsal, after: Rehearsal, buries: List<Id> }
+
+// Works on a copy, so that nothing is left of a move that fails partway.
+fn make(rehearsal: Rehearsal, id: Id, from: End, to: End) -> Made {
+  check_job(rehearsal, id, from, to)
+
+  var before = copy rehearsal
+  if from is :floor(under) {
+    // The list may name a square that's far off the plan, so this works from the jack's own pose.
+    is_there = drive_to(edit before, pose => pose.pushed() == under)
+    if not (is_there and before.room.can_lift(id)) { fail Obstacle.cannot_lift }
+  } else {
+    drive_to_dock(edit before)
+  }
+
+  var after = copy before, buries = List<Id>()
+  after.pick_up(wanted: id) catch _ { panic("it's the next arrival, or the jack can lift it") }
+  if to is :floor(goal) {
+    adviser = Adviser.of(after.room) else panic("a pallet is on the jack")
+    if not drive_to(edit after, pose => pose == goal) { fail Obstacle.cannot_leave }
+    buries = (adviser.judge(goal) else fail Obstacle.cannot_leave).buries
+  } else {
+    drive_to_dock(edit after)
+  }
+
+  after.put_down() catch _ {
+    panic("it's due, or the adviser found that it can be left there")
+  }
+
+  Made { before, after, buries }
+}
+
+// Fails unless the pallet is where the move begins, and any truck that it meets is waiting for it.
+fn check_job(rehearsal: Rehearsal, id: Id, from: End, to: End) {
+  is_there = match from {
+    :truck => rehearsal.room.places[id] is :expected
+    :floor(pose) => rehearsal.room.pallet_at(pose.forks) == id
+  }
+
+  if not is_there { fail Obstacle.not_there }
+
+  due = rehearsal.due()
+  if from is :truck {
+    arrivals = due.filter(job => job.kind is :arrival)
+    if not arrivals.any(job => job.id == id) { fail Obstacle.not_due }
+    if arrivals[0].id != id { fail Obstacle.not_next }
+  }
+
+  if to is :truck and not due.any(job => job.kind is :departure and job.id == id) {
+    fail Obstacle.not_due
+  }
+
+  if due.is_empty() { fail Obstacle.finished }
+}
+
+// Returns false if the jack can't get there.
+fn drive_to(edit rehearsal: Rehearsal, is_goal: fn(Pose) -> Bool) -> Bool {
+  for step in route(rehearsal.room, is_goal) else return false {
+    rehearsal.drive(step) catch _ { panic("a route takes only steps that are clear") }
+  }
+
+  true
+}
+
+fn drive_to_dock(edit rehearsal: Rehearsal) {
+  floor = rehearsal.room.floor
+  is_there = drive_to(edit rehearsal, pose => floor.tile(pose.forks) is :dock)
+  if not is_there { panic("the worker can always drive to a dock") }
+}

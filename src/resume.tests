@@ -1,0 +1,122 @@
+import ./fixtures {
+  play, rehearsal_of, room_with, sample_floor, sample_pallets, square, two_lanes, week_list,
+}
+import ./list_reader
+import ./move_list { sheet }
+import ./room { Room }
+
+fn resume(room: Room, list: Str) -> Resumed {
+  moves = list_reader.parse(list)
+  replay(rehearsal_of(room), moves, through: moves.size)
+}
+
+fn resume_lines(room: Room, lines: [Str]) -> Resumed {
+  resume(room, "MOVE LIST\n{lines.join("\n")}")
+}
+
+test "the sample's week comes back whole, and buries nothing" {
+  resumed = resume(room_with(sample_floor.lines(), sample_pallets.lines()[1..]), week_list)
+  expect resumed.report == Report { made: 32, listed: 32, remarks: [] }
+  expect sheet(resumed.rehearsal) == week_list
+}
+
+fn monday() -> Room {
+  room_with(two_lanes, [
+    "Rice,NS,C1,,Mon 08:00",
+    "Salt,NS,C2,,",
+    "Oil,2-way,,Mon 08:00,Wed 08:00",
+    "Tea,2-way,,Mon 08:00,",
+    "Jam,2-way,,Tue 08:00,",
+  ])
+}
+
+test "a move that isn't possible is refused with its reason, and nothing of it is made" {
+  (line, obstacle) = each(
+    ("Wine truck E1, forks north", Obstacle.no_such_pallet),
+    ("Salt E2, forks north E1, forks north", Obstacle.not_there),
+    ("Salt C1, forks north E1, forks north", Obstacle.not_there),
+    ("Salt truck E1, forks north", Obstacle.not_there),
+    ("Oil C2, forks north E1, forks north", Obstacle.not_there),
+    ("Jam truck E1, forks north", Obstacle.not_due),
+    ("Salt C2, forks north truck", Obstacle.not_due),
+    ("Oil truck truck", Obstacle.not_due),
+    ("Tea truck E1, forks north", Obstacle.not_next),
+    ("Rice C1, forks north truck", Obstacle.cannot_lift),
+    ("Salt C2, forks east E1, forks north", Obstacle.cannot_lift),
+    ("Oil truck C1, forks north", Obstacle.cannot_leave),
+    ("Oil truck E1, forks south", Obstacle.cannot_leave),
+    ("Oil truck E3, forks north", Obstacle.cannot_leave),
+    ("Oil truck A4, forks west", Obstacle.cannot_leave),
+    ("Oil truck CRPXNLSKVLJFHG72057594037927936, forks west", Obstacle.cannot_leave),
+  )
+
+  resumed = resume_lines(monday(), [line, "Oil truck E1, forks north"])
+  remark = Remark { number: 1, name: line.cut(' ').0, finding: :stopped(obstacle) }
+  expect resumed.report == Report { made: 0, listed: 2, remarks: [remark] }
+  expect resumed.rehearsal == rehearsal_of(monday()) and resumed.past.is_empty()
+}
+
+fn only_finding(resumed: Resumed) -> Finding {
+  [remark] = resumed.report.remarks else panic("there's one remark")
+  remark.finding
+}
+
+test "a departure that's listed as going to a dock's square isn't loaded" {
+  room = room_with(two_lanes, ["Rice,NS,C1,,Mon 08:00"])
+  resumed = resume_lines(room, ["Rice C1, forks north A4, forks west"])
+  expect only_finding(resumed) == :stopped(:cannot_leave)
+}
+
+test "a pallet can't be left between the worker and the dock" {
+  room = room_with(["D...."], ["a,2-way,,Mon 08:00,"])
+  expect only_finding(resume_lines(room, ["a truck B1, forks west"])) == :stopped(:cannot_leave)
+}
+
+test "nothing is moved once every job is done" {
+  resumed = resume_lines(room_with(two_lanes, ["a,NS,C2,,"]), ["a C2, forks north C1, forks north"])
+  expect only_finding(resumed) == :stopped(:finished)
+}
+
+test "a pallet is lifted from a dock where an arrival is waiting, but only from an open side" {
+  plan: List<Str> = ["#----", "#----", "#-DD."]
+  line = "Rice E3, forks east truck"
+  open = room_with(plan, ["Rice,EW,E3,,Mon 08:00", "Oil,2-way,,Mon 08:00,"])
+  expect resume_lines(open, [line]).rehearsal.room.places == [:shipped, :expected]
+
+  closed = room_with(plan, ["Rice,NS,E3,,Mon 08:00", "Oil,2-way,,Mon 08:00,"])
+  expect only_finding(resume_lines(closed, [line])) == :stopped(:cannot_lift)
+}
+
+test "a pallet that's put back as it was isn't a move, and doesn't stop those after it" {
+  lines: List<Str> = ["Salt C2, forks north C2, forks north", "Oil truck E1, forks north"]
+  resumed = resume_lines(monday(), lines)
+  expect resumed.report.made == 2 and only_finding(resumed) == :put_back
+  expect resumed.rehearsal.moves.size == 1 and resumed.past.size == 1
+}
+
+test "a move that buries something still stands" {
+  room = room_with(two_lanes, ["Rice,NS,C1,,Tue 08:00", "Oil,2-way,,Mon 08:00,"])
+  resumed = resume_lines(room, ["oil truck c2, forks north"])
+  remark = Remark { number: 1, name: "Oil", finding: :buries(square("C2"), [0]) }
+  expect resumed.report == Report { made: 1, listed: 1, remarks: [remark] }
+}
+
+test "spacing in a name counts only where it tells two pallets apart" {
+  rows: List<Str> = ["a b,NS,C2,,Mon 08:00", "a  b,NS,E2,,Mon 08:00", "c  d,NS,C1,,Mon 08:00"]
+  lines: List<Str> = [
+    "A  B E2, forks north truck",
+    "A B C2, forks north truck",
+    "C D C1, forks north truck",
+  ]
+  expect resume_lines(room_with(two_lanes, rows), lines).rehearsal.moves.map(move => move.id)
+    == [1, 0, 2]
+}
+
+// Without that move, the jack would be on the wrong side of Door for the next.
+test "a put-back that takes the jack to the other side of a pallet comes back as a move" {
+  plan = ["#..#..#", "#.....#", "D..#..D"]
+  room = room_with(plan, ["Door,{each("EW", "4-way")},D2,,", "Rice,4-way,F1,,Mon 08:00"])
+  var rehearsal = rehearsal_of(room)
+  play(edit rehearsal, "enrer+ eelwlw- re+ srse-")
+  expect resume(room, sheet(rehearsal)).rehearsal == rehearsal
+}
