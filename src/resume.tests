@@ -1,8 +1,15 @@
+import random
+import ./crew
 import ./fixtures {
-  play, rehearsal_of, room_with, sample_floor, sample_pallets, square, two_lanes, week_list,
+  each_room, scattered_room, stray, play, rehearsal_of, room_with, sample_floor, sample_pallets,
+  square, two_lanes, week_list,
 }
+import ./geometry { Direction }
+import ./guide { Guide }
 import ./list_reader
+import ./model
 import ./move_list { sheet }
+import ./rehearsal { Move }
 import ./room { Room }
 
 fn resume(room: Room, list: Str) -> Resumed {
@@ -119,4 +126,124 @@ test "a put-back that takes the jack to the other side of a pallet comes back as
   var rehearsal = rehearsal_of(room)
   play(edit rehearsal, "enrer+ eelwlw- re+ srse-")
   expect resume(room, sheet(rehearsal)).rehearsal == rehearsal
+}
+
+// Any kind of small room, with names that are easy to misread.
+fn oddly_named_room(seed: u64) -> Room {
+  room = if each(false, true) { scattered_room(seed) } else { each_room(seed) }
+  odd = ["truck", "7", "08:00", "a b", "a  b", "Straße 米", "DOUBLE HANDLING", "B2, forks north"]
+  var rng = random.new(seed), listed = copy room.pallets.value
+  for name in odd {
+    at = rng.below(listed.size)
+    listed[at].name = name
+  }
+
+  Rehearsal.new(room.floor.value, listed).room
+}
+
+// Sometimes follows the guide and sometimes strays, and may end with a pallet on the jack.
+fn rehearse(room: Room, edit rng: random.Rng) -> Rehearsal {
+  var rehearsal = rehearsal_of(room)
+  for _ in 0..rng.below(60) {
+    guided = if rng.below(3) == 0 {
+      Guide.of(rehearsal).errand.route(rehearsal.room, 0)
+    } else {
+      none
+    }
+
+    for step in guided else stray(rehearsal.room, edit rng) { rehearsal.drive(step) }
+    {
+      if rehearsal.load is none { rehearsal.pick_up() } else { rehearsal.put_down() }
+    } catch _ {}
+  }
+
+  rehearsal
+}
+
+test "any list that's saved comes back whole, and saves again as the same text" (seed: u64) {
+  room = oddly_named_room(seed)
+  var rng = random.new(seed)
+  saved = rehearse(room, edit rng)
+  Resumed { rehearsal, report, .. } = resume(room, sheet(saved))
+  expect report.made == saved.moves.size and report.listed == saved.moves.size
+  expect rehearsal.moves == saved.moves and sheet(rehearsal) == sheet(saved)
+}
+
+fn any_end(room: Room, edit rng: random.Rng) -> End {
+  if rng.below(4) == 0 { return :truck }
+  forks = Square { x: rng.below(room.floor.width + 1), y: rng.below(room.floor.height() + 1) }
+  :floor(Pose { forks, facing: Direction.all[rng.below(4)] })
+}
+
+fn edit_one(edit moves: List<Move>, room: Room, edit rng: random.Rng) {
+  (at, other) = (rng.below(moves.size), rng.below(moves.size))
+  match rng.below(8) {
+    0 => _ = moves.remove(at)
+    1 => moves.swap(at, other)
+    2 => moves.insert(at, moves[other])
+    3 => moves[at].id = rng.below(room.pallets.size)
+    4 => moves[at].from = any_end(room, edit rng)
+    5 => moves[at].to = any_end(room, edit rng)
+    6 => moves.insert(at, Move { ..moves[at], to: moves[at].from })
+    else => if moves[at].from is :floor(pose) {
+      moves[at].from = :floor(Pose { ..pose, facing: Direction.all[rng.below(4)] })
+    }
+  }
+}
+
+// Returns the moves that the model crew gets through, each under the job that's due by then.
+fn followed(room: Room, moves: [Move]) -> List<Move> {
+  var done = List<Move>()
+  for move in moves {
+    due = model.jobs_after(room, done).first() else break
+    longer = done + [Move { ..move, time: due.time }]
+    if not model.can_follow(room, longer) { break }
+    done = longer
+  }
+
+  done
+}
+
+test "however a list is edited, it's resumed just as far as a crew could follow it" (seed: u64) {
+  room = oddly_named_room(seed)
+  var rng = random.new(seed), moves = copy rehearse(room, edit rng).moves
+  for _ in 0..1 + rng.below(2) {
+    if not moves.is_empty() { edit_one(edit moves, room, edit rng) }
+  }
+
+  listed = moves.map(it => Listed { name: room.pallets[it.id].name, from: it.from, to: it.to })
+  through = if rng.below(4) == 0 { rng.below(moves.size + 1) } else { moves.size + 1 }
+  Resumed { rehearsal, report, .. } = replay(rehearsal_of(room), listed, through)
+  var expected = followed(room, moves.first_items(through))
+  expect report.made == expected.size and report.listed == moves.size
+
+  stops = report.remarks.filter(it => it.finding is :stopped(_)).map(it => it.number)
+  expect stops == if expected.size < min(through, moves.size) { [expected.size + 1] } else { [] }
+
+  for remark in report.remarks.filter(it => it.finding is :put_back).reversed() {
+    move = expected.remove(remark.number - 1)
+    expect move.from is :floor(from) and move.to is :floor(to) and from.forks == to.forks
+  }
+
+  expect rehearsal.moves == expected and rehearsal.load is none
+  crew.follow_list(room, rehearsal)
+}
+
+test "the report names just what each move buries" (seed: u64) {
+  room = each_room(seed)
+  var rng = random.new(seed)
+  Resumed { rehearsal, past, report } = resume(room, sheet(rehearse(room, edit rng)))
+  var expected = List<(Size, Square, Set<Id>)>()
+  for at, move in rehearsal.moves {
+    :floor(pose) = move.to else continue
+    var lifted = copy past[at]
+    lifted.pick_up(wanted: move.id)
+    buried = model.buried(lifted.room, model.jack_at(pose)) else panic("it was left there")
+    if not buried.is_empty() { expected.push((at + 1, pose.forks, buried)) }
+  }
+
+  expect expected == report.remarks.map(remark => {
+    :buries(at, shipments) = remark.finding else panic("every move is made")
+    (remark.number, at, Set.of(shipments))
+  })
 }
