@@ -8,9 +8,10 @@ import ./guide { Guide }
 import ./move_list { day_name, tally }
 import ./pallets { Id }
 import ./rehearsal { Job, Move, Objection, Rehearsal }
+import ./resume { Report, Resumed }
 import ./room { Refusal, Room }
 
-pub type Screen = floor | move_list | help
+pub type Screen = floor | move_list | help | report(Frozen<Report>)
 
 pub type Notice = quiet | news(Text) | warning(Text)
 
@@ -45,10 +46,13 @@ pub type App {
   pub is_confirming_replace: Bool = false,
   // The moves that this run last wrote to the output file.
   saved: List<Move>? = none,
+  // The moves that this run began with, from a list that was saved earlier.
+  resumed: List<Move> = [],
   // The steps that are left of a guided walk.
   walk: Deque<Step> = Deque(),
-  // How things were before each move began, including the one that's under way.
-  past: List<Frozen<(Rehearsal, Guide)>> = [],
+  // How things were before each move began, including the one that's under way. A resumed move has
+  // no guide, since planning is slow and is only needed if the move is undone.
+  past: List<Frozen<(Rehearsal, Guide?)>> = [],
 }
   // The preview is never out of date.
   claim @outlook.is_for(@rehearsal.room)
@@ -72,6 +76,17 @@ pub fn App.new(take rehearsal: Rehearsal) -> App {
   require rehearsal.moves.is_empty() and rehearsal.load is none
 
   App { outlook: Frozen.of(Outlook.of(rehearsal, Guide.of(rehearsal))), rehearsal }
+}
+
+pub fn App.resume(take resumed: Resumed) -> App {
+  Resumed { rehearsal, past, report } = take resumed
+  App {
+    outlook: Frozen.of(Outlook.of(rehearsal, Guide.of(rehearsal))),
+    screen: :report(Frozen.of(report)),
+    resumed: rehearsal.moves,
+    past: past.map(before => Frozen.of((copy before, none))),
+    rehearsal,
+  }
 }
 
 pub fn App.now(self) -> Moment? { @outlook.jobs.first()?.time }
@@ -110,7 +125,7 @@ pub fn App.finish_walk(edit self) {
 pub fn App.work_jack(edit self) {
   // How things are is kept when a move begins, and nothing that was kept for another move changes.
   claim if old @rehearsal.load is none and @rehearsal.load is not none {
-    @past.last() is some(kept) and identical(kept.value, (old @rehearsal, old @outlook.guide))
+    @past.last() is some(kept) and identical(kept.value, (old @rehearsal, some(old @outlook.guide)))
   }
 
   claim every at in 0..min(@past.size, old @past.size) { identical(@past[at], (old @past)[at]) }
@@ -158,7 +173,7 @@ fn App.note_end_of_day(edit self, last_job: Moment) {
 
 pub fn App.has_saved(self) -> Bool { @saved is not none }
 
-pub fn App.has_unsaved_moves(self) -> Bool { @rehearsal.moves != (@saved else []) }
+pub fn App.has_unsaved_moves(self) -> Bool { @rehearsal.moves != (@saved else @resumed) }
 
 pub fn App.note_saved(edit self, file: Str) {
   @saved = @rehearsal.moves
@@ -170,7 +185,8 @@ pub fn App.warn(edit self, take message: Text) { @notice = :warning(message) }
 // Takes back the move that's under way, or else the last one.
 pub fn App.undo(edit self) {
   claim match (old @past).last() {
-    some(kept) => identical((@rehearsal, @outlook.guide), kept.value)
+    some(kept) => identical(@rehearsal, kept.value.0)
+      and (kept.value.1 is none or identical(some(@outlook.guide), kept.value.1))
       and identical(@past, (old @past)[..old @past.size - 1])
     none => identical(@rehearsal, old @rehearsal) and @past.is_empty()
   }
@@ -184,6 +200,6 @@ pub fn App.undo(edit self) {
   @rehearsal = rehearsal
   @notice = :quiet
   @walk.clear()
-  @outlook = Frozen.of(Outlook.of(@rehearsal, guide))
+  @outlook = Frozen.of(Outlook.of(@rehearsal, guide else Guide.of(@rehearsal)))
   @preview = none
 }

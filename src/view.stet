@@ -11,6 +11,7 @@ import ./names { shorten }
 import ./pallets { Id }
 import ./plan_view
 import ./rehearsal { Job }
+import ./resume { Remark, Report }
 
 const help: Str = embed "help.txt"
 
@@ -40,6 +41,7 @@ pub fn show(edit app: App) {
     :floor => floor_screen(edit app)
     :move_list => move_list_screen(edit app)
     :help => help_screen(edit app)
+    :report(report) => report_screen(edit app, copy report)
   }
 
   if ui.is_pressed(:char('q')) {
@@ -85,6 +87,28 @@ fn help_screen(edit app: App) {
   ui.scroll("help", () => for line in help.lines() { ui.label(line) })
   ui.label("Esc back  q quit", style: muted)
   if ui.is_pressed(:escape) or ui.is_pressed(:char('?')) { app.screen = :floor }
+}
+
+fn report_screen(edit app: App, report: Frozen<Report>) {
+  ui.label("Resumed {report.made} of {report.listed} moves.", style: Style { bold: true })
+
+  // Why it stopped goes first, where a long report can't hide it.
+  remarks = report.remarks.sorted_by(it => it.finding is not :stopped(_))
+  ui.scroll_list("report", remarks.size, at => remark(app, remarks[at]))
+  ui.label("Up/Down scroll  Esc go on to the floor  q quit", style: muted)
+  if ui.is_pressed(:escape) { app.screen = :floor }
+}
+
+fn remark(app: App, it: Remark) {
+  move = "Move {it.number} ({it.name}"
+  match it.finding {
+    :stopped(obstacle) => ui.text("{move}) can't be made: {obstacle.reason}.", style: bad)
+    :put_back => ui.text("{move}) puts it back as it was, so that isn't a move.")
+    :buries(square, shipments) => {
+      names = shipments.map(id => name(app, id)).join(", ")
+      ui.text("{move} at {square.name()}) buries {names}", style: caution)
+    }
+  }
 }
 
 fn header(app: App) {

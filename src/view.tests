@@ -4,14 +4,17 @@ import sim { Sim }
 import ./crew
 import ./fixtures {
   crowded_room, each_room, overbooked, random_room, rehearsal_of, room_with, sample_floor,
-  sample_pallets, scattered_room, square, stray, two_lanes,
+  sample_pallets, scattered_room, square, stray, two_lanes, week_list,
 }
 import ./geometry { Direction, Pose, Step }
 import ./guide { Guide }
+import ./list_reader
 import ./model
 import ./pallets { Spot }
 import ./reach { route }
 import ./rehearsal { Rehearsal }
+import ./resume { replay }
+import ./room { Room }
 
 const up = "\x1b[A"
 const down = "\x1b[B"
@@ -642,4 +645,149 @@ test "whatever is typed, the warning is true and a crew can follow the moves" (s
   }
 
   crew.follow_list(room, run.app.rehearsal)
+}
+
+fn resumed(room: Room, list: Str, through: Size = 999) -> Run {
+  moves = list_reader.parse(list)
+  Run {
+    app: App.resume(replay(rehearsal_of(room), moves, through)),
+    session: ui.Session.new((80, 24)),
+  }
+}
+
+fn resumed_sample(list: Str = week_list, rows: Str = sample_pallets, through: Size = 999) -> Run {
+  resumed(room_with(sample_floor.lines(), rows.lines()[1..]), list, through)
+}
+
+// Returns what's between the heading and the line of keys.
+fn Run.report(edit self) -> List<Text> {
+  screen = @press("")
+  lines = screen.lines()
+  lines[1..lines.size - 1].filter_map(line => if line.is_blank() { none } else { copy line.trim() })
+}
+
+const escape = "\x1b"
+
+test "a whole week is resumed with nothing to report, and nothing unsaved" {
+  var run = resumed_sample(through: each(32, 99))
+  expect run.report() == ["Resumed 32 of 32 moves."]
+  expect run.press(escape).contains("Every job is done.")
+  _ = run.press("q")
+  expect run.session.has_quit()
+}
+
+test "resumed moves are counted and undone like any others" {
+  var run = resumed_sample(through: 10)
+  expect run.report() == ["Resumed 10 of 32 moves."]
+
+  floor = run.press(escape)
+  expect floor.contains("Tue 12 Jan 09:00") and floor.contains("10 moves, 1 double handled")
+
+  undone = run.press("u")
+  expect undone.contains("Mon 11 Jan 14:00") and undone.contains("9 moves, 1 double handled")
+  expect undone.contains("Fetch Rice at C2 for the truck.")
+  expect run.app.rehearsal.room.pallet_at(square("I8")).map(id => name(run.app, id)) == "Soap"
+  expect run.press("q").contains("Quit without saving")
+
+  _ = run.press(escape)
+  _ = run.follow_guide(errands: 2)
+  expect not run.app.has_unsaved_moves()
+}
+
+test "the guide takes a resumed week on to its end" {
+  through = each(0, 8, 9, 31)
+  var run = resumed_sample(through: through)
+  expect run.report() == ["Resumed {through} of 32 moves."]
+  _ = run.press(escape)
+  expect run.follow_guide(errands: 64).contains("Total: 32 moves, 1 double handled")
+}
+
+test "resuming stops at a truck that's late" {
+  rows = sample_pallets.replace("Juice,2-way,,2027-01-11 11:00", "Juice,2-way,,2027-01-11 15:00")
+  var run = resumed_sample(rows: rows)
+  expect run.report() == ["Resumed 5 of 32 moves.", "Move 6 (Juice) can't be made: it isn't due."]
+
+  floor = run.press(escape)
+  expect floor.contains("Mon 11 Jan 11:00") and floor.contains("Unload Wax at the dock.")
+}
+
+test "resumed moves get today's times" {
+  var run = resumed_sample(rows: sample_pallets.replace("09:30", "10:30"))
+  expect run.report() == ["Resumed 32 of 32 moves."]
+  expect sheet(run.app.rehearsal) == week_list.replace("09:30", "10:30")
+}
+
+test "the report names what a resumed move buries by today's schedule" {
+  rows = sample_pallets.replace("G8,,2027-01-15 09:00", "G8,,2027-01-12 15:00")
+  var whole = resumed_sample(rows: rows), monday = resumed_sample(rows: rows, through: 10)
+  expect whole.report() == [
+    "Resumed 16 of 32 moves.",
+    "Move 17 (Lids) can't be made: it isn't due.",
+    "Move 1 (Cocoa at G7) buries Wine",
+  ]
+
+  expect monday.report() == ["Resumed 10 of 32 moves.", "Move 1 (Cocoa at G7) buries Wine"]
+}
+
+test "a move that I've retyped stands, even if it's in the way of a later one" {
+  var lines = week_list.lines()
+  lines[5] = "2 08:00 pasta truck c7, forks south"
+  var run = resumed_sample(lines.join("\n"))
+  expect run.report() == [
+    "Resumed 4 of 32 moves.",
+    "Move 5 (Oil) can't be made: the jack can't lift it from that side.",
+    "Move 2 (Pasta at C7) buries Oil",
+  ]
+}
+
+test "moves are counted afresh when I've deleted one" {
+  var lines = week_list.lines()
+  _ = lines.remove(12)
+  var run = resumed_sample(lines.join("\n"))
+  expect run.report() == [
+    "Resumed 8 of 31 moves.",
+    "Move 9 (Rice) can't be made: the jack can't lift it from that side.",
+  ]
+  expect run.press(escape).contains("Rice at C2 is due")
+}
+
+test "the report says when a line isn't a move" {
+  var run = resumed_sample("MOVE LIST\nCorn H3, forks north H3, forks north\nRum truck truck")
+  expect run.report() == [
+    "Resumed 1 of 2 moves.",
+    "Move 2 (Rum) can't be made: there's no such pallet.",
+    "Move 1 (Corn) puts it back as it was, so that isn't a move.",
+  ]
+}
+
+test "I can scroll through every name in the report, even where one move's fill the screen" {
+  depth = 40
+  names = List.filled_by(depth, at => "{"P".repeat(60)}-{at.zero_pad(3)}")
+  rows =
+    List.filled_by(depth, at => "{names[at]},NS,C{at + 1},,Thu 08:00") + ["Oil,2-way,,Mon 08:00,"]
+  room = room_with(List.filled(depth + 1, "##.#") + ["#---", "D---"], rows.map(row => row[..]))
+  var run = resumed(room, "MOVE LIST\nOil truck C{depth + 1}, forks north")
+  var seen = run.press("")
+  key = each(down, page_down)
+  for _ in 0..depth { seen.add(run.press(key)) }
+  expect names.filter(it => not seen.contains(it)).is_empty()
+}
+
+test "u takes resumed moves back one at a time, and the guide plans from each" (seed: u64) {
+  room = each_room(seed)
+  var first = Run { app: App.new(rehearsal_of(room)), session: ui.Session.new((80, 24)) }
+  _ = first.follow_guide(errands: 20)
+
+  var run = resumed(room, sheet(first.app.rehearsal))
+  _ = run.press(escape)
+  moves = first.app.rehearsal.moves
+  for count in reverse 0..=moves.size {
+    now = run.app.rehearsal
+    expect now.moves == moves[..count] and now.load is none
+    expect run.app.outlook.guide == Guide.of(now)
+    expect run.app.has_unsaved_moves() == (count < moves.size)
+    expect run.press("u").contains("There's nothing to undo.") == (count == 0)
+  }
+
+  expect run.app.rehearsal.room.places == room.places
 }
