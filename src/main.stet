@@ -1,4 +1,4 @@
-// buried-pallet FLOOR PALLETS [--out FILE]
+// buried-pallet FLOOR PALLETS [--out FILE] [--resume FILE [--through N]]
 //
 // Loads a stockroom and its schedule, and runs the rehearsal on the terminal.
 import cli
@@ -9,9 +9,11 @@ import terminal
 import extra/term_ui as ui
 import ./app { App }
 import ./floor { Floor }
+import ./list_reader
 import ./move_list
 import ./pallets
 import ./rehearsal { Rehearsal }
+import ./resume
 import ./view
 
 // The program only reads files and makes new ones, except in `save`.
@@ -24,10 +26,29 @@ data Options {
   floor: cli.File,    // the floor plan, drawn in text
   pallets: cli.File,  // the stock, arrivals and departures, as CSV
   out: cli.File?,     // where s saves the move list (moves.txt by default)
-}
+  resume: cli.File?,  // go on from a saved move list, by making its moves again
+  through: Count?,    // resume only the first N moves
+} where through is none or resume is not none, "--through needs --resume"
 
 Options is cli.Cli {
-  floor as "FLOOR", pallets as "PALLETS", out as "-o --out FILE"
+  floor as "FLOOR",
+  pallets as "PALLETS",
+  out as "-o --out FILE",
+  resume as "--resume FILE",
+  through as "--through N"
+}
+
+// It may be more than any list holds, so a number that's too large for a Size is still accepted.
+data Count { moves: Size }
+
+Count is Shown {
+  fn text(self) -> Text { "{@moves}" }
+}
+
+Count is FromText {
+  misfit = "must be a whole number from 0"
+
+  fn read(text: Str) -> Count? { Count { moves: try text.parse_size_clamped(10) } }
 }
 
 type Failure { message: Text }
@@ -97,6 +118,17 @@ fn load(options: Options) -> Rehearsal {
   }
 }
 
+// Every file is checked before the slow work of resuming and planning.
+fn start(options: Options) -> App {
+  rehearsal = load(options)
+  check_output(options)
+  file = options.resume else return App.new(rehearsal)
+
+  text = read(file)
+  moves = list_reader.parse(text) catch e { fail Failure { message: "{file.text()}: {e}" } }
+  App.resume(resume.replay(rehearsal, moves, through: options.through?.moves else moves.size))
+}
+
 fn report(code: u8, failure: Failure) -> u8 {
   io.report(code, "buried-pallet: {system.unquoted_line(failure.message)}")
 }
@@ -152,8 +184,7 @@ fn keep_unsaved(app: App, out: Path, ending: Ending) {
 
 fn main() -> u8 {
   options = cli.read<Options>("buried-pallet") catch e { return cli.report(e) }
-  var app = App.new(load(options) catch failure { return report(2, failure) })
-  check_output(options) catch failure { return report(2, failure) }
+  var app = start(options) catch failure { return report(2, failure) }
 
   ending = run_on_screen(edit app, options.out_path()) catch e {
     Log.line("buried-pallet: can't use the terminal: {e}")

@@ -3,6 +3,7 @@ import random
 import sockets { FakeSignals }
 import system { FakeDisk, FakeEnv, FakeLog, FakeStdin, FakeStdout }
 import unix { FakeTerminal }
+import ./fixtures { sample_floor, sample_pallets, week_list }
 
 fn disk_with_inputs() -> FakeDisk {
   var disk = FakeDisk.new()
@@ -74,16 +75,13 @@ test "a missing file is reported" {
   expect complaint_about("pallets.csv", none).contains("pallets.csv: no such file")
 }
 
-const sample_floor: [u8] = embed "../sample/floor.txt"
-const sample_pallets: [u8] = embed "../sample/pallets.csv"
-
 test "a damaged sample is either rehearsed or refused with a message" (
   in_floor: Bool,
   place: u16,
   damage: u8?,
 ) {
   run_as_written()
-  var floor = copy sample_floor, rows = copy sample_pallets
+  var floor = copy sample_floor.bytes, rows = copy sample_pallets.bytes
   edit file = if in_floor { floor } else { rows }
   at = Int(place) % file.size
   if damage is some(byte) { file[at] = byte } else { file.truncate(at) }
@@ -256,4 +254,91 @@ test "the move list can't be saved over an input" {
   run_as_written()
   Env.arguments = ["floor.txt", "pallets.csv", "--out", each("floor.txt", "./pallets.csv")]
   expect main() == 2 and Log.lines.any(line => line.contains("would overwrite"))
+}
+
+// Puts the sample and its week.txt on the disk.
+fn use_sample(options: Str) {
+  run_as_written()
+  Fs.files["floor.txt"] = copy sample_floor.bytes
+  Fs.files["pallets.csv"] = copy sample_pallets.bytes
+  Fs.files["week.txt"] = copy week_list.bytes
+  Env.arguments = "floor.txt pallets.csv {options}".words().map(word => copy word)
+}
+
+test "the resumed file can be the output, and s asks before replacing it" {
+  use_sample("--resume moves.txt")
+  Fs.files["moves.txt"] = week_list.replace("\n", each("\n", "\r\n")).into_bytes()
+  before = copy Fs.files["moves.txt"]
+  answer = each("y", escape)
+  type_in_turn([escape, "ms", answer, "q"])
+  expect main() == 0 and printed_list() is none
+  expect Stdout.out.contains("Resumed 32 of 32 moves.")
+    and Stdout.out.contains("Replace moves.txt?")
+  expect if answer == "y" {
+    Fs.files["moves.txt"] == week_list
+  } else {
+    Fs.files["moves.txt"] == before
+  }
+}
+
+test "--through says how many moves to make, and may be more than the list holds" {
+  (through, made) = each(("0", 0), ("10", 10), ("99", 32), ("99999999999999999999999", 32))
+  use_sample("--resume week.txt --through {through}")
+  Stdin.after(1s, "q")
+  expect main() == 0 and Stdout.out.contains("Resumed {made} of 32 moves.")
+}
+
+test "a bad --through or a bad list is refused before the rehearsal starts" {
+  (options, message) = each(
+    ("--through 3", "--through needs --resume"),
+    ("--resume week.txt --through -1", "whole number"),
+    ("--resume week.txt --through 1.5", "whole number"),
+    ("--resume week.txt --through=", "whole number"),
+    ("--resume gone.txt", "gone.txt: no such file"),
+    ("--resume pallets.csv", "pallets.csv: a move list has to begin with MOVE LIST"),
+    ("--resume bad.txt", "bad.txt: line 5: "),
+    ("--resume bad.txt --through 0", "bad.txt: line 5: "),
+    ("--resume bytes.txt", "bytes.txt: "),
+  )
+
+  use_sample(options)
+  Fs.files["bad.txt"] = week_list.replace("G7, forks south", "G7, forks sideways").into_bytes()
+  Fs.files["bytes.txt"] = concat(["MOVE LIST\n", [0xff]])
+  expect main() == 2 and Stdout.out.is_empty() and Log.lines.any(line => line.contains(message))
+}
+
+test "a resumed run has nothing unsaved until its moves differ from those resumed, or from a save" {
+  use_sample("--resume week.txt --through 10")
+  move = "\r \r "
+  (keys, unsaved) = each(
+    ("", ""),
+    ("\r ", ""),
+    ("{move}u", ""),
+    ("u{move}", ""),
+    ("{move}ms", ""),
+    ("u", "Total: 9 moves"),
+    (move, "Total: 11 moves"),
+    ("{move}msmu", "Total: 10 moves"),
+  )
+
+  type_in_turn([escape, keys])
+  Signals.after(20s, :hup)
+  _ = main()
+  expect match Fs.files.get("moves.txt.unsaved-1") {
+    some(list) => not unsaved.is_empty() and list.contains(unsaved)
+    none => unsaved.is_empty()
+  }
+
+  expect Fs.files["week.txt"] == week_list
+}
+
+test "a damaged list is either resumed or refused with a message" (place: u16, damage: u8?) {
+  use_sample("--resume week.txt")
+  edit file = Fs.files["week.txt"]
+  at = Int(place) % file.size
+  if damage is some(byte) { file[at] = byte } else { file.truncate(at) }
+
+  Stdin.after(1s, "q")
+  code = main()
+  expect (code, Log.lines.size, Stdout.out.contains("Resumed ")) is (0, 0, true) | (2, 1, false)
 }

@@ -630,6 +630,7 @@ test "the question before replacing a file has its whole name, however long" {
 test "the help and the line of keys fit an 80 by 24 terminal" {
   screen = screen_after("?")
   expect help.lines().all(line => screen.contains(line))
+  expect screen.contains("--resume")
   expect screen_after("??").contains("? help  q quit")
 }
 

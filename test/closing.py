@@ -78,3 +78,14 @@ with tempfile.TemporaryDirectory() as folder:
         terminal = ten_moves(*options)
         terminal.type("msq")
         assert terminal.exit_code() == 0 and Path(folder, name).read_text() == sheet
+
+# An unsaved list can be resumed, and then there's nothing new to keep.
+Path("lists").mkdir()
+ten_moves("--out", "lists/monday.txt").close()
+assert Path("monday.txt.unsaved-1").read_text() == sheet and list(Path("lists").iterdir()) == []
+
+before = set(Path().rglob("*"))
+terminal = start("--out", "lists/monday.txt", "--resume", "monday.txt.unsaved-1")
+terminal.wait_for("Resumed 10 of 10 moves.")
+terminal.close()
+assert set(Path().rglob("*")) == before

@@ -30,17 +30,30 @@ rows += [f"A{number},2-way,,2027-01-11 08:00,{departure()}" for number in range(
 Path("floor.txt").write_text("\n".join(plan))
 Path("pallets.csv").write_text("\n".join(rows))
 
+began = time.monotonic()
 terminal = Terminal("floor.txt", "pallets.csv", "--out", "week.txt")
 terminal.wait_for("The Buried Pallet")
 
 # Keys after the last job do nothing, since the move list is showing by then.
 terminal.type(" \r" * 1500 + "sq")
 assert terminal.exit_code(seconds=120) == 0
+guided = time.monotonic() - began
 
 sheet = Path("week.txt").read_text()
 moves, doubles = map(int, re.search(r"Total: (\d+) moves, (\d+) double handled\n$", sheet).groups())
 assert doubles == sheet.count("DOUBLE HANDLING") > 0
 assert moves == stock + 2 * arrivals + doubles
+
+# Resuming that week is quicker than following the guide through it, and gives the same list.
+began = time.monotonic()
+terminal = Terminal("floor.txt", "pallets.csv", "--resume", "week.txt", "--out", "again.txt")
+terminal.wait_for(f"Resumed {moves} of {moves} moves.", seconds=120)
+resumed = time.monotonic() - began
+assert resumed < guided, (resumed, guided)
+terminal.type("\x1b")
+terminal.wait_for("Every job is done.")
+terminal.type("msq")
+assert terminal.exit_code() == 0 and Path("again.txt").read_text() == sheet
 
 # A signal that comes during long work waits for it. The pause makes it long on any machine.
 terminal = Terminal("floor.txt", "pallets.csv")

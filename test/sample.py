@@ -14,4 +14,19 @@ assert terminal.exit_code() == 0
 
 sheet = Path("moves.txt").read_text()
 assert sheet.endswith("Total: 32 moves, 1 double handled\n"), sheet
-assert sheet == (sample.parent / "test" / "week.txt").read_text(), sheet
+week = sample.parent / "test" / "week.txt"
+assert sheet == week.read_text(), sheet
+
+# A list is resumed from another folder, or from the output file, and saves again as the same text.
+for resumed in [str(week), "moves.txt"]:
+    Path("moves.txt").write_text(sheet.upper())
+    terminal = Terminal(
+        "--resume", resumed, "--through", "32", str(sample / "floor.txt"), str(sample / "pallets.csv")
+    )
+    terminal.wait_for("Resumed 32 of 32 moves.")
+    terminal.type("\x1b")
+    terminal.wait_for("Every job is done.")
+    terminal.type("ms")
+    terminal.wait_for("Replace moves.txt?")
+    terminal.type("yq")
+    assert terminal.exit_code() == 0 and Path("moves.txt").read_text() == sheet
