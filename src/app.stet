@@ -78,8 +78,8 @@ pub fn App.new(take rehearsal: Rehearsal) -> App {
   App { outlook: Frozen.of(Outlook.of(rehearsal, Guide.of(rehearsal))), rehearsal }
 }
 
-pub fn App.resume(take resumed: Resumed) -> App {
-  Resumed { rehearsal, past, report } = take resumed
+pub fn App.resume(resumed: Resumed) -> App {
+  Resumed { rehearsal, past, report } = resumed
   App {
     outlook: Frozen.of(Outlook.of(rehearsal, Guide.of(rehearsal))),
     screen: :report(Frozen.of(report)),

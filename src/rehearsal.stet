@@ -117,6 +117,16 @@ spec fn is_now(room: Room, load: Load?, time: Moment) -> Bool {
   }
 }
 
+// The job is an arrival that's due, and no other that's due was listed before it.
+pub spec fn is_next_off(rehearsal: Rehearsal, job: Job) -> Bool {
+  job.kind is :arrival
+    and is_left(rehearsal.room, rehearsal.load, job)
+    and is_now(rehearsal.room, rehearsal.load, job.time)
+    and every id in 0..job.id {
+      not is_left(rehearsal.room, rehearsal.load, Job { ..job, id })
+    }
+}
+
 // Where a pallet is, going by a list of moves alone. A two-way pallet is open only along one axis.
 spec type Logged = expected | at(Square, open_only: Axis?) | shipped
 
@@ -239,6 +249,18 @@ pub fn Rehearsal.pick_up(edit self, wanted: Id? = none) {
     }
   }
 
+  // A pallet that's lifted is recorded with the forks under it.
+  claim if succeeds and faces_wanted {
+    @load is some(load) and load.from == :floor((old @room.pose).pushed())
+  }
+
+  // The arrival that's unloaded is the next one.
+  claim every job: Job {
+    if succeeds and @load is some(load) and load.from is :truck and is_next_off(old self, job) {
+      load.id == job.id
+    }
+  }
+
   // Otherwise an arrival that's due can always be unloaded.
   claim every job: Job {
     if job.kind is :arrival
@@ -290,6 +312,14 @@ pub fn Rehearsal.put_down(edit self) {
   claim if succeeds { old @load is not none and @load is none }
   claim (old @moves).is_prefix_of(@moves) and @moves.size <= (old @moves).size + 1
 
+  // The move that's recorded is the one that was made. There's none only for a pallet that's back
+  // on its square.
+  claim if succeeds and old @load is some(load) {
+    to: End = if (old @room).is_at_dock() { :truck } else { :floor(old @room.pose) }
+    @moves == old @moves + [Move { time: load.time, id: load.id, from: load.from, to }]
+      or (@moves == old @moves and is_same_square(load.from, to))
+  }
+
   // A departure can be loaded just when it's due.
   claim if old @load is some(load) and (old @room).is_at_dock() {
     succeeds == (@room.pallets[load.id].leaves is some(time) and is_now(old @room, old @load, time))
@@ -323,6 +353,10 @@ pub fn Rehearsal.put_down(edit self) {
   }
 
   @load = none
+}
+
+pub spec fn is_same_square(from: End, to: End) -> Bool {
+  from is :floor(start) and to is :floor(end) and start.forks == end.forks
 }
 
 // A pallet that ends up just as it was gives the crew nothing to do, unless moving it let the jack

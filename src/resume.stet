@@ -6,7 +6,7 @@ import ./geometry { Pose, Square }
 import ./list_reader { Listed, plain }
 import ./pallets { Id, Pallet }
 import ./reach { route }
-import ./rehearsal { End, Rehearsal }
+import ./rehearsal { End, Job, Move, Rehearsal, is_next_off, is_same_square }
 
 pub table Obstacle | reason: Str {
   no_such_pallet   | "there's no such pallet"
@@ -27,11 +27,34 @@ pub data Remark { number: Size, name: Text, finding: Finding }
 pub data Report { made: Size, listed: Size, remarks: List<Remark> }
 
 // `past` is how things were as each move began.
-pub data Resumed { rehearsal: Rehearsal, past: List<Rehearsal>, report: Report }
+pub type Resumed {
+  pub readonly rehearsal: Rehearsal,
+  pub readonly past: List<Rehearsal>,
+  pub readonly report: Report,
+}
+  // No move is left half made.
+  claim @rehearsal.load is none
+  claim leads_to(@past, @rehearsal.moves)
+
+// There's one earlier state for each move, and it has just the moves before that one.
+spec fn leads_to(past: [Rehearsal], moves: [Move]) -> Bool {
+  past.size == moves.size
+    and every at, earlier in past { earlier.load is none and earlier.moves == moves[..at] }
+}
+
+spec fn is_as_listed(move: Move, listed: Listed) -> Bool {
+  move.from == listed.from and move.to == listed.to
+}
 
 // Makes up to `through` of the moves, and stops at the first that isn't possible.
 pub fn replay(take rehearsal: Rehearsal, moves: [Listed], through: Size) -> Resumed {
   require rehearsal.moves.is_empty() and rehearsal.load is none
+  claim result.rehearsal.moves.size <= result.report.made <= min(through, moves.size)
+
+  // Nothing is made of the move that stops it, or of any later one.
+  claim every move in result.rehearsal.moves {
+    any listed in moves[..result.report.made] { is_as_listed(move, listed) }
+  }
 
   ids = ids_by_name(rehearsal.room.pallets.value)
   var past = List<Rehearsal>(), report = Report { made: 0, listed: moves.size, remarks: [] }
@@ -77,6 +100,21 @@ data Made { before: Rehearsal, after: Rehearsal, buries: List<Id> }
 
 // Works on a copy, so that nothing is left of a move that fails partway.
 fn make(rehearsal: Rehearsal, id: Id, from: End, to: End) -> Made {
+  proved require rehearsal.load is none
+  claim if succeeds {
+    result.before.load is none
+      and result.before.moves == rehearsal.moves
+      and result.after.load is none
+  }
+
+  // It makes just the move that it's given, unless that leaves the pallet on the same square.
+  claim if succeeds {
+    made = result.after.moves
+    (made.last() is some(last)
+        and made == rehearsal.moves + [Move { time: last.time, id, from, to }])
+      or (made == rehearsal.moves and is_same_square(from, to))
+  }
+
   check_job(rehearsal, id, from, to)
 
   var before = copy rehearsal
@@ -90,6 +128,7 @@ fn make(rehearsal: Rehearsal, id: Id, from: End, to: End) -> Made {
 
   var after = copy before, buries = List<Id>()
   after.pick_up(wanted: id) catch _ { panic("it's the next arrival, or the jack can lift it") }
+  prove after.load is some(load) and load.id == id and load.from == from
   if to is :floor(goal) {
     adviser = Adviser.of(after.room) else panic("a pallet is on the jack")
     if not drive_to(edit after, pose => pose == goal) { fail Obstacle.cannot_leave }
@@ -107,6 +146,10 @@ fn make(rehearsal: Rehearsal, id: Id, from: End, to: End) -> Made {
 
 // Fails unless the pallet is where the move begins, and any truck that it meets is waiting for it.
 fn check_job(rehearsal: Rehearsal, id: Id, from: End, to: End) {
+  claim if succeeds and from is :truck {
+    any job: Job { job.id == id and is_next_off(rehearsal, job) }
+  }
+
   is_there = match from {
     :truck => rehearsal.room.places[id] is :expected
     :floor(pose) => rehearsal.room.pallet_at(pose.forks) == id
@@ -116,9 +159,8 @@ fn check_job(rehearsal: Rehearsal, id: Id, from: End, to: End) {
 
   due = rehearsal.due()
   if from is :truck {
-    arrivals = due.filter(job => job.kind is :arrival)
-    if not arrivals.any(job => job.id == id) { fail Obstacle.not_due }
-    if arrivals[0].id != id { fail Obstacle.not_next }
+    if not due.any(job => job.kind is :arrival and job.id == id) { fail Obstacle.not_due }
+    if due.any(job => job.kind is :arrival and job.id < id) { fail Obstacle.not_next }
   }
 
   if to is :truck and not due.any(job => job.kind is :departure and job.id == id) {
@@ -130,14 +172,26 @@ fn check_job(rehearsal: Rehearsal, id: Id, from: End, to: End) {
 
 // Returns false if the jack can't get there.
 fn drive_to(edit rehearsal: Rehearsal, is_goal: fn(Pose) -> Bool) -> Bool {
+  claim is_only_driven(old rehearsal, rehearsal) and if result { is_goal(rehearsal.room.pose) }
+
   for step in route(rehearsal.room, is_goal) else return false {
     rehearsal.drive(step) catch _ { panic("a route takes only steps that are clear") }
   }
 
-  true
+  is_goal(rehearsal.room.pose)
+}
+
+spec fn is_only_driven(before: Rehearsal, after: Rehearsal) -> Bool {
+  after.moves == before.moves
+    and after.load == before.load
+    and after.room.places == before.room.places
+    and identical(after.room.pallets, before.room.pallets)
+    and identical(after.room.floor, before.room.floor)
 }
 
 fn drive_to_dock(edit rehearsal: Rehearsal) {
+  claim is_only_driven(old rehearsal, rehearsal) and rehearsal.room.is_at_dock()
+
   floor = rehearsal.room.floor
   is_there = drive_to(edit rehearsal, pose => floor.tile(pose.forks) is :dock)
   if not is_there { panic("the worker can always drive to a dock") }
