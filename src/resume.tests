@@ -247,3 +247,20 @@ test "the report names just what each move buries" (seed: u64) {
     (remark.number, at, Set.of(shipments))
   })
 }
+
+fn expect_name_comes_back(name: Str) {
+  row = "\"{name.replace("\"", "\"\"")}\",2-way,,Mon 08:00,"
+
+  // Some names are refused in the pallets file.
+  room = room_with(two_lanes, [row]) catch _ { return }
+  var rehearsal = rehearsal_of(room)
+  play(edit rehearsal, "+eenrn-")
+  expect resume(room, sheet(rehearsal)).rehearsal.moves == rehearsal.moves
+}
+
+test "a pallet comes back whatever it's called" (name: Text) { expect_name_comes_back(name) }
+
+test "a pallet comes back if its name has invisible characters" {
+  mark = each("\u{200e}", "\u{200f}", "\u{61c}", "\u{200b}", "\u{feff}", "\u{a0}", "\u{301}")
+  expect_name_comes_back(each(mark, "{mark}a", "a{mark}", "a{mark}b", "{mark} a"))
+}
