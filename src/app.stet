@@ -78,13 +78,18 @@ pub fn App.new(take rehearsal: Rehearsal) -> App {
   App { outlook: Frozen.of(Outlook.of(rehearsal, Guide.of(rehearsal))), rehearsal }
 }
 
-pub fn App.resume(resumed: Resumed) -> App {
-  Resumed { rehearsal, past, report } = resumed
+pub fn App.resume(take resumed: Resumed) -> App {
+  proved require resumed.is_whole()
+
+  Resumed { rehearsal, past: states, report } = take resumed
+  var past = List<Frozen<(Rehearsal, Guide?)>>()
+  for before in take states { past.push(Frozen.of((before, none))) }
+
   App {
     outlook: Frozen.of(Outlook.of(rehearsal, Guide.of(rehearsal))),
     screen: :report(Frozen.of(report)),
     resumed: rehearsal.moves,
-    past: past.map(before => Frozen.of((copy before, none))),
+    past,
     rehearsal,
   }
 }

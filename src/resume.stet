@@ -27,19 +27,14 @@ pub data Remark { number: Size, name: Text, finding: Finding }
 pub data Report { made: Size, listed: Size, remarks: List<Remark> }
 
 // `past` is how things were as each move began.
-pub type Resumed {
-  pub readonly rehearsal: Rehearsal,
-  pub readonly past: List<Rehearsal>,
-  pub readonly report: Report,
-}
-  // No move is left half made.
-  claim @rehearsal.load is none
-  claim leads_to(@past, @rehearsal.moves)
+pub data Resumed { rehearsal: Rehearsal, past: List<Rehearsal>, report: Report }
 
-// There's one earlier state for each move, and it has just the moves before that one.
-spec fn leads_to(past: [Rehearsal], moves: [Move]) -> Bool {
-  past.size == moves.size
-    and every at, earlier in past { earlier.load is none and earlier.moves == moves[..at] }
+// No move is left half made. There's one earlier state for each move, with just the moves before
+// it.
+pub spec fn Resumed.is_whole(self) -> Bool {
+  @rehearsal.load is none and @past.size == @rehearsal.moves.size and every at, earlier in @past {
+    earlier.load is none and earlier.moves == @rehearsal.moves[..at]
+  }
 }
 
 spec fn is_as_listed(move: Move, listed: Listed) -> Bool {
@@ -49,6 +44,7 @@ spec fn is_as_listed(move: Move, listed: Listed) -> Bool {
 // Makes up to `through` of the moves, and stops at the first that isn't possible.
 pub fn replay(take rehearsal: Rehearsal, moves: [Listed], through: Size) -> Resumed {
   require rehearsal.moves.is_empty() and rehearsal.load is none
+  claim result.is_whole()
   claim result.rehearsal.moves.size <= result.report.made <= min(through, moves.size)
 
   // Nothing is made of the move that stops it, or of any later one.
