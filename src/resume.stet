@@ -166,7 +166,7 @@ fn check_job(rehearsal: Rehearsal, id: Id, from: End, to: End) {
   if due.is_empty() { fail Obstacle.finished }
 }
 
-// Returns false if the jack can't get there.
+// Returns false if the jack can't get there. Routes aren't proved, so it checks where it ends up.
 fn drive_to(edit rehearsal: Rehearsal, is_goal: fn(Pose) -> Bool) -> Bool {
   claim is_only_driven(old rehearsal, rehearsal) and if result { is_goal(rehearsal.room.pose) }
 
