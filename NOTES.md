@@ -1,5 +1,9 @@
 # Notes
 
+## Open questions
+- Should `p` replace an earlier run's stock.csv without asking? The ticket for `p` doesn't mention a question,
+  but it doesn't lift rule 9 either, and that file may have next week's trucks in it. So `p` asks first.
+
 ## Rules that must always hold
 1. A pallet is lifted only from an open side that accepts the jack.
 2. The worker and the jack never pass through a wall or a pallet, on the way in or on the way out.
@@ -17,8 +21,11 @@
     the same text.
 12. However a list has been edited, resuming makes only moves that obey the rules for lifting, driving,
     setting down and the order of jobs.
-13. The program reads only the files that I name, and writes only the output file and `.unsaved-N` files
-    in the working folder.
+13. The program reads only the files that I name, and writes only the output file, and stock.csv and
+    `.unsaved-N` files in the working folder.
+14. Any stock.csv that the program saves loads with the same floor plan, and has each pallet on the spot
+    where it stood, open on the same sides and leaving at the same time.
+15. Only `p` on the move list writes the stock, and that doesn't count as saving the moves.
 
 ## Other rules
 - Jobs are done in order of time, and none can be skipped or done early. Those with the same time
@@ -53,7 +60,8 @@
   past that job. A list that's saved early ends by saying how many jobs weren't rehearsed.
 - Any dock serves any truck. The worker starts at the dock, and on the side of it, from which the most
   departures have a way out. Ties go to the most empty spots in reach, then to the most room to drive,
-  and then to the first dock in reading order.
+  and then to the first dock in reading order. The worker starts on a dock square only if the stock leaves
+  no other place, as a rehearsal can where two docks adjoin.
 - Names are compared without regard to case. A mistake in either file stops the program with exit
   code 2 before the rehearsal starts.
 - The output file can't be the floor plan or the pallets file, but it can be the list that's resumed.
@@ -69,7 +77,13 @@
 - A list doesn't say which dock a move used, so the jack goes to the nearest. Undoing a resumed move
   leaves the jack where it picked that pallet up, and the guide plans afresh from there.
 - Once this run has saved, what's unsaved is measured from that save, and not from the resumed moves.
-- If saving fails after I've said yes to replacing a file, the next `s` asks again.
+- If saving fails after I've said yes to replacing a file, the next `s` or `p` asks again. A yes for
+  one file isn't a yes for the other.
+- The stock leaves out a move that's under way, as the move list does. A pallet on the jack is saved where
+  it was lifted from, or as still to come if it's just off its truck.
+- A time in the stock has seconds only if they aren't zero, so that none is rounded.
+- With a yes, the stock can replace the pallets file that this run started from. It's never saved over the
+  floor plan, or over the move list that this run has saved.
 - After a hang-up or terminate signal, the program first finishes with the keys that it has read, for up
   to ten minutes. It then says on standard error where the unsaved list went, or why it wasn't written.
 - An interrupt or quit signal counts as Ctrl-C, and writes no file.
