@@ -1,4 +1,4 @@
-// The stock and the week's arrivals and departures, read from a CSV file with a row for each
+// The stock and the week's arrivals and departures, and the CSV file that has a row for each
 // pallet.
 import csv
 import time
@@ -147,4 +147,31 @@ fn parse_time(text: Str) -> Moment? {
   // Spreadsheets write 8:30 for 08:30.
   padded = if clock.find(':') == 1 { "0{clock}" } else { clock }
   date.at(time.TimeOfDay.parse(padded) else fail Problem.bad_time(text))
+}
+
+// Returns a file that `parse` reads as these pallets. It doesn't say which way a four-way pallet
+// was entered.
+pub fn format(pallets: [Pallet]) -> Text {
+  var file = csv.Writer.for_programs(',', line_ending: :lf)
+  file.write_row(columns.map(column => copy column))
+  for pallet in pallets {
+    spot = if pallet.origin is :stock(it) { it.square.name() } else { "" }
+    arrives = if pallet.origin is :arrives(it) { format_time(it) } else { "" }
+    leaves = pallet.leaves.map(format_time) else ""
+    file.write_row([pallet.name, format_entry(pallet), spot, arrives, leaves])
+  }
+
+  file.take_text()
+}
+
+fn format_entry(pallet: Pallet) -> Str {
+  if pallet.is_four_way { return "4-way" }
+  :stock(spot) = pallet.origin else return "2-way"
+  if spot.axis is :east_west { "EW" } else { "NS" }
+}
+
+// Seconds are left out only if they're zero, since rounding could change the order of the jobs.
+fn format_time(moment: Moment) -> Text {
+  clock = time.time_of_day(moment).text()
+  "{time.date(moment)} {clock.trim_suffix(":00")}"
 }

@@ -1,4 +1,5 @@
 import random
+import ./fixtures { sample_floor, sample_pallets }
 
 fn read_rows(rows: Str) -> List<Pallet> {
   parse("pallet,entry,spot,arrives,leaves\n{rows}", Floor.parse("..-D"))
@@ -112,4 +113,40 @@ test "a missing column is named" {
     line: 1,
     problem: :missing_column("leaves"),
   }
+}
+
+test "the sample is written just as it was read" {
+  expect format(parse(sample_pallets, Floor.parse(sample_floor))) == sample_pallets
+}
+
+fn rewritten(row: Str) -> Text {
+  format(read_rows(row)).trim_prefix("pallet,entry,spot,arrives,leaves\n").trim_suffix("\n")
+}
+
+test rewritten {
+  ""                               => ""
+  " Tea ,ew,b1,,2027-01-18 9:30"   => "Tea,EW,B1,,2027-01-18 09:30"
+  "a,NS,,2027-01-11 8:00,"         => "a,2-way,,2027-01-11 08:00,"
+  "a,4-WAY,,0000-01-01 00:00:00,"  => "a,4-way,,0000-01-01 00:00,"
+  "a,NS,A1,,2027-01-11 08:00:30"   => "a,NS,A1,,2027-01-11 08:00:30"
+  "a,NS,A1,,9999-12-31 23:59:00.5" => "a,NS,A1,,9999-12-31 23:59:00.500"
+  "\"=1; #2 'é'\",NS,A1,,"         => "=1; #2 'é',NS,A1,,"
+  "\"Nuts, 5\"\" bags\",NS,A1,,"   => "\"Nuts, 5\"\" bags\",NS,A1,,"
+}
+
+test "whatever is read can be written and read again" (name: Text, ms: u32, stay: u16) {
+  arrival = at("2027-01-11T00:00:00Z") + each(1ms, 1s, 1m) * Int(ms % 100_000)
+  times = [arrival, arrival + 1ms * Int(stay)].map(it => time.format(it).replace("T", " "))
+  (spot, arrives) = each(("b1", ""), ("", times[0].trim_suffix("Z")))
+  var file = csv.Writer.for_programs(',')
+  file.write_row([name, each("4-way", "ns", "ew"), spot, arrives, times[1].trim_suffix("Z")])
+
+  listed = read_rows(file.take_text()) catch RowError {
+    problem: :bad_name | :leaves_too_early,
+    ..,
+  } {
+    return
+  }
+
+  expect parse(format(listed), Floor.parse("..-D")) == listed
 }
