@@ -1,0 +1,63 @@
+import random
+import ./fixtures { each_room, play, rehearsal_of, room_with, scattered_room, stray, two_lanes }
+import ./geometry { Direction }
+import ./pallets
+import ./rehearsal { Rehearsal }
+
+fn saved_rows(room: Room) -> List<Text> {
+  pallets.format(remaining(room)).lines()[1..].map(line => copy line)
+}
+
+test "a pallet that has left has no row, one that has come is stock, and the rest are to come" {
+  var rehearsal = rehearsal_of(room_with(two_lanes, [
+    "Tea,EW,,Tue 08:00,Wed 08:00",
+    "Rice,NS,C2,,Mon 08:00",
+    "Oil,2-way,,Mon 09:00,Fri 08:00",
+    "Salt,4-way,E1,,",
+  ]))
+
+  play(edit rehearsal, "eenr+ slsww- +eenrnn-")
+  expect saved_rows(rehearsal.room) == [
+    "Tea,2-way,,2027-01-12 08:00,2027-01-13 08:00",
+    "Oil,NS,C1,,2027-01-15 08:00",
+    "Salt,4-way,E1,,",
+  ]
+}
+
+// Starts another rehearsal from the saved stock, as the program would from the file.
+fn reload(room: Room) -> Room {
+  floor = room.floor.value
+  Rehearsal.new(floor, pallets.parse(pallets.format(remaining(room)), floor)).room
+}
+
+fn expect_same_stock(room: Room, next: Room) {
+  staying = List.filled_by(room.places.size, id => id).filter(id => room.places[id] != :shipped)
+  expect next.pallets.map(it => it.name) == staying.map(id => room.pallets[id].name)
+  for new_id, id in staying {
+    (before, after) = (room.pallets[id], next.pallets[new_id])
+    expect after.leaves == before.leaves and after.is_four_way == before.is_four_way
+    if room.places[id] is :standing(spot) {
+      expect next.places[new_id] is :standing(it)
+        and it.square == spot.square
+        and Direction.all.all(side => after.accepts(it, side) == before.accepts(spot, side))
+    } else {
+      expect next.places[new_id] is :expected and after.origin == before.origin
+    }
+  }
+}
+
+// Checks the stock after each move, wherever the pallets are taken.
+fn check_every_move(start: Room, seed: u64) {
+  var rehearsal = rehearsal_of(start), rng = random.new(seed)
+  for _ in 0..60 {
+    if rehearsal.load is none { expect_same_stock(rehearsal.room, reload(rehearsal.room)) }
+    for step in stray(rehearsal.room, edit rng) { rehearsal.drive(step) }
+    {
+      if rehearsal.load is none { rehearsal.pick_up() } else { rehearsal.put_down() }
+    } catch _ {}
+  }
+}
+
+test "any stock that's saved loads, with each pallet as it stood" (seed: u64) {
+  check_every_move(if each(false, true) { scattered_room(seed) } else { each_room(seed) }, seed)
+}
