@@ -73,8 +73,13 @@ pub fn Floor.squares(self, kind: Tile) -> List<Square> {
 }
 
 // Returns each way to stand on the floor with the forks in a dock.
-pub fn Floor.dock_poses(self) -> List<Pose> {
+pub fn Floor.dock_poses(self) -> List<Pose> { @poses_at_docks(standing_on: [:storage, :aisle]) }
+
+// Returns each way to stand in one dock with the forks in the next.
+pub fn Floor.poses_across_docks(self) -> List<Pose> { @poses_at_docks(standing_on: [:dock]) }
+
+fn Floor.poses_at_docks(self, standing_on: [Tile]) -> List<Pose> {
   @squares(:dock)
     .flat_map(forks => Direction.all.map(facing => Pose { forks, facing }))
-    .filter(pose => @tile(pose.worker()) is :storage | :aisle)
+    .filter(pose => standing_on.has(@tile(pose.worker())))
 }

@@ -11,6 +11,12 @@ test "the worker starts at a dock, unless stock stands in front of every one" {
   expect room_with(["D.."], ["a,NS,B1,,"]) fails DocksBlocked {}
 }
 
+test "the worker starts in a dock only if the stock leaves no other place" {
+  plan = ["DD.", "DD."]
+  expect room_with(plan, ["a,EW,C1,,"]).pose == Pose { forks: square("B2"), facing: :west }
+  expect room_with(plan, ["a,EW,C1,,", "b,EW,C2,,"]).pose.worker() == square("A2")
+}
+
 test "neither the forks nor the worker go into a wall or a pallet" {
   var room = room_with(["D...."], ["a,NS,D1,,"])
   expect room.follow(each("w", "n")) fails :blocked

@@ -9,10 +9,18 @@ import ./room { Room }
 
 pub data DocksBlocked {}
 
-// Returns the pose at a dock that has the best prospects, and among equals the first.
+// The worker stands in a dock only if there's nowhere else. A rehearsal can fill every square
+// beside a wide dock, and the stock that it leaves has to load.
 pub fn best_start(floor: Floor, pallets: [Pallet]) -> Pose {
+  best_of(floor.dock_poses(), floor, pallets)
+    else best_of(floor.poses_across_docks(), floor, pallets)
+    else fail DocksBlocked {}
+}
+
+// Returns the pose at a dock that has the best prospects, and among equals the first.
+fn best_of(poses: [Pose], floor: Floor, pallets: [Pallet]) -> Pose? {
   var options = List<(Pose, (Int, Int, Int))>(), covered = Set<Pose>()
-  for pose in floor.dock_poses() {
+  for pose in poses {
     if covered.has(pose) { continue }
     room = Room.new(copy floor, copy pallets, pose) else continue
     reach = Reach.of(room)
@@ -20,7 +28,7 @@ pub fn best_start(floor: Floor, pallets: [Pallet]) -> Pose {
     options.push((pose, prospects(room, reach)))
   }
 
-  (best, _) = options.max_by(((_, score)) => score) else fail DocksBlocked {}
+  (best, _) = try options.max_by(((_, score)) => score)
   best
 }
 

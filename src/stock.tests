@@ -61,3 +61,21 @@ fn check_every_move(start: Room, seed: u64) {
 test "any stock that's saved loads, with each pallet as it stood" (seed: u64) {
   check_every_move(if each(false, true) { scattered_room(seed) } else { each_room(seed) }, seed)
 }
+
+test "the stock loads even if it stands on every square beside a wide dock" {
+  rows: List<Str> = ["a,2-way,,Mon 08:00,Tue 08:00", "b,2-way,,Mon 08:00,"]
+  var rehearsal = rehearsal_of(room_with(["DD.", "DD."], rows))
+  play(edit rehearsal, "+rre- s+e-")
+  next = reload(rehearsal.room)
+  expect_same_stock(rehearsal.room, next)
+
+  // The next rehearsal can be finished too.
+  rehearsal = rehearsal_of(next)
+  play(edit rehearsal, "er+w-")
+  expect rehearsal.jobs().is_empty()
+}
+
+test "a random room that once left no place to start loads" {
+  seed: u64 = 10942826535864482441
+  check_every_move(scattered_room(seed), seed)
+}
