@@ -6,12 +6,16 @@ import ./burial { Forecast }
 import ./geometry { Pose, Step }
 import ./guide { Guide }
 import ./move_list { day_name, tally }
-import ./pallets { Id }
+import ./pallets { Id, Pallet }
 import ./rehearsal { Job, Move, Objection, Rehearsal }
 import ./resume { Report, Resumed }
 import ./room { Refusal, Room }
+import ./stock
 
 pub type Screen = floor | move_list | help | report(Frozen<Report>)
+
+// A file that the supervisor can save.
+pub type Output = move_list | stock
 
 pub type Notice = quiet | news(Text) | warning(Text)
 
@@ -43,7 +47,9 @@ pub type App {
   pub readonly notice: Notice = :quiet,
   pub screen: Screen = :floor,
   pub is_confirming_quit: Bool = false,
-  pub is_confirming_replace: Bool = false,
+  // The save that's waiting for a yes, since it would replace a file.
+  pub replacing: Output? = none,
+  pub readonly has_saved_stock: Bool = false,
   // The moves that this run last wrote to the output file.
   saved: List<Move>? = none,
   // The moves that this run began with, from a list that was saved earlier.
@@ -183,6 +189,18 @@ pub fn App.has_unsaved_moves(self) -> Bool { @rehearsal.moves != (@saved else @r
 pub fn App.note_saved(edit self, file: Str) {
   @saved = @rehearsal.moves
   @notice = :news("The move list is saved in {file}.")
+}
+
+// Like the move list, this leaves out a move that's under way.
+pub fn App.stock(self) -> List<Pallet> {
+  if @rehearsal.load is none { return stock.remaining(@rehearsal.room) }
+  (before, _) = (@past.last() else panic("the move is under way")).value
+  stock.remaining(before.room)
+}
+
+pub fn App.note_stock_saved(edit self, file: Str) {
+  @has_saved_stock = true
+  @notice = :news("The stock is saved in {file}.")
 }
 
 pub fn App.warn(edit self, take message: Text) { @notice = :warning(message) }

@@ -8,8 +8,8 @@ KEYS
   m           Show the move list, where s saves it. If the terminal is closed,
               look in the working folder for moves.txt.unsaved-1, -2 and so on.
               To resume a saved list, start with --resume FILE [--through N]
+  p           On the move list, save the stock in stock.csv, for next week
   PgUp, PgDn  Scroll the schedule
-
 THE PLAN
   @ >>>       The worker, and the forks      =D=  A dock
   ·           An empty spot                  [1]  A suggested spot

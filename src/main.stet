@@ -16,9 +16,9 @@ import ./rehearsal { Rehearsal }
 import ./resume
 import ./view
 
-// The program only reads files and makes new ones, except in `save`.
+// The program only reads files and makes new ones, except in `save` and `save_stock`.
 claim never uses files except [io.read_text, io.is_same_file, io.save_new, io.save]
-claim never uses io.save except [save]
+claim never uses io.save except [save, save_stock]
 
 // Rehearses a stockroom's arrivals and departures with a pallet jack. If the terminal is closed,
 // unsaved moves go in the working folder, in moves.txt.unsaved-1 or the next free number.
@@ -81,11 +81,34 @@ fn save(edit app: App, out: Path, is_agreed: Bool) {
   {
     if is_agreed or app.has_saved() { io.save(out, sheet) } else { io.save_new(out, sheet) }
   } catch e {
-    if e.reason is :exists { app.is_confirming_replace = true } else { app.warn("Not saved: {e}") }
+    if e.reason is :exists { app.replacing = :move_list } else { app.warn("Not saved: {e}") }
     return
   }
 
   app.note_saved(out.display())
+}
+
+fn stock_path() -> Path { "stock.csv" }
+
+// Saves the stock, or asks first if that would replace a file that this run didn't write.
+fn save_stock(edit app: App, is_agreed: Bool) {
+  claim before io.save(path, _) {
+    path == stock_path() and (is_agreed or (old app).has_saved_stock)
+  }
+
+  // It doesn't count as saving the moves.
+  claim app.has_unsaved_moves() == (old app).has_unsaved_moves()
+
+  file = stock_path()
+  rows = pallets.format(app.stock())
+  {
+    if is_agreed or app.has_saved_stock { io.save(file, rows) } else { io.save_new(file, rows) }
+  } catch e {
+    if e.reason is :exists { app.replacing = :stock } else { app.warn("Not saved: {e}") }
+    return
+  }
+
+  app.note_stock_saved(file.display())
 }
 
 // Saves the list in the working folder, under the last part of the output file's path and the
@@ -156,8 +179,18 @@ fn run_on_screen(edit app: App, out: Path) -> Ending {
         save(edit draft, out, is_agreed: false)
       }
 
-      if draft.is_confirming_replace and view.replace_dialog(edit draft, out.display()) {
-        save(edit draft, out, is_agreed: true)
+      if draft.screen is :move_list and ui.is_pressed(:char('p')) {
+        save_stock(edit draft, is_agreed: false)
+      }
+
+      match draft.replacing {
+        some(:move_list) => if view.replace_dialog(edit draft, out.display()) {
+          save(edit draft, out, is_agreed: true)
+        }
+        some(:stock) => if view.replace_dialog(edit draft, stock_path().display()) {
+          save_stock(edit draft, is_agreed: true)
+        }
+        none => {}
       }
     })
   })

@@ -342,3 +342,148 @@ test "a damaged list is either resumed or refused with a message" (place: u16, d
   code = main()
   expect (code, Log.lines.size, Stdout.out.contains("Resumed ")) is (0, 0, true) | (2, 1, false)
 }
+
+const stock_heading = "pallet,entry,spot,arrives,leaves\n"
+
+fn stock_rows() -> List<Text> {
+  text = Fs.files["stock.csv"].utf8_lossy()
+  expect text.starts_with(stock_heading)
+  text.lines()[1..].map(line => copy line)
+}
+
+test "p saves the stock from the move list, and before any move that's the pallets file" {
+  use_sample("")
+  type_in_turn(["mp", "q"])
+  expect main() == 0 and Fs.files["stock.csv"] == sample_pallets
+  expect Stdout.out.contains("The stock is saved in stock.csv.")
+}
+
+test "p does nothing on the floor, in the help or the report, or behind a question" {
+  use_sample("--resume week.txt --through 1")
+  before = copy Fs.files
+  type_in_turn(["p", escape, "p", "?p", escape, "umqp", "y"])
+  expect main() == 0 and Fs.files == before
+}
+
+test "after the whole week the stock is what stays, and the moves are still unsaved" {
+  use_sample("")
+  type_in_turn(["\r ".repeat(64), "p", "q", "y"])
+  expect main() == 0 and Stdout.out.contains("Quit without saving")
+  expect not Fs.files.has("moves.txt") and Fs.files["stock.csv"] == """
+    pallet,entry,spot,arrives,leaves
+    Salt,NS,B2,,
+    Paper,NS,F2,,
+    Tins,NS,J2,,
+    Bags,NS,J3,,
+    Wax,4-way,J4,,
+    Foil,4-way,I2,,
+
+    """
+}
+
+fn expect_stock_after_ten_moves() {
+  rows = stock_rows()
+  expect rows.size == 24
+  expect not rows.any(row => row.cut(',').0 is "Rice" | "Corn" | "Oil" | "Milk")
+  expect rows[3] == "Soap,NS,I8,,2027-01-15 09:00" and rows[15] == "Cocoa,NS,G7,,2027-01-14 10:00"
+  expect rows[23] == "Malt,2-way,,2027-01-13 13:00,2027-01-15 09:00"
+}
+
+test "the rest of a week can be rehearsed from the stock that's saved after resuming" {
+  use_sample("--resume week.txt --through 10")
+  type_in_turn([escape, "mp", "q"])
+  expect main() == 0
+  expect_stock_after_ten_moves()
+
+  Stdout.out.clear()
+  Env.arguments = ["floor.txt", "stock.csv"]
+  type_in_turn(["\r ".repeat(44), "sq"])
+  expect main() == 0 and Stdout.out.contains("Tue 12 Jan 09:00") and Stdout.out.contains("0 moves")
+  expect Fs.files["moves.txt"].ends_with("Total: 22 moves, 0 double handled\n")
+}
+
+test "p again brings the stock up to date, without asking" {
+  use_sample("--resume week.txt --through 10")
+  type_in_turn([escape, "mp", escape, "uump", ctrl_c])
+  _ = main()
+  rows = stock_rows()
+  expect rows.size == 25
+  expect rows[3..5] == ["Rice,NS,C2,,2027-01-11 14:00", "Soap,NS,C3,,2027-01-15 09:00"]
+}
+
+test "the stock has my names, and the program's own columns and spelling" {
+  run_as_written()
+  Fs.files["floor.txt"] = copy "D--..\nD--..\n".bytes
+  Fs.files["pallets.csv"] = copy """
+    customer,pallet,entry,spot,arrives,leaves
+    Acme,"Nuts, 5"" bags",2-WAY,,2027-01-11 8:00,2027-01-18 9:30
+    Acme,Tea,ew,e2,,
+    """.bytes
+  type_in_turn(["\r \r mp", ctrl_c])
+  _ = main()
+  expect stock_rows() == [`"Nuts, 5"" bags",EW,D2,,2027-01-18 09:30`, "Tea,EW,E2,,"]
+}
+
+test "only p writes the stock, and a hang-up still keeps the moves" {
+  use_sample("")
+  last_key = each("p", "")
+  type_in_turn(["\r ".repeat(20), "m{last_key}"])
+  Signals.after(20s, :hup)
+  _ = main()
+  expect Fs.files["moves.txt.unsaved-1"].contains("Total: 10 moves")
+  if last_key == "p" {
+    expect_stock_after_ten_moves()
+  } else {
+    expect not Fs.files.has("stock.csv")
+  }
+}
+
+test "a pallet on the jack is saved as it was before it was picked up" {
+  run_as_written()
+  (keys, oil) = each((" \r", "Oil,2-way,,2027-01-11 08:00,"), ("{one_move}\r \r", "Oil,EW,E2,,"))
+
+  type_in_turn([keys, "mp", ctrl_c])
+  _ = main()
+  expect stock_rows() == ["Rice,EW,E1,,2027-01-12 08:00", oil]
+}
+
+test "if the stock can't be written the screen says why, and the rehearsal goes on" {
+  run_as_written()
+  Fs.free_bytes = 0
+  type_in_turn(["mp", "m{one_move}", "qy"])
+  expect main() == 0 and Stdout.out.contains("Not saved: ") and Stdout.out.contains("full")
+  expect Stdout.out.contains("Total: 1 move") and Fs.files == disk_with_inputs().files
+}
+
+test "whatever is typed, each earlier file is replaced just when I've said yes to that one" (
+  seed: u64,
+) {
+  run_as_written()
+  for file in ["moves.txt", "stock.csv"] { Fs.files[file] = copy "old".bytes }
+
+  var rng = random.new(seed), keys: List<Str> = ["m"], agreed = Set<Text>()
+  var is_listing = true, asked: Str? = none
+  for _ in 0..rng.below(20) {
+    key = ["m", "s", "p", "p", "y", "y", "n", escape][rng.below(8)]
+    keys.push(key)
+    if asked is some(file) {
+      if key == "y" { agreed.add(file) }
+      if key == "y" or key == escape { asked = none }
+    } else if key == "m" or key == escape {
+      is_listing = key == "m" and not is_listing
+    } else if is_listing and key is "s" | "p" {
+      file = if key == "s" { "moves.txt" } else { "stock.csv" }
+      if not agreed.has(file) { asked = file }
+    }
+  }
+
+  type_in_turn(keys + [ctrl_c])
+  expect main() == 130
+  for (file, beginning) in [("moves.txt", "MOVE LIST"), ("stock.csv", stock_heading)] {
+    expect if agreed.has(file) {
+      Fs.files[file].starts_with(beginning)
+    } else {
+      Fs.files[file] == "old"
+    }
+  }
+}

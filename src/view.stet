@@ -62,12 +62,13 @@ fn quit_dialog(edit app: App) {
 // Asks whether to replace a file, and returns true when the answer is yes.
 pub fn replace_dialog(edit app: App, file: Str) -> Bool {
   var is_agreed = false
+  title = if app.replacing is some(:stock) { "Save the stock" } else { "Save the move list" }
 
   // The question isn't the title, where a long name would be cut short.
-  ui.dialog("replace", "Save the move list", width: :fit, () => {
+  ui.dialog("replace", title, width: :fit, () => {
     ui.text("Replace {file}?")
     is_agreed = ui.is_pressed(:char('y'), help: "replace")
-    if is_agreed or ui.is_pressed(:escape, help: "go back") { app.is_confirming_replace = false }
+    if is_agreed or ui.is_pressed(:escape, help: "go back") { app.replacing = none }
     ui.key_help()
   })
 
@@ -79,7 +80,7 @@ fn move_list_screen(edit app: App) {
   lines = text.lines()
   ui.scroll_list("moves", lines.size, follows_end: true, at => ui.label(lines[at]))
   notice(app)
-  ui.label("Up/Down scroll  s save  Esc back  q quit", style: muted)
+  ui.label("Up/Down scroll  s save  p save the stock  Esc back  q quit", style: muted)
   if ui.is_pressed(:escape) or ui.is_pressed(:char('m')) { app.screen = :floor }
 }
 

@@ -630,7 +630,8 @@ test "the question before replacing a file has its whole name, however long" {
 test "the help and the line of keys fit an 80 by 24 terminal" {
   screen = screen_after("?")
   expect help.lines().all(line => screen.contains(line))
-  expect screen.contains("--resume")
+  expect screen.contains("--resume") and screen.contains("p           On the move list, save")
+  expect screen_after("m").contains("s save  p save the stock  Esc back  q quit")
   expect screen_after("??").contains("? help  q quit")
 }
 
