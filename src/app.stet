@@ -14,8 +14,8 @@ import ./stock
 
 pub type Screen = floor | move_list | help | report(Frozen<Report>)
 
-// A file that the supervisor can save.
-pub type Output = move_list | stock
+// A file that the supervisor can save. Last week's stock may be this run's pallets file.
+pub type Output = move_list | stock(is_pallets_file: Bool)
 
 pub type Notice = quiet | news(Text) | warning(Text)
 

@@ -91,7 +91,7 @@ fn save(edit app: App, out: Path, is_agreed: Bool) {
 fn stock_path() -> Path { "stock.csv" }
 
 // Saves the stock, or asks first if that would replace a file that this run didn't write.
-fn save_stock(edit app: App, is_agreed: Bool) {
+fn save_stock(edit app: App, options: Options, is_agreed: Bool) {
   claim before io.save(path, _) {
     path == stock_path() and (is_agreed or (old app).has_saved_stock)
   }
@@ -101,10 +101,26 @@ fn save_stock(edit app: App, is_agreed: Bool) {
 
   file = stock_path()
   rows = pallets.format(app.stock())
+  var is_pallets_file = false
   {
+    // Without the plan the stock wouldn't load, and q takes a list that was saved to be safe.
+    if io.is_same_file(file, options.floor.path()) {
+      return app.warn("Not saved: the stock would overwrite the floor plan")
+    }
+
+    if app.has_saved() and io.is_same_file(file, options.out_path()) {
+      return app.warn("Not saved: the stock would overwrite the move list")
+    }
+
+    is_pallets_file = io.is_same_file(file, options.pallets.path())
     if is_agreed or app.has_saved_stock { io.save(file, rows) } else { io.save_new(file, rows) }
   } catch e {
-    if e.reason is :exists { app.replacing = :stock } else { app.warn("Not saved: {e}") }
+    if e.reason is :exists {
+      app.replacing = :stock(is_pallets_file)
+    } else {
+      app.warn("Not saved: {e}")
+    }
+
     return
   }
 
@@ -169,7 +185,8 @@ table Ending  | code: u8 | is_cut_off: Bool {
 }
 
 // Takes over the terminal, runs the view until it ends, and then puts the terminal back.
-fn run_on_screen(edit app: App, out: Path) -> Ending {
+fn run_on_screen(edit app: App, options: Options) -> Ending {
+  out = options.out_path()
   (ending, received) = terminal.full_screen(time_to_stop, screen => with ScreenIo = screen.io() {
     ui.run(edit app, (edit draft, edit provider) => with ui.View = edit provider {
       view.show(edit draft)
@@ -180,15 +197,15 @@ fn run_on_screen(edit app: App, out: Path) -> Ending {
       }
 
       if draft.screen is :move_list and ui.is_pressed(:char('p')) {
-        save_stock(edit draft, is_agreed: false)
+        save_stock(edit draft, options, is_agreed: false)
       }
 
       match draft.replacing {
         some(:move_list) => if view.replace_dialog(edit draft, out.display()) {
           save(edit draft, out, is_agreed: true)
         }
-        some(:stock) => if view.replace_dialog(edit draft, stock_path().display()) {
-          save_stock(edit draft, is_agreed: true)
+        some(:stock(_)) => if view.replace_dialog(edit draft, stock_path().display()) {
+          save_stock(edit draft, options, is_agreed: true)
         }
         none => {}
       }
@@ -219,7 +236,7 @@ fn main() -> u8 {
   options = cli.read<Options>("buried-pallet") catch e { return cli.report(e) }
   var app = start(options) catch failure { return report(2, failure) }
 
-  ending = run_on_screen(edit app, options.out_path()) catch e {
+  ending = run_on_screen(edit app, options) catch e {
     Log.line("buried-pallet: can't use the terminal: {e}")
     Ending.failed
   }

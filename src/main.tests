@@ -487,3 +487,47 @@ test "whatever is typed, each earlier file is replaced just when I've said yes t
     }
   }
 }
+
+test "the question before replacing the stock says if that's this run's pallets file" {
+  run_as_written()
+  before = copy Fs.files["pallets.csv"]
+  Fs.files["stock.csv"] = before
+  (input, answer) = (each("pallets.csv", "./stock.csv"), each("y", escape))
+  Env.arguments = ["floor.txt", input]
+  type_in_turn(["{one_move}mp", answer, ctrl_c])
+  _ = main()
+  expect Stdout.out.contains("Replace stock.csv?")
+  expect Stdout.out.contains("this run's pallets file") == (input == "./stock.csv")
+  expect if answer == "y" {
+    stock_rows().has("Oil,EW,E2,,")
+  } else {
+    Fs.files["stock.csv"] == before
+  }
+}
+
+test "the stock is never saved over the floor plan" {
+  run_as_written()
+  Fs.files["stock.csv"] = Fs.files["floor.txt"]
+  Env.arguments = ["./stock.csv", "pallets.csv"]
+  type_in_turn(["mp", "y", "q"])
+  expect main() == 0 and Fs.files["stock.csv"] == Fs.files["floor.txt"]
+  expect Stdout.out.contains("Not saved: the stock would overwrite the floor plan")
+}
+
+test "the stock is never saved over the list that this run saved" {
+  run_as_written()
+  Env.arguments = ["floor.txt", "pallets.csv", "--out", "./stock.csv"]
+  type_in_turn(["{one_move}m", each("s", "psy"), "p", "y", "q"])
+  expect main() == 0 and Fs.files["stock.csv"].contains("Total: 1 move")
+  expect Stdout.out.contains("Not saved: the stock would overwrite the move list")
+}
+
+test "if saving fails after a yes, p asks again" {
+  run_as_written()
+  Fs.files["stock.csv"] = copy "old".bytes
+  Fs.free_bytes = 0
+  type_in_turn(["mp", "y", "p", ctrl_c])
+  _ = main()
+  (_, some(after)) = Stdout.out.cut_bytes("Not saved: ") else panic("it says that it failed")
+  expect after.contains("Replace stock.csv?") and Fs.files["stock.csv"] == "old"
+}

@@ -62,11 +62,18 @@ fn quit_dialog(edit app: App) {
 // Asks whether to replace a file, and returns true when the answer is yes.
 pub fn replace_dialog(edit app: App, file: Str) -> Bool {
   var is_agreed = false
-  title = if app.replacing is some(:stock) { "Save the stock" } else { "Save the move list" }
+  title = if app.replacing is some(:stock(_)) { "Save the stock" } else { "Save the move list" }
 
   // The question isn't the title, where a long name would be cut short.
   ui.dialog("replace", title, width: :fit, () => {
     ui.text("Replace {file}?")
+    if app.replacing is some(:stock(true)) {
+      ui.text(
+        "It's this run's pallets file, which you'd need to resume these moves.",
+        style: caution,
+      )
+    }
+
     is_agreed = ui.is_pressed(:char('y'), help: "replace")
     if is_agreed or ui.is_pressed(:escape, help: "go back") { app.replacing = none }
     ui.key_help()
