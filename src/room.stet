@@ -22,6 +22,10 @@ pub type Room {
   claim every place in @places {
     if place is :standing(spot) { @floor.tile(spot.square) is :storage }
   }
+  // Only a delivery can be still to come.
+  claim every id in 0..@places.size {
+    if @places[id] is :expected { @pallets[id].origin is :arrives(_) }
+  }
   // Neither the forks nor the worker is ever in a wall or a standing pallet.
   claim is_empty(@floor.value, @places, @pose.forks)
   claim is_empty(@floor.value, @places, @pose.worker())
