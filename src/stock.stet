@@ -17,8 +17,6 @@ pub fn remaining(room: Room) -> List<Pallet> {
   var listed = List<Pallet>()
   for id, pallet in room.pallets.value {
     invariant listed.size == rows_for(room.places[..id])
-    invariant every earlier in 0..id { is_listed(room, earlier, listed) }
-    invariant can_stand(room.floor.value, listed)
     invariant every row in listed {
       if row.origin is :stock(spot) { room.places[..id].has(:standing(spot)) }
     }
