@@ -89,3 +89,23 @@ terminal = start("--out", "lists/monday.txt", "--resume", "monday.txt.unsaved-1"
 terminal.wait_for("Resumed 10 of 10 moves.")
 terminal.close()
 assert set(Path().rglob("*")) == before
+
+# None of those runs wrote the stock. One that's saved by p stays, and so do the unsaved moves.
+assert not Path("stock.csv").exists()
+terminal = ten_moves("--out", "friday.txt")
+terminal.type("mp")
+terminal.wait_for("The stock is saved in stock.csv.")
+terminal.close()
+stock = Path("stock.csv").read_text()
+assert len(stock.splitlines()) == 25 and Path("friday.txt.unsaved-1").read_text() == sheet
+
+# Of several runs that save the stock together, one makes the file and the others have to ask.
+Path("stock.csv").unlink()
+terminals = [ten_moves() for _ in range(4)]
+for terminal in terminals:
+    terminal.type("mp")
+for terminal in terminals:
+    terminal.wait_for("stock.csv")
+    terminal.terminate()
+assert sum(b"Replace stock.csv?" in terminal.output for terminal in terminals) == 3
+assert Path("stock.csv").read_text() == stock

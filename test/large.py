@@ -55,6 +55,21 @@ terminal.wait_for("Every job is done.")
 terminal.type("msq")
 assert terminal.exit_code() == 0 and Path("again.txt").read_text() == sheet
 
+# The stock that's saved when the room is at its fullest loads, and saves again as the same text.
+terminal = Terminal("floor.txt", "pallets.csv", "--resume", "week.txt", "--through", str(arrivals))
+terminal.wait_for(f"Resumed {arrivals} of {moves} moves.", seconds=120)
+terminal.type("\x1b")
+terminal.wait_for("m list")
+terminal.type("mpq")
+assert terminal.exit_code() == 0
+fullest = Path("stock.csv").rename("fullest.csv").read_text()
+assert len(fullest.splitlines()) == len(rows) and "2-way" not in fullest
+
+terminal = Terminal("floor.txt", "fullest.csv")
+terminal.wait_for("The Buried Pallet", seconds=120)
+terminal.type("mpq")
+assert terminal.exit_code() == 0 and Path("stock.csv").read_text() == fullest
+
 # A signal that comes during long work waits for it. The pause makes it long on any machine.
 terminal = Terminal("floor.txt", "pallets.csv")
 terminal.wait_for("The Buried Pallet")

@@ -1,5 +1,5 @@
 #!/usr/bin/env python3
-# Rehearses the sample stockroom in the built program, and reads the move list that it saves.
+# Rehearses the sample stockroom in the built program, and reads the files that it saves.
 from pathlib import Path
 
 from terminal import Terminal
@@ -9,7 +9,7 @@ terminal = Terminal(str(sample / "floor.txt"), str(sample / "pallets.csv"))
 terminal.wait_for("The Buried Pallet")
 
 # Space and Enter in turn follow the guide through the whole week.
-terminal.type(" \r" * 64 + "sq")
+terminal.type(" \r" * 64 + "spq")
 assert terminal.exit_code() == 0
 
 sheet = Path("moves.txt").read_text()
@@ -30,3 +30,17 @@ for resumed in [str(week), "moves.txt"]:
     terminal.wait_for("Replace moves.txt?")
     terminal.type("yq")
     assert terminal.exit_code() == 0 and Path("moves.txt").read_text() == sheet
+
+# Next week starts from the stock and a new truck, and its own stock can replace that file.
+stock = Path("stock.csv")
+stayed = stock.read_text()
+assert stayed.endswith("Wax,4-way,J4,,\nFoil,4-way,I2,,\n"), stayed
+next_week = stayed + "Jam,2-way,,2027-01-18 08:00,2027-01-20 14:00\n"
+stock.write_text(next_week)
+terminal = Terminal(str(sample / "floor.txt"), "stock.csv", "--out", "next.txt")
+terminal.wait_for("Mon 18 Jan 08:00")
+terminal.type("\r " * 4 + "p")
+terminal.wait_for("Replace stock.csv?")
+assert stock.read_text() == next_week
+terminal.type("ysq")
+assert terminal.exit_code() == 0 and stock.read_text() == stayed
