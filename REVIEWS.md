@@ -1,5 +1,91 @@
 # Reviews
 
+## 2027-01-09, a second review, at 6a8428f
+Two more bugs, and two gaps for the owner to decide. All were seen in the built program, on a terminal of 80 by
+24. No code has changed since the review below, so its bug and its gaps are still open.
+
+### Bug 1: with a dock at each end of a lane, the worker starts at the end that buries the departure
+The floor plan is one room, and the jack can drive from dock to dock while the lane is empty:
+
+    D--...---D
+    #--###---#
+
+The pallets are:
+
+    pallet,entry,spot,arrives,leaves
+    Salt,2-way,,2027-01-11 08:00,
+    Tins,2-way,,2027-01-11 08:00,
+    Rice,2-way,,2027-01-11 08:00,2027-01-18 09:00
+
+Press Enter and Space in turn, six times each, and then `m` and `p`. stock.csv rightly has Salt at F1, Tins at E1
+and Rice at D1, all EW. Quit, and start with the same plan and stock.csv.
+
+- **The right answer** is one move, Rice to the truck, since nothing stands between it and the dock at A1. The
+  first run, if it goes on, does just that. So does stock.csv if the dock at J1 is made a wall.
+- **The program** starts the worker at J1, shows Rice as "2 deep", and says "The guide has found no way to get
+  Rice out." He can't get to the other dock, so next week can't be rehearsed from the file that was saved for it.
+- **It can also give a wrong list, with no warning.** Add a third row to the plan, `######...#`, and start from the
+  same stock. The week now finishes in "3 moves, 2 double handled". The crew is told to move Salt to I3 and Tins
+  to H3, to dig out a pallet that's already at the front of its lane.
+- **Why it's a bug.** The start follows the tie-breaks in NOTES.md. But any dock serves any truck, and README.md
+  says that "2 deep" is the fewest pallets that have to be moved, which here is none. The guide chose those three
+  spots itself, and no owner would want a second dock to turn them into a dead end or needless double handling.
+
+This isn't the earlier review's bug, since the worker stands on an aisle square and nothing is "stuck". It goes
+further than that review's gap 2, since the docks are connected and the week's result is wrong. It's rare: it
+takes stock that parts two docks, and none of the random two-week runs below ended in a dead end.
+
+### Bug 2 (minor): Space during a walk buries a shipment that was never named
+The floor plan is four rows of `#.#`, then `#--`, then `D--`. The pallets are:
+
+    pallet,entry,spot,arrives,leaves
+    Sugar,NS,B1,,2027-01-14 08:00
+    Flour,NS,B2,,2027-01-13 08:00
+    Rice,NS,B3,,2027-01-12 08:00
+    Wax,4-way,,2027-01-11 08:00,
+
+Press Space, then Enter, and Space again while the worker is still walking. I pressed it after a tenth of a second.
+
+- **The right answer** is that I'm shown Rice, Flour and Sugar as buried before Wax is set down. That's rule 5 in
+  NOTES.md, which has no exception. If I wait for the walk to end, I am.
+- **The program** sets Wax down at B4 at once. Its only warning was cut off, and has no count:
+  "[1] B4, forks north: buries Rice (leaves Tue 12 Jan 08:00), Flour (leaves Wed 1…". The full warning and the
+  marks are never drawn. Afterward the schedule does show Sugar as "1 deep", and `u` takes the move back.
+
+README.md says to press Enter and Space in turn, and doesn't say to wait. A longer walk leaves more time for this.
+
+### For the owner to decide
+1. **Ditto marks in a column that's ignored can drop a pallet without a word.** Take README.md's plan, and:
+
+       pallet,entry,spot,arrives,leaves,note
+       Tea,NS,E1,,,fragile
+       Salt,NS,E2,,,"
+       Rice,NS,C1,,2027-01-12 08:00,"
+       Oil,2-way,,2027-01-11 08:00,,
+
+   Rice isn't loaded, and the finished list sends Oil to C1, where Rice stands. That's correct CSV, in which Rice's
+   row is part of Salt's note, and only a file that's typed by hand would have it. Should a note that holds what
+   looks like a pallet's row be refused?
+2. **A move that's struck out by a mark on its number is still resumed.** In the sample's saved list, change move
+   3's number to `#3` or `x3`, or move 9's to `SKIP`. The report is "Resumed 32 of 32 moves." With `# 3`, it stops
+   there and says "there's no such pallet". README.md says that numbering doesn't matter. Should a word in the
+   number's place be refused?
+
+### Tried, and found right
+- 1,200 random rooms with one or two docks. In the 861 where the guide finished both weeks in one run, I saved the
+  stock after the first and rehearsed the second from it. Each finished. Two took more double handling, both with
+  two docks, and I didn't trace why.
+- 800 random rooms with 500 random keys or short runs of keys in each, among them driving, undo, pasted text and
+  mouse reports. None panicked, and each of the 753 lists that had a move was resumed whole.
+- Whole weeks in eight large rooms, with up to 1,351 pallets in stock or up to eight deep. All finished, the slowest
+  in 47 seconds for 534 moves. A list of 3,500 moves was resumed in a second. Making or resuming that one took
+  nearly 500 MB, where 1,077 moves took 76.
+- Unclosed and stray quotes, lines that end in CR alone, an empty file, and times such as `2:00 PM`, `24:00`, `08:00Z`
+  and 30 February. Each was refused with its line's number.
+- A save that hits a limit on file size, which left the old file whole. Saving into a folder that's missing or has
+  been removed, and moves.txt as a hard link to the pallets file.
+- Input or output that isn't a terminal, resizing in the middle of a walk, and scrolling the schedule and the list.
+
 ## 2027-01-09, at ed7140c
 One bug, and four gaps for the owner to decide. All were seen in the built program, on a terminal.
 
