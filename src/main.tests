@@ -2,6 +2,7 @@
 import random
 import sockets { FakeSignals }
 import system { FakeDisk, FakeEnv, FakeLog, FakeStdin, FakeStdout }
+import tasks
 import unix { FakeTerminal }
 import ./fixtures { sample_floor, sample_pallets, week_list }
 
@@ -530,4 +531,61 @@ test "if saving fails after a yes, p asks again" {
   _ = main()
   (_, some(after)) = Stdout.out.cut_bytes("Not saved: ") else panic("it says that it failed")
   expect after.contains("Replace stock.csv?") and Fs.files["stock.csv"] == "old"
+}
+
+// Runs the program while `supervisor` types, and changes files in another window.
+fn run_beside(supervisor: fn()) {
+  _ = tasks.all(
+    () => {
+      supervisor()
+      _ = press(ctrl_c)
+    },
+    () => main(),
+  )
+}
+
+// Returns what's drawn in answer to these keys.
+fn press(keys: Str) -> Text {
+  before = Stdout.out.size
+  Stdin.after(0s, keys)
+
+  // The fake wakes a read only for what was scheduled when it began, so this is for the next keys.
+  Stdin.after(1500ms, "")
+  _ = tasks.sleep(1s)
+  Stdout.out[before..].utf8_lossy()
+}
+
+test "a second p asks before it replaces a row that I've added" {
+  use_sample("")
+  run_beside(() => {
+    _ = press("{"\r ".repeat(64)}p")
+    saved = io.read_text("stock.csv")
+    edited = "{saved}Jam,2-way,,2027-01-18 08:00,2027-01-20 14:00\n"
+    io.save("stock.csv", edited)
+    expect press("p").contains("Replace stock.csv?")
+    _ = press(escape)
+    expect io.read_text("stock.csv") == edited
+
+    _ = press("py")
+    expect io.read_text("stock.csv") == saved and stock_rows().size == 6
+    expect not press("p").contains("Replace")
+
+    io.remove("stock.csv")
+    expect not press("p").contains("Replace") and io.read_text("stock.csv") == saved
+  })
+}
+
+test "a second s asks before it replaces an older file, or a list that I've changed" {
+  use_sample("")
+  other = each("old", week_list.replace("G7", "G8"))
+  run_beside(() => {
+    _ = press("{"\r ".repeat(64)}s")
+    expect io.read_text("moves.txt") == week_list
+
+    io.save("other.txt", other)
+    io.rename("other.txt", "moves.txt")
+    expect press("s").contains("Replace moves.txt?")
+    _ = press(escape)
+    expect io.read_text("moves.txt") == other
+  })
 }
