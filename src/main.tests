@@ -1,4 +1,5 @@
 // These tests run the real main on a fake terminal. Time is simulated, so waiting takes no time.
+import file_details
 import random
 import sockets { FakeSignals }
 import system { FakeDisk, FakeEnv, FakeLog, FakeStdin, FakeStdout }
@@ -18,7 +19,7 @@ fn disk_with_inputs() -> FakeDisk {
 }
 
 with Env = FakeEnv { vars: Map(), arguments: ["floor.txt", "pallets.csv"] },
-  Fs, Disk, FileInfo = disk_with_inputs(),
+  Fs, Disk, FileInfo, FileControl = disk_with_inputs(),
   Log = FakeLog.new(),
   Signals = FakeSignals.new(),
   Stdin = FakeStdin { input: [], stays_open: true },
@@ -587,5 +588,82 @@ test "a second s asks before it replaces an older file, or a list that I've chan
     expect press("s").contains("Replace moves.txt?")
     _ = press(escape)
     expect io.read_text("moves.txt") == other
+  })
+}
+
+// Does something to a file, as I might in another window. `versions` is all that has been saved.
+fn meddle(file: Str, versions: [List<u8>], edit rng: random.Rng) {
+  var contents = copy Fs.files.get(file) else []
+  io.remove("./{file}")
+  match rng.below(7) {
+    0 => return
+    1 => contents.extend("Jam\n")
+    2 => contents.truncate(rng.below(contents.size + 1))
+    3 if not contents.is_empty() =>
+      contents[rng.below(contents.size)] = [u8('x'), 0xff][rng.below(2)]
+    4 | 5 => contents = copy rng.choice(versions) else []
+    else => {}
+  }
+
+  io.save("./{file}", contents)
+}
+
+test "whatever I do to the files, a save asks just if it would replace what it didn't last write" (
+  seed: u64,
+) {
+  run_as_written()
+  var rng = random.new(seed), last_saved = Map<Text, List<u8>>(), versions = List<List<u8>>()
+  var moves = 0
+  run_beside(() => {
+    _ = press("m")
+    for _ in 0..20 {
+      (key, file) = [("s", "moves.txt"), ("p", "stock.csv")][rng.below(2)]
+      if rng.below(2) == 0 { meddle(file, versions, edit rng) }
+      if rng.below(3) == 0 {
+        _ = press(if moves == 0 { "m{one_move}m" } else { "mum" })
+        moves = 1 - moves
+      }
+
+      before = copy Fs.files
+      should_ask = before.has(file) and before.get(file) != last_saved.get(file)
+      expect press(key).contains("Replace {file}?") == should_ask
+      if should_ask {
+        answer = ["y", escape][rng.below(2)]
+        expect Fs.files == before
+        _ = press(answer)
+        if answer == escape {
+          expect Fs.files == before
+          continue
+        }
+      }
+
+      saved = copy Fs.files[file]
+      expect saved.contains(
+        if key == "s" { "Total: {moves} move" } else { ["Oil,2-way", "Oil,EW"][moves] }
+      )
+      last_saved[file] = saved
+      versions.push(saved)
+    }
+  })
+}
+
+test "a save asks if the file can't be read any more" {
+  run_as_written()
+  (key, file) = each(("s", "moves.txt"), ("p", "stock.csv"))
+  run_beside(() => {
+    _ = press("m{key}")
+    match each("write-only", "folder", "pipe") {
+      "write-only" => file_details.chmod("./{file}", 0o200)
+      "folder" => {
+        io.remove("./{file}")
+        io.make_folders("./{file}")
+      }
+      else => {
+        io.remove("./{file}")
+        file_details.make_pipe("./{file}", 0o600)
+      }
+    }
+
+    expect press(key).contains("Replace {file}?")
   })
 }
