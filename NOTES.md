@@ -1,8 +1,8 @@
 # Notes
 
 ## Open questions
-- Should `p` replace an earlier run's stock.csv without asking? The ticket for `p` doesn't mention a question,
-  but it doesn't lift rule 9 either, and that file may have next week's trucks in it. So `p` asks first.
+- With `--out stock.csv`, should `s` replace the stock that this run's `p` saved there without asking? The
+  file is unchanged, but the stock would be lost. So each key goes by what it last saved itself, and `s` asks.
 
 ## Rules that must always hold
 1. A pallet is lifted only from an open side that accepts the jack.
@@ -14,15 +14,15 @@
 7. Within the limit that README.md gives, a spot that "buries nothing" adds no pallet to the digging
    for any earlier departure.
 8. Following the guide always ends, with the jobs done or with a plain statement of why it can't go on.
-9. No file from before this run is replaced unless I've said yes.
+9. A file that this run didn't write, or that I've changed since, is replaced only after my yes.
 10. If one move to a spot that the guide could suggest would make room for an arrival, the guide doesn't
     send me to unload it with nowhere to go.
 11. Any list that the program saves, resumed with the same two files, comes back whole and saves again as
     the same text.
 12. However a list has been edited, resuming makes only moves that obey the rules for lifting, driving,
     setting down and the order of jobs.
-13. The program reads only the files that I name, and writes only the output file, and stock.csv and
-    `.unsaved-N` files in the working folder.
+13. The program reads only the files that I name, and the list and the stock that this run has saved. It
+    writes only the output file, and stock.csv and `.unsaved-N` files in the working folder.
 14. Any stock.csv that the program saves loads with the same floor plan, and has each pallet on the spot
     where it stood, open on the same sides and leaving at the same time.
 15. Only `p` on the move list writes the stock, and that doesn't count as saving the moves.
@@ -77,6 +77,8 @@
 - A list doesn't say which dock a move used, so the jack goes to the nearest. Undoing a resumed move
   leaves the jack where it picked that pallet up, and the guide plans afresh from there.
 - Once this run has saved, what's unsaved is measured from that save, and not from the resumed moves.
+- A file counts as unchanged if it holds the same bytes, whatever has been done to it in between. An output
+  that isn't a plain file, such as /dev/null, isn't read back, so every `s` asks.
 - If saving fails after I've said yes to replacing a file, the next `s` or `p` asks again. A yes for
   one file isn't a yes for the other.
 - The stock leaves out a move that's under way, as the move list does. A pallet on the jack is saved where

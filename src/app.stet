@@ -49,7 +49,9 @@ pub type App {
   pub is_confirming_quit: Bool = false,
   // The save that's waiting for a yes, since it would replace a file.
   pub replacing: Output? = none,
-  pub readonly has_saved_stock: Bool = false,
+  // What this run last wrote to the output file, and to the stock's.
+  pub readonly saved_sheet: Frozen<Text>? = none,
+  pub readonly saved_stock: Frozen<Text>? = none,
   // The moves that this run last wrote to the output file.
   saved: List<Move>? = none,
   // The moves that this run began with, from a list that was saved earlier.
@@ -186,7 +188,8 @@ pub fn App.has_saved(self) -> Bool { @saved is not none }
 
 pub fn App.has_unsaved_moves(self) -> Bool { @rehearsal.moves != (@saved else @resumed) }
 
-pub fn App.note_saved(edit self, file: Str) {
+pub fn App.note_saved(edit self, file: Str, take sheet: Text) {
+  @saved_sheet = Frozen.of(sheet)
   @saved = @rehearsal.moves
   @notice = :news("The move list is saved in {file}.")
 }
@@ -198,8 +201,8 @@ pub fn App.stock(self) -> List<Pallet> {
   stock.remaining(before.room)
 }
 
-pub fn App.note_stock_saved(edit self, file: Str) {
-  @has_saved_stock = true
+pub fn App.note_stock_saved(edit self, file: Str, take rows: Text) {
+  @saved_stock = Frozen.of(rows)
   @notice = :news("The stock is saved in {file}.")
 }
 

@@ -17,7 +17,7 @@ import ./resume
 import ./view
 
 // The program only reads files and makes new ones, except in `save` and `save_stock`.
-claim never uses files except [io.read_text, io.is_same_file, io.save_new, io.save]
+claim never uses files except [io.read_text, io.stat, io.is_same_file, io.save_new, io.save]
 claim never uses io.save except [save, save_stock]
 
 // Rehearses a stockroom's arrivals and departures with a pallet jack. If the terminal is closed,
@@ -73,27 +73,53 @@ fn check_output(options: Options) {
   }
 }
 
-// Saves the move list, or asks first if that would replace a file that this run didn't write.
+// Says whether a file that this run has saved is unchanged or gone. It's false if it can't tell.
+fn is_safe_to_replace(file: Path, last_saved: Frozen<Text>?) -> Bool {
+  saved = (last_saved else return false).value
+  {
+    found = io.stat(file) else return true
+
+    // Reading a pipe or a terminal would wait for input.
+    found.kind is :file and io.read_text(file, max_bytes: saved.size) == saved
+  } catch _ {
+    false
+  }
+}
+
+spec fn was_found_unchanged(file: Path, last_saved: Frozen<Text>?) -> Bool {
+  is_gone = any io.stat(path) returned none { path == file }
+  last_saved is some(saved)
+    and (is_gone
+      or any io.read_text(path, _) returned text { path == file and text == saved.value })
+}
+
+// Saves the move list, or asks first if that would replace anything but this run's last one.
 fn save(edit app: App, out: Path, is_agreed: Bool) {
-  claim before io.save(path, _) { path == out and (is_agreed or (old app).has_saved()) }
+  claim before io.save(path, _) {
+    path == out and (is_agreed or was_found_unchanged(out, (old app).saved_sheet))
+  }
 
   sheet = move_list.sheet(app.rehearsal)
   {
-    if is_agreed or app.has_saved() { io.save(out, sheet) } else { io.save_new(out, sheet) }
+    if is_agreed or is_safe_to_replace(out, app.saved_sheet) {
+      io.save(out, sheet)
+    } else {
+      io.save_new(out, sheet)
+    }
   } catch e {
     if e.reason is :exists { app.replacing = :move_list } else { app.warn("Not saved: {e}") }
     return
   }
 
-  app.note_saved(out.display())
+  app.note_saved(out.display(), sheet)
 }
 
 fn stock_path() -> Path { "stock.csv" }
 
-// Saves the stock, or asks first if that would replace a file that this run didn't write.
+// Saves the stock, or asks first if that would replace anything but this run's last one.
 fn save_stock(edit app: App, options: Options, is_agreed: Bool) {
   claim before io.save(path, _) {
-    path == stock_path() and (is_agreed or (old app).has_saved_stock)
+    path == stock_path() and (is_agreed or was_found_unchanged(path, (old app).saved_stock))
   }
 
   // It doesn't count as saving the moves.
@@ -113,7 +139,11 @@ fn save_stock(edit app: App, options: Options, is_agreed: Bool) {
     }
 
     is_pallets_file = io.is_same_file(file, options.pallets.path())
-    if is_agreed or app.has_saved_stock { io.save(file, rows) } else { io.save_new(file, rows) }
+    if is_agreed or is_safe_to_replace(file, app.saved_stock) {
+      io.save(file, rows)
+    } else {
+      io.save_new(file, rows)
+    }
   } catch e {
     if e.reason is :exists {
       app.replacing = :stock(is_pallets_file)
@@ -124,7 +154,7 @@ fn save_stock(edit app: App, options: Options, is_agreed: Bool) {
     return
   }
 
-  app.note_stock_saved(file.display())
+  app.note_stock_saved(file.display(), rows)
 }
 
 // Saves the list in the working folder, under the last part of the output file's path and the

@@ -42,5 +42,17 @@ terminal.wait_for("Mon 18 Jan 08:00")
 terminal.type("\r " * 4 + "p")
 terminal.wait_for("Replace stock.csv?")
 assert stock.read_text() == next_week
-terminal.type("ysq")
+terminal.type("ys")
+terminal.wait_for("next.txt")
+assert stock.read_text() == stayed
+
+# A row that's added while the program is open is kept, unless I say yes again.
+stock.write_text(next_week)
+terminal.output = b""
+terminal.type("p")
+terminal.wait_for("Replace stock.csv?")
+assert stock.read_text() == next_week
+
+# Neither file has changed after that, so nothing more is asked.
+terminal.type("yspq")
 assert terminal.exit_code() == 0 and stock.read_text() == stayed
