@@ -115,6 +115,31 @@ pub fn scattered_room(seed: u64) -> Room {
   }
 }
 
+// Two bays, each with a dock and a few spots, and between them a lane whose stock usually parts
+// them. There may be no deliveries.
+pub fn parted_room(seed: u64) -> Room {
+  var rng = random.new(seed), rows = List<Text>()
+  length = 2 + rng.below(7)
+  times = ["Mon 09:00", "Mon 14:00", "Tue 08:00", "", "", ""]
+  for x in 3..3 + length {
+    if rng.below(6) == 0 { continue }
+    name = Square { x, y: 0 }.name()
+    rows.push("s{name},{["EW", "4-way"][rng.below(2)]},{name},,{times[rng.below(6)]}")
+  }
+
+  for number in 0..rng.below(4) { rows.push("a{number},4-way,,Mon 08:00,{times[rng.below(6)]}") }
+
+  ends = ["###", "#.#", "#..", "...", "#--", "DD#"]
+  wall = "#".repeat(length)
+  plan = [
+    "D--{".".repeat(length)}--D",
+    "#--{wall}--#",
+    "{ends[rng.below(6)]}{wall}{ends[rng.below(6)]}",
+  ]
+
+  room_with(plan.map(line => line[..]), rows.map(row => row[..]))
+}
+
 // A block of storage beside an aisle, mostly full and fullest at the back. Walls sometimes divide
 // it into lanes. Most departures have to be dug out, often with little room to do it in.
 pub fn crowded_room(seed: u64) -> Room {

@@ -1,6 +1,6 @@
 // A slow, plain version of the rules in NOTES.md, for tests to compare the program with. It reads
 // the program's records, and calls none of its geometry or searches.
-import ./geometry { Pose, Square }
+import ./geometry { Direction, Pose, Square }
 import ./rehearsal { Job, Move }
 import ./room { Room }
 
@@ -221,6 +221,39 @@ fn is_storage(room: Room, at: Point) -> Bool {
   room.floor.tile(Square { x: at.0, y: at.1 }) is :storage
 }
 
+// Returns the room with the jack at every place where it may start, the best first.
+pub fn starts(room: Room) -> List<Room> {
+  var rooms = List<Room>()
+  clear = clear_points(room)
+  for (x, y) in clear {
+    for facing in Direction.all {
+      pose = Pose { forks: Square { x, y }, facing }
+      if is_dock(room, (x, y)) and clear.has(jack_at(pose).worker) {
+        rooms.push(Room.new(room.floor.value, room.pallets.value, pose) else panic("it's clear"))
+      }
+    }
+  }
+
+  rooms.map(it => (drawbacks(it), copy it)).sorted_by(it => it.0).map(it => copy it.1)
+}
+
+// Lower is better, and each counts only if those before it are equal.
+fn drawbacks(room: Room) -> List<Int> {
+  jack = jack_at(room.pose)
+  ways_out = List.filled_by(room.pallets.size, id => id).filter(id => layers(room, id) is not none)
+  spots = spots_in_reach(room)
+  [
+    -ways_out.size,
+    -min(spots, room.places.count(place => place is :expected)),
+    ways_out.sum(id => fewest(room, id) else 4),
+    -spots,
+    -reachable(clear_points(room), jack).size,
+    if is_dock(room, jack.worker) { 1 } else { 0 },
+    jack.forks.1,
+    jack.forks.0,
+  ]
+}
+
 // Returns the jobs that these moves leave undone. At each time, the departures are first.
 pub fn jobs_after(start: Room, moves: [Move]) -> List<Job> {
   var arrivals = List<Job>(), departures = List<Job>()
@@ -297,5 +330,7 @@ fn backed_out(jack: Jack) -> Jack {
 }
 
 fn has_dock(room: Room, jacks: Set<Jack>) -> Bool {
-  jacks.any(jack => room.floor.tile(Square { x: jack.forks.0, y: jack.forks.1 }) is :dock)
+  jacks.any(jack => is_dock(room, jack.forks))
 }
+
+fn is_dock(room: Room, at: Point) -> Bool { room.floor.tile(Square { x: at.0, y: at.1 }) is :dock }
