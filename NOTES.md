@@ -58,10 +58,8 @@
   that buries something and another spot doesn't.
 - If the jack can never lift a departure, or there's no spot for an arrival, the rehearsal can't go
   past that job. A list that's saved early ends by saying how many jobs weren't rehearsed.
-- Any dock serves any truck. The worker starts at the dock, and on the side of it, from which the most
-  departures have a way out. Ties go to the most empty spots in reach, then to the most room to drive,
-  and then to the first dock in reading order. The worker starts on a dock square only if the stock leaves
-  no other place, as a rehearsal can where two docks adjoin.
+- Any dock serves any truck. In choosing the start, the room to drive is the number of positions that the
+  jack can get to, and a tie between the sides of one dock goes to forks north, east, south and then west.
 - Names are compared without regard to case. A mistake in either file stops the program with exit
   code 2 before the rehearsal starts.
 - The output file can't be the floor plan or the pallets file, but it can be the list that's resumed.

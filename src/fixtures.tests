@@ -40,6 +40,12 @@ pub const two_lanes: List<Str> = [
   "D-----",
 ]
 
+// Door parts two bays. The worker starts in the west one, with Tea, and Rice is in the east.
+pub fn room_with_door(entry: Str) -> Room {
+  rows: List<Str> = ["Door,{entry},D2,,", "Rice,4-way,F1,,Mon 08:00", "Tea,NS,B4,,Tue 08:00"]
+  room_with(["#..#..#", "#.....#", "D..#..D", "#.#####"], rows)
+}
+
 pub const sample_floor: Str = embed "../sample/floor.txt"
 pub const sample_pallets: Str = embed "../sample/pallets.csv"
 
@@ -127,7 +133,9 @@ pub fn parted_room(seed: u64) -> Room {
     rows.push("s{name},{["EW", "4-way"][rng.below(2)]},{name},,{times[rng.below(6)]}")
   }
 
-  for number in 0..rng.below(4) { rows.push("a{number},4-way,,Mon 08:00,{times[rng.below(6)]}") }
+  for number in 0..rng.below(4) {
+    rows.push("a{number},4-way,,Mon 08:00,{times[rng.below(6)]}")
+  }
 
   ends = ["###", "#.#", "#..", "...", "#--", "DD#"]
   wall = "#".repeat(length)

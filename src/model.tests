@@ -329,8 +329,6 @@ fn backed_out(jack: Jack) -> Jack {
   Jack { forks: (x, y), worker: (2 * x - jack.forks.0, 2 * y - jack.forks.1) }
 }
 
-fn has_dock(room: Room, jacks: Set<Jack>) -> Bool {
-  jacks.any(jack => is_dock(room, jack.forks))
-}
+fn has_dock(room: Room, jacks: Set<Jack>) -> Bool { jacks.any(jack => is_dock(room, jack.forks)) }
 
 fn is_dock(room: Room, at: Point) -> Bool { room.floor.tile(Square { x: at.0, y: at.1 }) is :dock }

@@ -1,7 +1,8 @@
 import random
 import ./crew
 import ./fixtures {
-  each_room, play, rehearsal_of, room_with, scattered_room, square, stray, two_lanes,
+  each_room, play, rehearsal_of, room_with, room_with_door, scattered_room, square, stray,
+  two_lanes,
 }
 import ./model
 import ./pallets { Spot }
@@ -107,8 +108,7 @@ test "a pallet can't be left between the worker and the dock" {
 
 // Without that move, the crew would be sent for Rice with Door still in the way.
 test "putting a pallet back is a move if that takes the jack to the other side of it" {
-  plan = ["#..#..#", "#.....#", "D..#..D"]
-  room = room_with(plan, ["Door,{each("EW", "4-way")},D2,,", "Rice,4-way,F1,,Mon 08:00"])
+  room = room_with_door(each("EW", "4-way"))
   var rehearsal = rehearsal_of(room)
   play(edit rehearsal, "enrer+ eelwlw-")
   expect rehearsal.room.pallet_at(square("D2")) == 0

@@ -1,8 +1,8 @@
 import random
 import ./crew
 import ./fixtures {
-  each_room, scattered_room, stray, play, rehearsal_of, room_with, sample_floor, sample_pallets,
-  square, two_lanes, week_list,
+  each_room, scattered_room, stray, play, rehearsal_of, room_with, room_with_door, sample_floor,
+  sample_pallets, square, two_lanes, week_list,
 }
 import ./geometry { Direction }
 import ./guide { Guide }
@@ -121,8 +121,7 @@ test "spacing in a name counts only where it tells two pallets apart" {
 
 // Without that move, the jack would be on the wrong side of Door for the next.
 test "a put-back that takes the jack to the other side of a pallet comes back as a move" {
-  plan = ["#..#..#", "#.....#", "D..#..D"]
-  room = room_with(plan, ["Door,{each("EW", "4-way")},D2,,", "Rice,4-way,F1,,Mon 08:00"])
+  room = room_with_door(each("EW", "4-way"))
   var rehearsal = rehearsal_of(room)
   play(edit rehearsal, "enrer+ eelwlw- re+ srse-")
   expect resume(room, sheet(rehearsal)).rehearsal == rehearsal

@@ -11,7 +11,7 @@ test "the worker starts at a dock, unless stock stands in front of every one" {
   expect room_with(["D.."], ["a,NS,B1,,"]) fails DocksBlocked {}
 }
 
-test "the worker starts in a dock only if the stock leaves no other place" {
+test "the worker starts off the docks if that's as good, and otherwise in one" {
   plan = ["DD.", "DD."]
   expect room_with(plan, ["a,EW,C1,,"]).pose == Pose { forks: square("B2"), facing: :west }
   expect room_with(plan, ["a,EW,C1,,", "b,EW,C2,,"]).pose.worker() == square("A2")

@@ -1,6 +1,7 @@
 // Chooses where the worker starts. The jack can't always be driven from one dock to another, or
 // even from one side of a dock to the next, so a poor start could shut it out of the room for good.
 import ./burial { Forecast }
+import ./digging { max_counted }
 import ./floor { Floor }
 import ./geometry { Pose }
 import ./pallets { Pallet }
@@ -9,31 +10,53 @@ import ./room { Room }
 
 pub data DocksBlocked {}
 
-// The worker stands in a dock only if there's nowhere else. A rehearsal can fill every square
-// beside a wide dock, and the stock that it leaves has to load.
-pub fn best_start(floor: Floor, pallets: [Pallet]) -> Pose {
-  best_of(floor.dock_poses(), floor, pallets)
-    else best_of(floor.poses_across_docks(), floor, pallets)
-    else fail DocksBlocked {}
-}
-
 // Returns the pose at a dock that has the best prospects, and among equals the first.
-fn best_of(poses: [Pose], floor: Floor, pallets: [Pallet]) -> Pose? {
-  var options = List<(Pose, (Int, Int, Int))>(), covered = Set<Pose>()
-  for pose in poses {
-    if covered.has(pose) { continue }
-    room = Room.new(copy floor, copy pallets, pose) else continue
-    reach = Reach.of(room)
-    covered.extend(reach.poses())
-    options.push((pose, prospects(room, reach)))
-  }
+pub fn best_start(floor: Floor, pallets: [Pallet]) -> Pose {
+  starts = distinct_starts(floor, pallets)
+  if starts is [only] { return only }
 
-  (best, _) = try options.max_by(((_, score)) => score)
+  options = starts.map(pose => {
+    (pose, prospects(Room.new(copy floor, copy pallets, pose) else panic("there's room there")))
+  })
+
+  (best, _) = options.max_by(((_, score)) => score) else fail DocksBlocked {}
   best
 }
 
-// Returns how many departures have a way out, and then how many empty spots and poses are in reach.
-fn prospects(room: Room, reach: Reach) -> (Int, Int, Int) {
-  departures = Forecast.of(room).digs.count(dig => dig is not none)
-  (departures, reach.count_spots(room.floor.value), reach.poses().size)
+// Returns one pose at a dock for each part of the floor that the jack can't be driven out of. Those
+// that have the worker off the docks come first, and otherwise they're in reading order.
+fn distinct_starts(floor: Floor, pallets: [Pallet]) -> List<Pose> {
+  var starts = List<Pose>(), covered = Set<Pose>()
+  for pose in floor.dock_poses() + floor.poses_across_docks() {
+    if covered.has(pose) { continue }
+    room = Room.new(copy floor, copy pallets, pose) else continue
+    covered.extend(Reach.of(room).poses())
+    starts.push(pose)
+  }
+
+  starts
+}
+
+// More is better, and each counts only if those before it are equal.
+data Prospects {
+  ways_out: Int,
+  spots_for_deliveries: Int,
+  less_digging: Int,
+  spots: Int,
+  poses: Int,
+}
+
+Prospects is Ordered
+
+fn prospects(room: Room) -> Prospects {
+  reach = Reach.of(room)
+  spots = reach.count_spots(room.floor.value)
+  depths = Forecast.of(room).digs.filter_map(dig => dig.map(it => it.count() else max_counted + 1))
+  Prospects {
+    ways_out: depths.size,
+    spots_for_deliveries: min(spots, room.places.count(place => place is :expected)),
+    less_digging: -depths.sum(),
+    spots,
+    poses: reach.poses().size,
+  }
 }
