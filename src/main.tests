@@ -667,3 +667,71 @@ test "a save asks if the file can't be read any more" {
     expect press(key).contains("Replace {file}?")
   })
 }
+
+// Follows the guide, saves the list, and sets up a run that resumes it with other pallets.
+fn save_then_change(plan: [Str], before: [Str], after: [Str], options: [Str] = []) {
+  run_as_written()
+  Fs.files["floor.txt"] = plan.join("\n").into_bytes()
+  Fs.files["pallets.csv"] = concat([stock_heading, before.join("\n")])
+  Stdin.after(1s, "{"\r ".repeat(6)}sq")
+  expect main() == 0
+
+  Stdout.out.clear()
+  Fs.files["pallets.csv"] = concat([stock_heading, after.join("\n")])
+  for option in options { Env.arguments.push(option) }
+}
+
+fn change_the_east_bay(options: [Str]) {
+  west: List<Str> = ["Tea,NS,B1,,2027-01-11 09:00", "Rice,NS,C1,,2027-01-11 10:00"]
+  save_then_change(
+    ["#...#...#", "D---#---D", "D---#---D"],
+    before: west + ["Oil,NS,G1,,", "Salt,NS,H1,,"],
+    after: west + [
+      "Oil,NS,G1,,2027-01-12 09:00",
+      "Salt,NS,H1,,2027-01-12 09:00",
+      "Jam,NS,F1,,2027-01-12 09:00",
+    ],
+    options: options,
+  )
+}
+
+test "a list is resumed in its own bay, whatever --through says, when the other bay has changed" {
+  (through, made, errand) = each(
+    ("99", 2, "Oil at G1 is due, but the jack can't get to"),
+    ("1", 1, "Fetch Rice at C1"),
+    ("0", 0, "Fetch Tea at B1"),
+  )
+
+  change_the_east_bay(["--resume", "moves.txt", "--through", through])
+  type_in_turn([escape, "q"])
+  expect main() == 0 and Stdout.out.contains("Resumed {made} of 2 moves.")
+  expect Stdout.out.contains(errand)
+}
+
+test "without --resume, the worker starts in the bay that now has more departures" {
+  change_the_east_bay([])
+  Stdin.after(1s, "q")
+  expect main() == 0 and Stdout.out.contains("Tea at B1 is due, but the jack can't get to")
+}
+
+test "a list that begins by unloading is resumed in its own bay" {
+  rows: List<Str> = [
+    "Tea,4-way,,2027-01-11 08:00,",
+    "Oil,4-way,,2027-01-11 08:00,",
+    "Salt,4-way,,2027-01-11 08:00,",
+  ]
+
+  save_then_change(
+    ["D--..#..--D", "#--..#..--#", "#--..######"],
+    before: rows,
+    after: rows + ["Wax,4-way,G1,,2027-01-15 09:00"],
+    options: ["--resume", "moves.txt"],
+  )
+
+  expect list_reader.parse(Fs.files["moves.txt"].utf8_lossy())
+      .map(move => if move.to is :floor(pose) { pose.forks.name() } else { "truck" })
+    == ["E3", "D3", "E2"]
+
+  Stdin.after(1s, "q")
+  expect main() == 0 and Stdout.out.contains("Resumed 3 of 3 moves.")
+}
