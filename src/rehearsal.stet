@@ -169,6 +169,10 @@ pub table Objection | message: Str {
 
 pub fn Rehearsal.new(take floor: Floor, take pallets: List<Pallet>) -> Rehearsal {
   start = best_start(floor, pallets)
+  Rehearsal.starting_at(floor, pallets, start)
+}
+
+pub fn Rehearsal.starting_at(take floor: Floor, take pallets: List<Pallet>, start: Pose) -> Rehearsal {
   room = Room.new(floor, pallets, start) else panic("there's room at the start")
   proof driving.drives_nowhere(room.open(), [room.pose], room.pose)
   Rehearsal { room }

@@ -1,8 +1,8 @@
 import random
 import ./crew
 import ./fixtures {
-  each_room, scattered_room, stray, play, rehearsal_of, room_with, room_with_door, sample_floor,
-  sample_pallets, square, two_lanes, week_list,
+  each_room, parted_room, scattered_room, stray, play, rehearsal_of, room_with, room_with_door,
+  sample_floor, sample_pallets, square, two_lanes, week_list,
 }
 import ./geometry { Direction }
 import ./guide { Guide }
@@ -129,10 +129,16 @@ test "a put-back that takes the jack to the other side of a pallet comes back as
 
 // Any kind of small room, with names that are easy to misread.
 fn oddly_named_room(seed: u64) -> Room {
-  room = if each(false, true) { scattered_room(seed) } else { each_room(seed) }
+  room = match each("scattered", "parted", "small") {
+    "scattered" => scattered_room(seed)
+    "parted" => parted_room(seed)
+    else => each_room(seed)
+  }
+
   odd = ["truck", "7", "08:00", "a b", "a  b", "Straße 米", "DOUBLE HANDLING", "B2, forks north"]
   var rng = random.new(seed), listed = copy room.pallets.value
   for name in odd {
+    if listed.is_empty() { break }
     at = rng.below(listed.size)
     listed[at].name = name
   }
@@ -140,9 +146,12 @@ fn oddly_named_room(seed: u64) -> Room {
   Rehearsal.new(room.floor.value, listed).room
 }
 
-// Sometimes follows the guide and sometimes strays, and may end with a pallet on the jack.
+// Starts anywhere, as a rehearsal with other pallets might have. It sometimes follows the guide and
+// sometimes strays, and may end with a pallet on the jack.
 fn rehearse(room: Room, edit rng: random.Rng) -> Rehearsal {
-  var rehearsal = rehearsal_of(room)
+  starts = model.starts(room)
+  start = starts[if rng.below(2) == 0 { 0 } else { rng.below(starts.size) }].pose
+  var rehearsal = Rehearsal.starting_at(room.floor.value, room.pallets.value, start)
   for _ in 0..rng.below(60) {
     guided = if rng.below(3) == 0 {
       Guide.of(rehearsal).errand.route(rehearsal.room, 0)
@@ -213,7 +222,9 @@ test "however a list is edited, it's resumed just as far as a crew could follow 
   listed = moves.map(it => Listed { name: room.pallets[it.id].name, from: it.from, to: it.to })
   through = if rng.below(4) == 0 { rng.below(moves.size + 1) } else { moves.size + 1 }
   Resumed { rehearsal, report, .. } = replay(rehearsal_of(room), listed, through)
-  var expected = followed(room, moves.first_items(through))
+  starts = model.starts(room)
+  start = starts.max_by(it => followed(it, moves).size) else panic("there's a start")
+  var expected = followed(start, moves.first_items(through))
   expect report.made == expected.size and report.listed == moves.size
 
   stops = report.remarks.filter(it => it.finding is :stopped(_)).map(it => it.number)
@@ -225,7 +236,8 @@ test "however a list is edited, it's resumed just as far as a crew could follow 
   }
 
   expect rehearsal.moves == expected and rehearsal.load is none
-  crew.follow_list(room, rehearsal)
+  if report.made == 0 { expect rehearsal.room.pose == start.pose }
+  crew.follow_list(start, rehearsal)
 }
 
 test "the report names just what each move buries" (seed: u64) {
