@@ -26,6 +26,7 @@
 14. Any stock.csv that the program saves loads with the same floor plan, and has each pallet on the spot
     where it stood, open on the same sides and leaving at the same time.
 15. Only `p` on the move list writes the stock, and that doesn't count as saving the moves.
+16. A list that can be made whole from some start is resumed whole.
 
 ## Other rules
 - Jobs are done in order of time, and none can be skipped or done early. Those with the same time

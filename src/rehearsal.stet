@@ -172,7 +172,11 @@ pub fn Rehearsal.new(take floor: Floor, take pallets: List<Pallet>) -> Rehearsal
   Rehearsal.starting_at(floor, pallets, start)
 }
 
-pub fn Rehearsal.starting_at(take floor: Floor, take pallets: List<Pallet>, start: Pose) -> Rehearsal {
+pub fn Rehearsal.starting_at(
+  take floor: Floor,
+  take pallets: List<Pallet>,
+  start: Pose,
+) -> Rehearsal {
   room = Room.new(floor, pallets, start) else panic("there's room at the start")
   proof driving.drives_nowhere(room.open(), [room.pose], room.pose)
   Rehearsal { room }

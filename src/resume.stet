@@ -7,6 +7,7 @@ import ./list_reader { Listed, plain }
 import ./pallets { Id, Pallet }
 import ./reach { route }
 import ./rehearsal { End, Job, Move, Rehearsal, is_next_off, is_same_square }
+import ./start { distinct_starts }
 
 pub table Obstacle | reason: Str {
   no_such_pallet   | "there's no such pallet"
@@ -41,7 +42,8 @@ spec fn is_as_listed(move: Move, listed: Listed) -> Bool {
   move.from == listed.from and move.to == listed.to
 }
 
-// Makes up to `through` of the moves, and stops at the first that isn't possible.
+// Makes up to `through` of the moves, and stops at the first that isn't possible. The worker starts
+// elsewhere if more of the whole list can be made from there.
 pub fn replay(take rehearsal: Rehearsal, moves: [Listed], through: Size) -> Resumed {
   require rehearsal.moves.is_empty() and rehearsal.load is none
   claim result.is_whole()
@@ -53,10 +55,14 @@ pub fn replay(take rehearsal: Rehearsal, moves: [Listed], through: Size) -> Resu
   }
 
   ids = ids_by_name(rehearsal.room.pallets.value)
+  if moves is [first, ..] and find(ids, first.name) is some(id) {
+    if other_start(rehearsal, id, first) is some(other) { rehearsal = other }
+  }
+
   var past = List<Rehearsal>(), report = Report { made: 0, listed: moves.size, remarks: [] }
   for at, move in moves.first_items(through) {
     number = at + 1
-    id = ids.get(unicode.name_key(move.name)) else ids.get(plain(move.name)) else {
+    id = find(ids, move.name) else {
       report.remarks.push(Remark { number, name: move.name, finding: :stopped(:no_such_pallet) })
       break
     }
@@ -89,6 +95,26 @@ fn ids_by_name(pallets: [Pallet]) -> Map<Text, Id> {
   for id, pallet in pallets { ids[plain(pallet.name)] = id }
   for id, pallet in pallets { ids[unicode.name_key(pallet.name)] = id }
   ids
+}
+
+fn find(ids: Map<Text, Id>, name: Str) -> Id? {
+  ids.get(unicode.name_key(name)) else ids.get(plain(name))
+}
+
+// Returns the rehearsal from another start, if the list's first move can be made from there. That
+// decides it for the whole list, since a move names a pose, which only one start can get to.
+fn other_start(rehearsal: Rehearsal, id: Id, first: Listed) -> Rehearsal? {
+  claim if result is some(other) { other.moves.is_empty() and other.load is none }
+
+  room = rehearsal.room
+  for start in distinct_starts(room.floor.value, room.pallets.value) {
+    if start == room.pose { continue }
+    other = Rehearsal.starting_at(room.floor.value, room.pallets.value, start)
+    _ = make(other, id, first.from, first.to) catch _ { continue }
+    return other
+  }
+
+  none
 }
 
 // `before` has the jack where it picks the pallet up.

@@ -25,7 +25,7 @@ pub fn best_start(floor: Floor, pallets: [Pallet]) -> Pose {
 
 // Returns one pose at a dock for each part of the floor that the jack can't be driven out of. Those
 // that have the worker off the docks come first, and otherwise they're in reading order.
-fn distinct_starts(floor: Floor, pallets: [Pallet]) -> List<Pose> {
+pub fn distinct_starts(floor: Floor, pallets: [Pallet]) -> List<Pose> {
   var starts = List<Pose>(), covered = Set<Pose>()
   for pose in floor.dock_poses() + floor.poses_across_docks() {
     if covered.has(pose) { continue }
