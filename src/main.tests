@@ -5,7 +5,7 @@ import sockets { FakeSignals }
 import system { FakeDisk, FakeEnv, FakeLog, FakeStdin, FakeStdout }
 import tasks
 import unix { FakeTerminal }
-import ./fixtures { sample_floor, sample_pallets, week_list }
+import ./fixtures { sample_floor, sample_pallets, two_lanes, week_list }
 
 fn disk_with_inputs() -> FakeDisk {
   var disk = FakeDisk.new()
@@ -71,6 +71,23 @@ test "a mistake in the plan is reported with its line" {
 test "a mistake in the pallets is reported with its line" {
   expect complaint_about("pallets.csv", "pallet,entry,spot,arrives,leaves\na,NS,B1,,")
     == "buried-pallet: pallets.csv: line 2: B1 isn't a storage square on the plan"
+}
+
+test "ditto marks are refused with their line, where they'd swallow a row" {
+  Fs.files["floor.txt"] = two_lanes.join("\n").into_bytes()
+  rows = [
+    ("pallet,entry,spot,arrives,leaves", "note"),
+    ("Tea,NS,E1,,", "fragile"),
+    ("Salt,NS,E2,,", `"`),
+    ("Rice,NS,C1,,2027-01-12 08:00", `"`),
+    ("Oil,2-way,,2027-01-11 08:00,", ""),
+  ]
+
+  is_first = each(false, true)
+  lines = rows.map(((row, note)) => if is_first { "{note},{row}" } else { "{row},{note}" })
+  Stdin.after(1s, "q")
+  complaint = complaint_about("pallets.csv", lines.join("\n"))
+  expect complaint.contains("pallets.csv: line 3: ") and complaint.contains("ditto mark")
 }
 
 test "a missing file is reported" {

@@ -1,5 +1,5 @@
 import random
-import ./fixtures { sample_floor, sample_pallets }
+import ./fixtures { sample_floor, sample_pallets, two_lanes }
 
 fn read_rows(rows: Str) -> List<Pallet> {
   parse("pallet,entry,spot,arrives,leaves\n{rows}", Floor.parse("..-D"))
@@ -87,6 +87,17 @@ test "what's read doesn't depend on the other columns, or on the order" (
   sheet.write_row(cells.map(column => column.0))
   sheet.write_row(cells.map(column => column.1))
   expect parse(sheet.take_text(), Floor.parse("..-D")) == read_rows("Rice,NS,A1,,2027-01-11 08:00")
+}
+
+test "a note may have several lines" {
+  text = """
+    pallet,entry,spot,arrives,leaves,note
+    Tea,NS,E1,,,"fragile,
+    keep dry"
+    Rice,NS,C1,,2027-01-12 08:00,
+    """
+
+  expect parse(text, Floor.parse(two_lanes.join("\n"))).map(it => it.name) == ["Tea", "Rice"]
 }
 
 test "a column that's read can't be given twice" {
