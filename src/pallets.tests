@@ -100,6 +100,50 @@ test "a note may have several lines" {
   expect parse(text, Floor.parse(two_lanes.join("\n"))).map(it => it.name) == ["Tea", "Rice"]
 }
 
+test "whatever notes I type, every row is loaded, or else the first ditto mark is pointed out" (
+  seed: u64,
+) {
+  var rng = random.new(seed), text: Text = each("", "\u{feff}"), first_ditto: Int? = none
+  notes = ["", "dry", `","`, `""`, `"5"" bags"`, "\"dry,\nheavy\"", "\"\"\"\n,\"", "\"a\n\n\""]
+  dittos = [`"`, `"`, `"`, `" `, "\"\t"]
+  places = List.filled_by(1 + rng.below(2), _ => rng.below(6))
+  (count, ending) = (1 + rng.below(6), ["\n", "\r\n"][rng.below(2)])
+  for row in 0..=count {
+    var cells: List<Text> = [if row == 0 { "pallet" } else { "p{row}" }]
+    cells.extend(
+      if row == 0 { ["entry", "spot", "arrives", "leaves"] } else { ["NS", "A{row}", "", ""] }
+    )
+    for place in places { cells.insert(place, "?") }
+
+    // Two marks in one row would quote just what's between them, and lose no row.
+    var has_ditto = false
+    for at, cell in cells {
+      if at > 0 { text.add(",") }
+      if cell != "?" {
+        text.add(cell)
+      } else if has_ditto {
+        continue
+      } else if rng.below(5) == 0 {
+        has_ditto = true
+        first_ditto = first_ditto else (1 + text.count("\n"))
+        text.add(dittos[rng.below(dittos.size)])
+      } else {
+        text.add(notes[rng.below(notes.size)])
+      }
+    }
+
+    text.add(ending)
+  }
+
+  listed = parse(text, Floor.parse(".-D\n".repeat(count))) catch e {
+    expect first_ditto is some(line) and "{e}".starts_with("line {line}: ")
+    expect "{e}".contains("ditto mark")
+    return
+  }
+
+  expect listed.size == count and first_ditto is none
+}
+
 test "a column that's read can't be given twice" {
   text = "pallet,entry,spot,arrives,leaves,Leaves\n"
   expect parse(text, Floor.parse(".D")) fails RowError {
