@@ -63,6 +63,8 @@
   jack can get to, and a tie between the sides of one dock goes to forks north, east, south and then west.
 - Names are compared without regard to case. A mistake in either file stops the program with exit
   code 2 before the rehearsal starts.
+- A ditto mark is reported ahead of any mistake in a row, and even if no later quote closes it. Tabs and other
+  blanks after it count as spaces.
 - The output file can't be the floor plan or the pallets file, but it can be the list that's resumed.
 - A move's line may leave out its number, its time or both. A number at the start of a line is taken
   for the move's, unless it's all that there is for a name. Spacing inside a name counts only where

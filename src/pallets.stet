@@ -27,6 +27,7 @@ pub type Problem =
   | missing_column(Text)
   | repeated_column(Text)
   | wrong_cell_count
+  | ditto_mark
   | bad_name
   | repeated_name(Text)
   | bad_entry
@@ -45,6 +46,7 @@ pub RowError is Shown {
       :missing_column(name) => "there's no column called {name}"
       :repeated_column(name) => "two columns are called {name}"
       :wrong_cell_count => "this row has a different number of cells than the header"
+      :ditto_mark => "a quote here runs on into the next line, and may be a ditto mark"
       :bad_name => "a pallet needs a name, on one line"
       :repeated_name(name) => "pallet {name} is listed twice"
       :bad_entry => "entry has to be 4-way, 2-way, NS or EW"
@@ -64,6 +66,8 @@ const columns = ["pallet", "entry", "spot", "arrives", "leaves"]
 
 // Other columns are ignored, so the file can be a supervisor's own spreadsheet.
 pub fn parse(text: Str, floor: Floor) -> List<Pallet> {
+  if find_ditto_mark(text) is some(line) { fail RowError { line, problem: :ditto_mark } }
+
   var reader = csv.reader(text, ',')
   _ = reader.next()
   headings = reader.row.map(heading => heading.trim().lower_ascii())
@@ -101,6 +105,35 @@ pub fn parse(text: Str, floor: Floor) -> List<Pallet> {
   }
 
   pallets
+}
+
+// Returns the line of a quote that stands alone in its cell, and yet quotes the lines below. This
+// looks at the text, since whether the CSV reader gets that far depends on the next quote.
+fn find_ditto_mark(text: Str) -> Size? {
+  var rest = text.trim_prefix("\u{feff}"), line = 1
+  while rest.cut('"') is (before, some(quoted)) {
+    // The reader refuses a quote in the middle of a cell.
+    if not (before.is_empty() or before.ends_with(",") or before.ends_with("\n")) { return none }
+
+    line += before.count("\n")
+    (cell, after) = cut_closing_quote(quoted)
+    first = cell.chars.first_where(char => char is '\n' or not char.is_space())
+    if cell.has('\n') and first is some(',' | '\n') { return line }
+    line += cell.count("\n")
+    rest = after
+  }
+
+  none
+}
+
+// A quote that's doubled doesn't close the cell.
+fn cut_closing_quote(quoted: Str) -> (Str, Str) {
+  var rest = quoted
+  while rest.cut('"').1 is some(after) {
+    rest = after.strip_prefix(`"`) else return (quoted[..quoted.size - after.size - 1], after)
+  }
+
+  (quoted, "")
 }
 
 data Row { headings: [Text], cells: [Text] }

@@ -86,7 +86,17 @@ test "what's read doesn't depend on the other columns, or on the order" (
   rng.shuffle(edit cells)
   sheet.write_row(cells.map(column => column.0))
   sheet.write_row(cells.map(column => column.1))
-  expect parse(sheet.take_text(), Floor.parse("..-D")) == read_rows("Rice,NS,A1,,2027-01-11 08:00")
+  text = sheet.take_text()
+  if cells.any(((heading, value)) => looks_like_ditto(heading) or looks_like_ditto(value)) {
+    expect parse(text, Floor.parse("..-D")) fails RowError { problem: :ditto_mark, .. }
+  } else {
+    expect parse(text, Floor.parse("..-D")) == read_rows("Rice,NS,A1,,2027-01-11 08:00")
+  }
+}
+
+fn looks_like_ditto(cell: Str) -> Bool {
+  (first_line, some(_)) = cell.cut('\n') else return false
+  unicode.trim(first_line.cut(',').0).is_empty()
 }
 
 test "a note may have several lines" {
@@ -195,6 +205,11 @@ test "whatever is read can be written and read again" (name: Text, ms: u32, stay
   (spot, arrives) = each(("b1", ""), ("", times[0].trim_suffix("Z")))
   var file = csv.Writer.for_programs(',')
   file.write_row([name, each("4-way", "ns", "ew"), spot, arrives, times[1].trim_suffix("Z")])
+
+  if looks_like_ditto(name) {
+    expect read_rows(file.take_text()) fails RowError { line: 2, problem: :ditto_mark }
+    return
+  }
 
   listed = read_rows(file.take_text()) catch RowError {
     problem: :bad_name | :leaves_too_early,
