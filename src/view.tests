@@ -325,6 +325,18 @@ test "a number chooses a suggestion, and a key typed during the walk acts at its
   expect run.app.rehearsal.room.pallet_at(square("E1")) == 1
 }
 
+test "Space during a walk to a spot that buries something only shows the warning" {
+  rows = ["Sugar,NS,B1,,Thu 08:00", "Flour,NS,B2,,Wed 08:00", "Rice,NS,B3,,Tue 08:00"]
+  var run = start(rows + ["Wax,4-way,,Mon 08:00,"], List.filled(4, "#.#") + ["#--", "D--"])
+  screen = run.press(" \r ")
+  room = copy run.app.rehearsal.room
+  expect room.carried() == 3 and room.pose.forks == square("B4") and screen.contains("0 moves")
+  expect screen.contains("At B4 it would bury 3 shipments")
+  expect ["Rice", "Flour", "Sugar"].all(it => screen.contains("{it} ("))
+
+  expect run.press(" ").contains("1 move") and run.app.rehearsal.room.pallet_at(square("B4")) == 3
+}
+
 test "a buried departure names what to move" {
   screen = screen_after(" {to_first_lane}{up} ")
   expect screen.contains("Rice at C1 is due, but it's buried.")
