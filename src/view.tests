@@ -337,6 +337,38 @@ test "Space during a walk to a spot that buries something only shows the warning
   expect run.press(" ").contains("1 move") and run.app.rehearsal.room.pallet_at(square("B4")) == 3
 }
 
+test "however I hurry, Space sets a pallet down just if I've seen all that it buries" (seed: u64) {
+  room = overbooked(each_room(seed), seed)
+  var run = Run { app: App.new(rehearsal_of(room)), session: ui.Session.new((400, 60)) }
+  var rng = random.new(seed)
+  for _ in 0..12 {
+    _ = run.press(["\r", "\r", "\r", "2", "3", "\r\r", "\r{up}", ""][rng.below(8)])
+    for _ in 0..[0, 0, 1, 3, 9][rng.below(5)] {
+      run.session.advance(time_per_step)
+      _ = run.press("")
+    }
+
+    if run.app.screen is not :floor { break }
+    warning = copy run.press("").lines().first_where(line => line.contains("it would bury")) else ""
+    var arrived = copy run.app
+    arrived.finish_walk()
+    there = arrived.rehearsal.room
+    was_walking = run.app.is_walking()
+    screen = run.press(" ")
+    if there.carried() is none { continue }
+
+    buried = model.buried(there, model.jack_at(there.pose)) else continue
+    names = buried.map(id => "{room.pallets[id].name} (")
+    if was_walking and not buried.is_empty() {
+      expect run.app.rehearsal == arrived.rehearsal and not run.app.is_walking()
+      expect screen.contains("it would bury {buried.size} shipment")
+      expect names.all(it => screen.contains(it))
+    } else {
+      expect run.app.rehearsal.load is none and names.all(it => warning.contains(it))
+    }
+  }
+}
+
 test "a buried departure names what to move" {
   screen = screen_after(" {to_first_lane}{up} ")
   expect screen.contains("Rice at C1 is due, but it's buried.")
