@@ -9,7 +9,8 @@
 2. The worker and the jack never pass through a wall or a pallet, on the way in or on the way out.
 3. Every pallet is in exactly one place after each move, and no two share a spot.
 4. If I can reach a spot that buries nothing, I'm only offered spots like that.
-5. Before I set a pallet down, I see every earlier shipment that it would bury.
+5. I'm shown every earlier shipment that a pallet would bury before it's set down, even if I don't wait
+   for the walk.
 6. The crew can follow the move list as written, and it counts every double handling.
 7. Within the limit that README.md gives, a spot that "buries nothing" adds no pallet to the digging
    for any earlier departure.

@@ -106,6 +106,8 @@ pub fn App.now(self) -> Moment? { @outlook.jobs.first()?.time }
 
 pub fn App.would_bury(self, id: Id) -> Bool { @preview is some(here) and here.buries.has(id) }
 
+pub fn App.would_bury_any(self) -> Bool { @preview is some(here) and not here.buries.is_empty() }
+
 pub fn App.drive(edit self, step: Step) {
   @notice = :quiet
   @rehearsal.drive(step) catch refusal { @notice = :warning(refusal.message) }

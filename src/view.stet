@@ -28,10 +28,12 @@ const bad = Style { color: :red, bold: true }
 // This runs again after every key or timer, so change the state only inside a handler, such as
 // `if ui.is_pressed(…)` or `if ui.every(…)`.
 pub fn show(edit app: App) {
-  // A key that's typed ahead acts where the walk would have ended.
-  ui.intercept_keys(_ => {
+  // A key that's typed ahead acts where the walk would have ended, except that Space doesn't bury
+  // anything before the warning for that spot has been shown.
+  ui.intercept_keys(event => {
+    was_walking = app.is_walking()
     app.finish_walk()
-    false
+    was_walking and event is :key(:char(' '), :plain) and app.would_bury_any()
   })
 
   if app.is_walking() and ui.every("walk", time_per_step) { app.continue_walk(1) }

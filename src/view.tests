@@ -375,8 +375,19 @@ test "a buried departure names what to move" {
   expect screen.contains("First move Oil at C2.")
 }
 
-// Presses Enter and Space in turn, and returns the screen.
-fn Run.follow_guide(edit self, errands: Size) -> Text { @press("\r ".repeat(errands)) }
+// Presses Enter and Space in turn, and returns the screen. A walk to a spot that buries something
+// takes a second Space.
+fn Run.follow_guide(edit self, errands: Size) -> Text {
+  var screen = ""
+  for _ in 0..errands {
+    is_warned = @app.outlook.guide.errand is :store(_, [best, ..])
+      and not best.buries.is_empty()
+      and best.pose != @app.rehearsal.room.pose
+    screen = @press(if is_warned { "\r  " } else { "\r " })
+  }
+
+  screen
+}
 
 // Rice can only be lifted with the forks in a dock, and Oil can only go where Rice stands.
 test "Space lifts the pallet that I was sent for, even from a dock where an arrival is waiting" {
