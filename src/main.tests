@@ -752,3 +752,22 @@ test "a list that begins by unloading is resumed in its own bay" {
   Stdin.after(1s, "q")
   expect main() == 0 and Stdout.out.contains("Resumed 3 of 3 moves.")
 }
+
+test "the warning is drawn before the pallet goes down, even if the keys all come at once" {
+  run_as_written()
+  Fs.files["floor.txt"] = copy "#.#\n#.#\n#.#\n#.#\n#--\nD--\n".bytes
+  Fs.files["pallets.csv"] = copy """
+    pallet,entry,spot,arrives,leaves
+    Sugar,NS,B1,,2027-01-14 08:00
+    Flour,NS,B2,,2027-01-13 08:00
+    Rice,NS,B3,,2027-01-12 08:00
+    Wax,4-way,,2027-01-11 08:00,
+    """.bytes
+
+  (up, right) = ("\x1b[A", "\x1b[C")
+  type_in_turn([each(" \r  ", " \r\r ", " \rmm ", " {right}{up}x{up} "), ctrl_c])
+  _ = main()
+  (before, some(_)) = Stdout.out.cut_bytes("1 move") else panic("the pallet went down")
+  expect before.contains("At B4 it would bury 3 shipments")
+  expect ["Rice", "Flour", "Sugar"].all(name => before.contains("{name} ("))
+}
