@@ -3,6 +3,8 @@
 ## Open questions
 - With `--out stock.csv`, should `s` replace the stock that this run's `p` saved there without asking? The
   file is unchanged, but the stock would be lost. So each key goes by what it last saved itself, and `s` asks.
+- Should a second Space wait until the warning has been up for a while? The ticket says that the next Space
+  sets the pallet down, so it does. If it was typed ahead, the warning is drawn but may be gone at once.
 
 ## Rules that must always hold
 1. A pallet is lifted only from an open side that accepts the jack.
