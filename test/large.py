@@ -92,6 +92,10 @@ Path("pallets.csv").write_text("\n".join(rows + ["Oil,2-way,,2027-01-11 08:00,"]
 
 terminal = Terminal("floor.txt", "pallets.csv", "--out", "full.txt")
 terminal.wait_for("There's no spot for Oil.", seconds=60)
-terminal.type("\r " * 4 + "msq")
+
+# Oil's only spot buries a shipment, so the Space that's typed during that walk just shows the warning.
+terminal.type("\r " * 4)
+terminal.wait_for("would bury 1 shipment", seconds=60)
+terminal.type(" msq")
 assert terminal.exit_code(seconds=60) == 0
 assert "Total: 2 moves, 1 double handled\n" in Path("full.txt").read_text()
