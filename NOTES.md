@@ -1,95 +1,93 @@
 # Notes
 
-## Open questions
-- With `--out stock.csv`, should `s` replace the stock that this run's `p` saved there without asking? The
-  file is unchanged, but the stock would be lost. So each key goes by what it last saved itself, and `s` asks.
-- Should a second Space wait until the warning has been up for a while? The ticket says that the next Space
-  sets the pallet down, so it does. If it was typed ahead, the warning is drawn but may be gone at once.
-
 ## Rules that must always hold
 1. A pallet is lifted only from an open side that accepts the jack.
 2. The worker and the jack never pass through a wall or a pallet, on the way in or on the way out.
 3. Every pallet is in exactly one place after each move, and no two share a spot.
-4. If I can reach a spot that buries nothing, I'm only offered spots like that.
+4. If I can reach a spot that buries nothing, I'm only offered spots like that. Within the limit that
+   README.md gives, such a spot adds no pallet to the digging for any earlier departure.
 5. I'm shown every earlier shipment that a pallet would bury before it's set down, even if I don't wait
    for the walk.
 6. The crew can follow the move list as written, and it counts every double handling.
-7. Within the limit that README.md gives, a spot that "buries nothing" adds no pallet to the digging
-   for any earlier departure.
-8. Following the guide always ends, with the jobs done or with a plain statement of why it can't go on.
-9. A file that this run didn't write, or that I've changed since, is replaced only after my yes.
-10. If one move to a spot that the guide could suggest would make room for an arrival, the guide doesn't
-    send me to unload it with nowhere to go.
-11. Any list that the program saves, resumed with the same two files, comes back whole and saves again as
-    the same text.
-12. However a list has been edited, resuming makes only moves that obey the rules for lifting, driving,
+7. Following the guide always ends, with the jobs done or with a plain statement of why it can't go on.
+8. If one move to a spot that the guide could suggest would make room for an arrival, the guide doesn't
+   send me to unload it with nowhere to go.
+9. A list that can be made whole from some start is resumed whole. That includes any list that the program
+   saves, which with the same two files saves again as the same text.
+10. However a list has been edited, resuming makes only moves that obey the rules for lifting, driving,
     setting down and the order of jobs.
-13. The program reads only the files that I name, and the list and the stock that this run has saved. It
-    writes only the output file, and stock.csv and `.unsaved-N` files in the working folder.
-14. Any stock.csv that the program saves loads with the same floor plan, and has each pallet on the spot
+11. Any stock.csv that the program saves loads with the same floor plan, and has each pallet on the spot
     where it stood, open on the same sides and leaving at the same time.
-15. Only `p` on the move list writes the stock, and that doesn't count as saving the moves.
-16. A list that can be made whole from some start is resumed whole.
+12. A file that this run didn't write, or that I've changed since, is replaced only after my yes.
+13. The program reads only the files that I name, and the list and the stock that this run has saved. It
+    writes only the output file, and stock.csv and `.unsaved-N` files in the working folder. Only `p` on the
+    move list writes the stock, and that doesn't count as saving the moves.
 
 ## Other rules
-- Jobs are done in order of time, and none can be skipped or done early. Those with the same time
-  can be done in any order, except that arrivals come off the truck in the file's order.
-- If the forks are in a dock where an arrival is waiting, Space unloads it, unless they point at an
-  open side of the pallet that the guide has sent me to lift.
-- The rehearsal starts at the first job and can go on through every day. The move list is split by day.
-- The count of digging takes each pallet that's moved to be out of the way, wherever it would go. It's
-  made for each departure by itself, as if what was dug out for another had been put back.
-- The guide may move a pallet that isn't in the way, to make room for one that is. Its moves may not
-  be the fewest.
-- Suggestions that bury nothing are ranked by how little empty floor they cut off, and then by how
-  closely they fit against a pallet that leaves later. If every spot buries something, they're ranked
-  by how late the trouble comes. While a departure is due, the spot in the guide's plan goes first.
-- Of the moves that make room and leave as many empty spots in reach, the guide takes one that buries
-  nothing, if there is one. If I lift another pallet instead, the first suggestion is a spot that makes
-  room with that one. Failing that it's to put it back, unless that buries something and another doesn't.
-- Making room can undo part of a dig that the guide couldn't finish. After that move, the dig comes
-  before the arrival only if the guide can now take it further than before, or rule 8 wouldn't hold.
-- The warning begins with how many shipments would be buried. Their names may not all fit under the
-  plan, so they're also listed in full above the schedule, which scrolls back to show them.
-- A placement that buries something is allowed. One that shuts the worker away from every dock isn't.
+**Jobs and moves**
+- The rehearsal starts at the first job and can go on through every day. Jobs with the same time can be done
+  in any order, apart from the order of the arrivals. Any dock serves any truck.
 - Double handling is any move from the floor to the floor, including turning a two-way pallet where it
   stands. Putting a pallet back just as it was isn't a move, unless that leaves the jack on a side
   of it that the jack couldn't have driven around to.
 - A move is listed under the job that was due when it was made, so tidying up after a day's last job
   is listed under the next day's first.
-- The guide unloads any arrivals that are due before it says that it has found no way. If I lift a
-  pallet after that, it goes on saying so, and the first suggestion is to put the pallet back, unless
-  that buries something and another spot doesn't.
 - If the jack can never lift a departure, or there's no spot for an arrival, the rehearsal can't go
   past that job. A list that's saved early ends by saying how many jobs weren't rehearsed.
-- Any dock serves any truck. In choosing the start, the room to drive is the number of positions that the
-  jack can get to, and a tie between the sides of one dock goes to forks north, east, south and then west.
-- Names are compared without regard to case. A mistake in either file stops the program with exit
-  code 2 before the rehearsal starts.
+
+**The start**
+- The room to drive is the number of positions that the jack can get to. A tie between the sides of one dock
+  goes to forks north, east, south and then west.
+
+**Burying and suggestions**
+- The count of digging is made for each departure by itself, as if what was dug out for another had been
+  put back.
+- The warning begins with how many shipments would be buried. Their names may not all fit under the
+  plan, so they're also listed in full above the schedule, which scrolls back to show them.
+- Suggestions that bury nothing are ranked by how little empty floor they cut off, and then by how
+  closely they fit against a pallet that leaves later. If every spot buries something, they're ranked
+  by how late the trouble comes. While a departure is due, the spot in the guide's plan goes first.
+
+**The guide**
+- It may move a pallet that isn't in the way, to make room for one that is. Its moves may not be the fewest.
+- Of the moves that make room and leave as many empty spots in reach, it takes one that buries nothing, if
+  there is one. If I lift another pallet instead, the first suggestion is a spot that makes room with that
+  one. Failing that it's to put it back, unless that buries something and another doesn't.
+- Making room can undo part of a dig that the guide couldn't finish. After that move, the dig comes
+  before the arrival only if the guide can now take it further than before, or rule 7 wouldn't hold.
+- It unloads any arrivals that are due before it says that it has found no way. If I lift a pallet after
+  that, it goes on saying so, and the first suggestion is to put the pallet back, unless that buries
+  something and another spot doesn't.
+
+**Reading the floor plan and the pallets**
+- A mistake in either file stops the program with exit code 2 before the rehearsal starts. Names are compared
+  without regard to case.
 - A ditto mark is reported ahead of any mistake in a row, and even if no later quote closes it. Tabs and other
   blanks after it count as spaces.
-- The output file can't be the floor plan or the pallets file, but it can be the list that's resumed.
+
+**Resuming**
 - A move's line may leave out its number, its time or both. A number at the start of a line is taken
   for the move's, unless it's all that there is for a name. Spacing inside a name counts only where
   it tells two pallets apart.
 - A list's other lines are its title, the column headings, a line that begins with a weekday and a date,
   and one that begins with "Total:" or "NOT REHEARSED:". Their counts aren't checked, and blank lines may
   come before the title. A bad line is refused even if it's beyond `--through`.
-- A listed move that puts a pallet back just as it was doesn't stop resuming. It counts as resumed, and
-  the report says that it isn't a move, so it isn't in the new list.
-- Once every job is done, no further move can be resumed.
+- A listed move that puts a pallet back just as it was counts as resumed. The report says that it isn't a
+  move, so it isn't in the new list. Once every job is done, no further move can be resumed.
 - A list doesn't say which dock a move used, so the jack goes to the nearest. Undoing a resumed move
   leaves the jack where it picked that pallet up, and the guide plans afresh from there.
-- Once this run has saved, what's unsaved is measured from that save, and not from the resumed moves.
-- A file counts as unchanged if it holds the same bytes, whatever has been done to it in between. An output
-  that isn't a plain file, such as /dev/null, isn't read back, so every `s` asks.
+
+**Saving and ending**
+- Each of `s` and `p` goes by what it last saved itself, so with `--out stock.csv`, `s` asks before it replaces
+  the stock. A file counts as unchanged if it holds the same bytes, whatever has been done to it in between. An
+  output that isn't a plain file, such as /dev/null, isn't read back, so every `s` asks.
 - If saving fails after I've said yes to replacing a file, the next `s` or `p` asks again. A yes for
   one file isn't a yes for the other.
-- The stock leaves out a move that's under way, as the move list does. A pallet on the jack is saved where
-  it was lifted from, or as still to come if it's just off its truck.
-- A time in the stock has seconds only if they aren't zero, so that none is rounded.
-- With a yes, the stock can replace the pallets file that this run started from. It's never saved over the
-  floor plan, or over the move list that this run has saved.
+- The output file can be the list that's resumed, but not the floor plan or the pallets file. The stock is
+  never saved over the floor plan, or over the move list that this run has saved.
+- The move list leaves out a move that's under way. A time in the stock has seconds only if they aren't zero,
+  so that none is rounded.
+- Once this run has saved the list, what's unsaved is measured from that save, and not from the resumed moves.
 - After a hang-up or terminate signal, the program first finishes with the keys that it has read, for up
   to ten minutes. It then says on standard error where the unsaved list went, or why it wasn't written.
-- An interrupt or quit signal counts as Ctrl-C, and writes no file.
+  An interrupt or quit signal counts as Ctrl-C.
