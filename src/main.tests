@@ -90,6 +90,12 @@ test "ditto marks are refused with their line, where they'd swallow a row" {
   expect complaint.contains("pallets.csv: line 3: ") and complaint.contains("ditto mark")
 }
 
+test "stock that leaves the worker nowhere to start is refused" {
+  Fs.files["floor.txt"] = copy "D..".bytes
+  expect complaint_about("pallets.csv", "pallet,entry,spot,arrives,leaves\nSalt,NS,B1,,")
+    == "buried-pallet: the stock leaves no room for the worker at any dock"
+}
+
 test "a missing file is reported" {
   expect complaint_about("pallets.csv", none).contains("pallets.csv: no such file")
 }
@@ -305,6 +311,16 @@ test "--through says how many moves to make, and may be more than the list holds
   use_sample("--resume week.txt --through {through}")
   Stdin.after(1s, "q")
   expect main() == 0 and Stdout.out.contains("Resumed {made} of 32 moves.")
+}
+
+test "a list with no moves is resumed as a fresh start, with nothing unsaved" {
+  use_sample("--resume empty.txt")
+  Fs.files["empty.txt"] = copy "MOVE LIST".bytes
+  before = copy Fs.files
+  type_in_turn([escape, "q"])
+  expect main() == 0 and Stdout.out.contains("Resumed 0 of 0 moves.")
+  expect Stdout.out.contains("Unload Cocoa") and not Stdout.out.contains("Quit without saving")
+  expect Fs.files == before and printed_list() is none
 }
 
 test "a bad --through or a bad list is refused before the rehearsal starts" {
@@ -605,6 +621,20 @@ test "a second s asks before it replaces an older file, or a list that I've chan
     expect press("s").contains("Replace moves.txt?")
     _ = press(escape)
     expect io.read_text("moves.txt") == other
+  })
+}
+
+test "s and p each go by what they last saved themselves, even in the same file" {
+  use_sample("--out stock.csv")
+  run_beside(() => {
+    asked = press("mps")
+    expect asked.contains("Save the move list") and asked.contains("Replace stock.csv?")
+    _ = press(escape)
+    expect io.read_text("stock.csv") == sample_pallets
+
+    first_saved = io.stat("stock.csv")
+    expect not press("p").contains("Replace") and io.read_text("stock.csv") == sample_pallets
+    expect io.stat("stock.csv") != first_saved
   })
 }
 

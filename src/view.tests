@@ -62,6 +62,21 @@ test "pallets are named when there's room, and marked when they're due" {
   expect screen.contains("Rice") and screen.contains("↔Mo *") and screen.contains("↕2w")
 }
 
+test "a pallet is marked with its weekday for six days ahead, and then with up to nine weeks" {
+  rows = [
+    "Tea,NS,B1,,2027-01-17 23:00",
+    "Rice,NS,C1,,2027-01-18 07:00",
+    "Salt,NS,D1,,2027-03-21 08:00",
+    "Wax,NS,E1,,2027-03-22 08:00",
+    "Oil,2-way,,2027-01-11 08:00,",
+  ]
+
+  var run = start(rows, ["#....", "#----", "D----"])
+  screen = run.press("")
+  expect screen.lines()[2].words().list()[2..6] == ["↕Su", "↕1w", "↕9w", "↕++"]
+  expect screen.lines()[3].words().list()[1..5] == ["Tea", "Rice", "Salt", "Wax"]
+}
+
 test "a name that's shortened keeps its final digits" {
   rows = sample_pallets
     .replace("Rice", "PO-2027-00413")
@@ -325,6 +340,20 @@ test "a number chooses a suggestion, and a key typed during the walk acts at its
   expect run.app.rehearsal.room.pallet_at(square("E1")) == 1
 }
 
+test "a number with no suggestion goes nowhere, and Space doesn't send an arrival back" {
+  var run = start(["Rice,NS,C1,,Tue 08:00", "Salt,4-way,E1,,", "Oil,2-way,,Mon 08:00,Wed 14:30"])
+  expect run.press("\r").contains("The jack is there. Press Space.")
+  expect suggestions_on(run.press(" ")) == ["[1] E2, forks north: buries nothing"]
+
+  unloaded = copy run.app.rehearsal
+  _ = run.press("3")
+  expect not run.app.is_walking() and run.app.rehearsal == unloaded
+
+  screen = run.press(" ")
+  expect screen.contains("This pallet doesn't leave on this truck.") and screen.contains("0 moves")
+  expect run.app.rehearsal == unloaded and unloaded.room.carried() == 2
+}
+
 test "Space during a walk to a spot that buries something only shows the warning" {
   rows = ["Sugar,NS,B1,,Thu 08:00", "Flour,NS,B2,,Wed 08:00", "Rice,NS,B3,,Tue 08:00"]
   var run = start(rows + ["Wax,4-way,,Mon 08:00,"], List.filled(4, "#.#") + ["#--", "D--"])
@@ -424,6 +453,12 @@ test "Enter and Space do just what the errand says" (seed: u64) {
   crew.follow_list(room, run.app.rehearsal)
 }
 
+test "seconds decide the order of the jobs, though the list doesn't show them" {
+  var run = start(["Tea,NS,C1,,Mon 08:00:30", "Rice,NS,E1,,Mon 08:00"])
+  expect moves_on(run.follow_guide(errands: 4))
+    == ["1 08:00 Rice E1, forks north truck", "2 08:00 Tea C1, forks north truck"]
+}
+
 test "the guide digs on the side where there's room for the blockers" {
   var run = two_ways_in()
   expect run.follow_guide(errands: 6).contains("Total: 3 moves, 2 double handled")
@@ -514,6 +549,13 @@ test "the worker starts on a dock square rather than at a dock that serves nothi
   var run = start(rows.map(row => row[..]), ["DD..", "DD..", "####", "D---"])
   expect not run.press("").contains("stuck")
   expect run.follow_guide(errands: 8).contains("Total: 4 moves, 0 double handled")
+}
+
+test "the worker starts on a dock square if stock has taken every other place" {
+  var run = start(["Salt,EW,C1,,Mon 08:00"], ["DD."])
+  pose = run.app.rehearsal.room.pose
+  expect pose.worker() == square("A1") and pose.forks == square("B1")
+  expect moves_on(run.follow_guide(errands: 2)) == ["1 08:00 Salt C1, forks east truck"]
 }
 
 test "a pallet that the jack can never lift is one that the guide has found no way to get out" {
@@ -838,6 +880,23 @@ test "moves are counted afresh when I've deleted one" {
     "Move 9 (Rice) can't be made: the jack can't lift it from that side.",
   ]
   expect run.press(escape).contains("Rice at C2 is due")
+}
+
+test "resuming stops at an arrival that I've listed out of turn" {
+  var lines = week_list.lines()
+  lines.swap(4, 5)
+  var run = resumed_sample(lines.join("\n"))
+  expect run.report() == [
+    "Resumed 0 of 32 moves.",
+    "Move 1 (Pasta) can't be made: it isn't due, since another pallet comes off the",
+    "truck first.",
+  ]
+}
+
+test "a mark on a move's number doesn't strike the move out" {
+  marked = week_list.replace("  3  08:00  Honey", " #3  08:00  Honey")
+  var run = resumed_sample(marked)
+  expect marked != week_list and run.report() == ["Resumed 32 of 32 moves."]
 }
 
 test "the report says when a line isn't a move" {
