@@ -5,7 +5,7 @@ import ./advice { Adviser, Placement }
 import ./burial { Forecast }
 import ./geometry { Pose, Step }
 import ./guide { Guide }
-import ./move_list { day_name, tally }
+import ./move_list { day_name, sheet, tally }
 import ./pallets { Id, Pallet }
 import ./rehearsal { Job, Move, Objection, Rehearsal }
 import ./resume { Report, Resumed }
@@ -14,8 +14,15 @@ import ./stock
 
 pub type Screen = floor | move_list | help | report(Frozen<Report>)
 
-// A file that the supervisor can save. Last week's stock may be this run's pallets file.
-pub type Output = move_list | stock(is_pallets_file: Bool)
+// What the supervisor can save. Each goes in a file of its own.
+pub table Output | noun: Str {
+  move_list      | "move list"
+  stock          | "stock"
+}
+
+// A save that's waiting for a yes, since it would replace `file`. Last week's stock may be this
+// run's pallets file.
+pub data Replacement { output: Output, file: Text, is_pallets_file: Bool }
 
 pub type Notice = quiet | news(Text) | warning(Text)
 
@@ -47,15 +54,11 @@ pub type App {
   pub readonly notice: Notice = :quiet,
   pub screen: Screen = :floor,
   pub is_confirming_quit: Bool = false,
-  // The save that's waiting for a yes, since it would replace a file.
-  pub replacing: Output? = none,
-  // What this run last wrote to the output file, and to the stock's.
-  pub readonly saved_sheet: Frozen<Text>? = none,
-  pub readonly saved_stock: Frozen<Text>? = none,
-  // The moves that this run last wrote to the output file.
-  saved: List<Move>? = none,
-  // The moves that this run began with, from a list that was saved earlier.
-  resumed: List<Move> = [],
+  pub replacing: Replacement? = none,
+  // What this run last wrote for each output that it has saved.
+  pub readonly last_saved: Map<Output, Frozen<Text>> = Map(),
+  // The moves that are safe in a file. They're those that were last saved, or else those resumed.
+  moves_on_file: List<Move> = [],
   // The steps that are left of a guided walk.
   walk: Deque<Step> = Deque(),
   // How things were before each move began, including the one that's under way. A resumed move has
@@ -96,7 +99,7 @@ pub fn App.resume(take resumed: Resumed) -> App {
   App {
     outlook: Frozen.of(Outlook.of(rehearsal, Guide.of(rehearsal))),
     screen: :report(Frozen.of(report)),
-    resumed: rehearsal.moves,
+    moves_on_file: rehearsal.moves,
     past,
     rehearsal,
   }
@@ -186,26 +189,26 @@ fn App.note_end_of_day(edit self, last_job: Moment) {
   }
 }
 
-pub fn App.has_saved(self) -> Bool { @saved is not none }
+pub fn App.has_unsaved_moves(self) -> Bool { @rehearsal.moves != @moves_on_file }
 
-pub fn App.has_unsaved_moves(self) -> Bool { @rehearsal.moves != (@saved else @resumed) }
-
-pub fn App.note_saved(edit self, file: Str, take sheet: Text) {
-  @saved_sheet = Frozen.of(sheet)
-  @saved = @rehearsal.moves
-  @notice = :news("The move list is saved in {file}.")
+// Returns the text to save. Either output leaves out a move that's under way.
+pub fn App.text_of(self, output: Output) -> Text {
+  match output {
+    :move_list => sheet(@rehearsal)
+    :stock => pallets.format(@stock())
+  }
 }
 
-// Like the move list, this leaves out a move that's under way.
-pub fn App.stock(self) -> List<Pallet> {
+fn App.stock(self) -> List<Pallet> {
   if @rehearsal.load is none { return stock.remaining(@rehearsal.room) }
   (before, _) = (@past.last() else panic("the move is under way")).value
   stock.remaining(before.room)
 }
 
-pub fn App.note_stock_saved(edit self, file: Str, take rows: Text) {
-  @saved_stock = Frozen.of(rows)
-  @notice = :news("The stock is saved in {file}.")
+pub fn App.note_saved(edit self, output: Output, file: Str, take text: Text) {
+  @last_saved[output] = Frozen.of(text)
+  if output is :move_list { @moves_on_file = @rehearsal.moves }
+  @notice = :news("The {output.noun} is saved in {file}.")
 }
 
 pub fn App.warn(edit self, take message: Text) { @notice = :warning(message) }

@@ -8,18 +8,17 @@ import system
 import terminal
 import extra/term_ui as ui
 import extra/tui
-import ./app { App }
+import ./app { App, Output, Replacement }
 import ./floor { Floor }
 import ./list_reader
-import ./move_list
 import ./pallets
 import ./rehearsal { Rehearsal }
 import ./resume
 import ./view
 
-// The program only reads files and makes new ones, except in `save` and `save_stock`.
+// The program only reads files and makes new ones, except in `save`.
 claim never uses files except [io.read_text, io.stat, io.is_same_file, io.save_new, io.save]
-claim never uses io.save except [save, save_stock]
+claim never uses io.save except [save]
 
 // Rehearses a stockroom's arrivals and departures with a pallet jack. If the terminal is closed,
 // unsaved moves go in the working folder, in moves.txt.unsaved-1 or the next free number.
@@ -62,6 +61,8 @@ fn Options.out_path(self) -> Path {
   if @out is some(file) { file.path() } else { "moves.txt" }
 }
 
+fn stock_path() -> Path { "stock.csv" }
+
 fn check_output(options: Options) {
   for input in [options.floor, options.pallets] {
     is_input = io.is_same_file(options.out_path(), input.path()) catch e {
@@ -94,68 +95,56 @@ spec fn was_found_unchanged(file: Path, last_saved: Frozen<Text>?) -> Bool {
       or any io.read_text(path, _) returned text { path == file and text == saved.value })
 }
 
-// Saves the move list, or asks first if that would replace anything but this run's last one.
-fn save(edit app: App, out: Path, is_agreed: Bool) {
-  claim before io.save(path, _) {
-    path == out and (is_agreed or was_found_unchanged(out, (old app).saved_sheet))
+// Returns what the stock must never be saved over, if its file is that. Without the plan the stock
+// wouldn't load, and q takes a list that was saved to be safe. The move list needs no such test,
+// since `check_output` has ruled out the inputs.
+fn stock_would_overwrite(app: App, options: Options) -> Text? {
+  if io.is_same_file(stock_path(), options.floor.path()) { return "the floor plan" }
+  if app.last_saved.has(:move_list) and io.is_same_file(stock_path(), options.out_path()) {
+    return "the move list"
   }
 
-  sheet = move_list.sheet(app.rehearsal)
-  {
-    if is_agreed or is_safe_to_replace(out, app.saved_sheet) {
-      io.save(out, sheet)
-    } else {
-      io.save_new(out, sheet)
-    }
-  } catch e {
-    if e.reason is :exists { app.replacing = :move_list } else { app.warn("Not saved: {e}") }
-    return
-  }
-
-  app.note_saved(out.display(), sheet)
+  none
 }
 
-fn stock_path() -> Path { "stock.csv" }
-
-// Saves the stock, or asks first if that would replace anything but this run's last one.
-fn save_stock(edit app: App, options: Options, is_agreed: Bool) {
+// Saves an output, or asks first if that would replace anything but what this run last saved of it.
+fn save(edit app: App, options: Options, output: Output, is_agreed: Bool) {
   claim before io.save(path, _) {
-    path == stock_path() and (is_agreed or was_found_unchanged(path, (old app).saved_stock))
+    path == (if output is :move_list { options.out_path() } else { stock_path() })
+      and (is_agreed or was_found_unchanged(path, (old app).last_saved.get(output)))
   }
 
-  // It doesn't count as saving the moves.
-  claim app.has_unsaved_moves() == (old app).has_unsaved_moves()
+  // Saving the stock doesn't count as saving the moves.
+  claim if output is :stock { app.has_unsaved_moves() == (old app).has_unsaved_moves() }
 
-  file = stock_path()
-  rows = pallets.format(app.stock())
+  file = match output {
+    :move_list => options.out_path()
+    :stock => stock_path()
+  }
+
+  text = app.text_of(output)
   var is_pallets_file = false
   {
-    // Without the plan the stock wouldn't load, and q takes a list that was saved to be safe.
-    if io.is_same_file(file, options.floor.path()) {
-      return app.warn("Not saved: the stock would overwrite the floor plan")
+    if output is :stock {
+      if stock_would_overwrite(app, options) is some(other) {
+        return app.warn("Not saved: the stock would overwrite {other}")
+      }
+
+      is_pallets_file = io.is_same_file(file, options.pallets.path())
     }
 
-    if app.has_saved() and io.is_same_file(file, options.out_path()) {
-      return app.warn("Not saved: the stock would overwrite the move list")
-    }
-
-    is_pallets_file = io.is_same_file(file, options.pallets.path())
-    if is_agreed or is_safe_to_replace(file, app.saved_stock) {
-      io.save(file, rows)
+    if is_agreed or is_safe_to_replace(file, app.last_saved.get(output)) {
+      io.save(file, text)
     } else {
-      io.save_new(file, rows)
+      io.save_new(file, text)
     }
   } catch e {
-    if e.reason is :exists {
-      app.replacing = :stock(is_pallets_file)
-    } else {
-      app.warn("Not saved: {e}")
-    }
-
+    if e.reason is not :exists { return app.warn("Not saved: {e}") }
+    app.replacing = Replacement { output, file: file.display(), is_pallets_file }
     return
   }
 
-  app.note_stock_saved(file.display(), rows)
+  app.note_saved(output, file.display(), text)
 }
 
 // Saves the list in the working folder, under the last part of the output file's path and the
@@ -221,8 +210,9 @@ fn draw_before_burying(app: App) {
   ui.intercept_keys(event => {
     if event is :key(:char(' '), :plain) and app.would_bury_any() {
       var shown = copy app, session = ui.Session.new(ScreenIo.size())
-      frame =
-        session.render((edit provider) => with ui.View = edit provider { view.show(edit shown) })
+      frame = session.render((edit provider) => with ui.View = edit provider {
+        _ = view.show(edit shown)
+      })
 
       var display = tui.Display.new(tui.Modes { mouse: true, palette: ScreenIo.palette() })
       _ = ScreenIo.draw(display.draw(frame))
@@ -235,30 +225,11 @@ fn draw_before_burying(app: App) {
 
 // Takes over the terminal, runs the view until it ends, and then puts the terminal back.
 fn run_on_screen(edit app: App, options: Options) -> Ending {
-  out = options.out_path()
   (ending, received) = terminal.full_screen(time_to_stop, screen => with ScreenIo = screen.io() {
     ui.run(edit app, (edit draft, edit provider) => with ui.View = edit provider {
-      view.show(edit draft)
+      request = view.show(edit draft)
       draw_before_burying(draft)
-
-      // On the floor, s could be a slip for south, and would replace an earlier list.
-      if draft.screen is :move_list and ui.is_pressed(:char('s')) {
-        save(edit draft, out, is_agreed: false)
-      }
-
-      if draft.screen is :move_list and ui.is_pressed(:char('p')) {
-        save_stock(edit draft, options, is_agreed: false)
-      }
-
-      match draft.replacing {
-        some(:move_list) => if view.replace_dialog(edit draft, out.display()) {
-          save(edit draft, out, is_agreed: true)
-        }
-        some(:stock(_)) => if view.replace_dialog(edit draft, stock_path().display()) {
-          save_stock(edit draft, options, is_agreed: true)
-        }
-        none => {}
-      }
+      if request is some(it) { save(edit draft, options, it.output, it.is_agreed) }
     })
   })
 
@@ -274,7 +245,7 @@ fn run_on_screen(edit app: App, options: Options) -> Ending {
 // However it ended, the rehearsal's work isn't lost. The file comes first, since there may be no
 // terminal left to print on.
 fn keep_unsaved(app: App, out: Path, ending: Ending) {
-  sheet = move_list.sheet(app.rehearsal)
+  sheet = app.text_of(:move_list)
   if not ending.is_cut_off { return Console.print(sheet.trim_end()) }
 
   outcome: LogLine = "is in {save_aside(sheet, out)}" catch e { "was not saved: {e}" }

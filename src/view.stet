@@ -4,7 +4,7 @@ import zone
 import extra/term_ui as ui
 import extra/tui { Style }
 import ./advice { Placement }
-import ./app { App }
+import ./app { App, Output, Replacement }
 import ./digging { max_counted }
 import ./move_list { day_name, sheet, short_time, tally }
 import ./names { shorten }
@@ -25,9 +25,13 @@ const good = Style { color: :green }
 const caution = Style { color: :yellow }
 const bad = Style { color: :red, bold: true }
 
+// The view can't touch files, so it leaves a save to its caller. `is_agreed` means that the
+// supervisor has just said yes to replacing the file.
+pub data SaveRequest { output: Output, is_agreed: Bool }
+
 // This runs again after every key or timer, so change the state only inside a handler, such as
 // `if ui.is_pressed(…)` or `if ui.every(…)`.
-pub fn show(edit app: App) {
+pub fn show(edit app: App) -> SaveRequest? {
   // A key that's typed ahead acts where the walk would have ended, except that Space doesn't bury
   // anything before the warning for that spot has been shown.
   ui.intercept_keys(event => {
@@ -39,9 +43,10 @@ pub fn show(edit app: App) {
   if app.is_walking() and ui.every("walk", time_per_step) { app.continue_walk(1) }
 
   header(app)
+  var request: SaveRequest? = none
   match app.screen {
     :floor => floor_screen(edit app)
-    :move_list => move_list_screen(edit app)
+    :move_list => request = move_list_screen(edit app)
     :help => help_screen(edit app)
     :report(report) => report_screen(edit app, copy report)
   }
@@ -51,6 +56,8 @@ pub fn show(edit app: App) {
   }
 
   if app.is_confirming_quit { quit_dialog(edit app) }
+  if app.replacing is some(question) { request = replace_dialog(edit app, copy question) }
+  request
 }
 
 fn quit_dialog(edit app: App) {
@@ -61,15 +68,13 @@ fn quit_dialog(edit app: App) {
   })
 }
 
-// Asks whether to replace a file, and returns true when the answer is yes.
-pub fn replace_dialog(edit app: App, file: Str) -> Bool {
+fn replace_dialog(edit app: App, question: Replacement) -> SaveRequest? {
   var is_agreed = false
-  title = if app.replacing is some(:stock(_)) { "Save the stock" } else { "Save the move list" }
 
   // The question isn't the title, where a long name would be cut short.
-  ui.dialog("replace", title, width: :fit, () => {
-    ui.text("Replace {file}?")
-    if app.replacing is some(:stock(true)) {
+  ui.dialog("replace", "Save the {question.output.noun}", width: :fit, () => {
+    ui.text("Replace {question.file}?")
+    if question.is_pallets_file {
       ui.text(
         "It's this run's pallets file, which you'd need to resume these moves.",
         style: caution,
@@ -81,16 +86,22 @@ pub fn replace_dialog(edit app: App, file: Str) -> Bool {
     ui.key_help()
   })
 
-  is_agreed
+  if is_agreed { SaveRequest { output: question.output, is_agreed } } else { none }
 }
 
-fn move_list_screen(edit app: App) {
+fn move_list_screen(edit app: App) -> SaveRequest? {
   text = sheet(app.rehearsal)
   lines = text.lines()
   ui.scroll_list("moves", lines.size, follows_end: true, at => ui.label(lines[at]))
   notice(app)
   ui.label("Up/Down scroll  s save  p save the stock  Esc back  q quit", style: muted)
   if ui.is_pressed(:escape) or ui.is_pressed(:char('m')) { app.screen = :floor }
+
+  // These work only here. On the floor, s could be a slip for south, and would replace a list.
+  var output: Output? = none
+  if ui.is_pressed(:char('s')) { output = :move_list }
+  if ui.is_pressed(:char('p')) { output = :stock }
+  SaveRequest { output: try output, is_agreed: false }
 }
 
 fn help_screen(edit app: App) {

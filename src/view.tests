@@ -40,7 +40,7 @@ fn start(rows: [Str] = week, plan: [Str] = two_lanes, size: (Int, Int) = (80, 24
 // Returns the text on the screen after these keys are typed.
 fn Run.press(edit self, keys: Str) -> Text {
   @session.send_keys(keys)
-  @session.render((edit provider) => with ui.View = edit provider { show(edit @app) }).text()
+  @session.render((edit provider) => with ui.View = edit provider { _ = show(edit @app) }).text()
 }
 
 fn screen_after(keys: Str, rows: [Str] = week) -> Text {
@@ -749,11 +749,8 @@ test "q asks first if there are moves that haven't been saved" {
 test "the question before replacing a file has its whole name, however long" {
   var run = start()
   file = "{"lists/".repeat(each(0, 9, 30))}moves.txt"
-  frame = run.session.render((edit provider) => with ui.View = edit provider {
-    _ = replace_dialog(edit run.app, file)
-  })
-
-  expect frame.text().words().list().join("").replace("│", "").contains("Replace{file}?")
+  run.app.replacing = Replacement { output: :move_list, file, is_pallets_file: false }
+  expect run.press("").words().list().join("").replace("│", "").contains("Replace{file}?")
 }
 
 test "the help and the line of keys fit an 80 by 24 terminal" {
