@@ -7,7 +7,6 @@ import screen_io { ScreenIo }
 import system
 import terminal
 import extra/term_ui as ui
-import extra/tui
 import ./app { App, Output, Replacement }
 import ./floor { Floor }
 import ./list_reader
@@ -204,31 +203,11 @@ table Ending  | code: u8 | is_cut_off: Bool {
   failed      | 1        | true
 }
 
-// Keys that come together are all dealt with before the next frame, so the warning might never be
-// drawn. This draws it as Space is about to set the pallet down.
-fn draw_before_burying(app: App) {
-  ui.intercept_keys(event => {
-    if event is :key(:char(' '), :plain) and app.would_bury_any() {
-      var shown = copy app, session = ui.Session.new(ScreenIo.size())
-      frame = session.render((edit provider) => with ui.View = edit provider {
-        _ = view.show(edit shown)
-      })
-
-      var display = tui.Display.new(tui.Modes { mouse: true, palette: ScreenIo.palette() })
-      _ = ScreenIo.draw(display.draw(frame))
-      ui.repaint()
-    }
-
-    false
-  })
-}
-
 // Takes over the terminal, runs the view until it ends, and then puts the terminal back.
 fn run_on_screen(edit app: App, options: Options) -> Ending {
   (ending, received) = terminal.full_screen(time_to_stop, screen => with ScreenIo = screen.io() {
     ui.run(edit app, (edit draft, edit provider) => with ui.View = edit provider {
       request = view.show(edit draft)
-      draw_before_burying(draft)
       if request is some(it) { save(edit draft, options, it.output, it.is_agreed) }
     })
   })

@@ -1,4 +1,5 @@
 // What the screen shows, and what each key does.
+import screen_io { ScreenIo }
 import time
 import zone
 import extra/term_ui as ui
@@ -32,16 +33,44 @@ pub data SaveRequest { output: Output, is_agreed: Bool }
 // This runs again after every key or timer, so change the state only inside a handler, such as
 // `if ui.is_pressed(…)` or `if ui.every(…)`.
 pub fn show(edit app: App) -> SaveRequest? {
-  // A key that's typed ahead acts where the walk would have ended, except that Space doesn't bury
-  // anything before the warning for that spot has been shown.
-  ui.intercept_keys(event => {
-    was_walking = app.is_walking()
-    app.finish_walk()
-    was_walking and event is :key(:char(' '), :plain) and app.would_bury_any()
+  ui.intercept_keys(event => before_key(edit app, event))
+  if app.is_walking() and ui.every("walk", time_per_step) { app.continue_walk(1) }
+  current_screen(edit app)
+}
+
+// A key that's typed ahead acts where the walk would have ended. But Space mustn't bury anything
+// before the warning for that spot has been drawn, and there are two ways to get ahead of it.
+// Returns true if the key is used up.
+fn before_key(edit app: App, event: tui.Event) -> Bool {
+  was_walking = app.is_walking()
+  app.finish_walk()
+  if not (event is :key(:char(' '), :plain) and app.would_bury_any()) { return false }
+
+  // During a walk, the screen hasn't got to the spot yet. So this Space only ends the walk.
+  if was_walking { return true }
+
+  // Keys that come together are all dealt with before the next frame, so the one with the warning
+  // may have been skipped. It's drawn now, and then Space sets the pallet down.
+  draw_at_once(app)
+  false
+}
+
+// The library can't be asked for a frame in the middle of a key, and its own session and display
+// are private. So this renders with new ones, on a copy of the app since a view may edit it.
+fn draw_at_once(app: App) {
+  var shown = copy app, session = ui.Session.new(ScreenIo.size())
+  frame = session.render((edit provider) => with ui.View = edit provider {
+    _ = current_screen(edit shown)
   })
 
-  if app.is_walking() and ui.every("walk", time_per_step) { app.continue_walk(1) }
+  var display = tui.Display.new(tui.Modes { mouse: true, palette: ScreenIo.palette() })
+  _ = ScreenIo.draw(display.draw(frame))
 
+  // The library's own display no longer knows what's on the terminal.
+  ui.repaint()
+}
+
+fn current_screen(edit app: App) -> SaveRequest? {
   header(app)
   var request: SaveRequest? = none
   match app.screen {

@@ -1,4 +1,5 @@
 // A Session runs the view with no terminal.
+import colors
 import random
 import sim { Sim }
 import ./crew
@@ -31,6 +32,22 @@ const week: List<Str> = [
   "Oil,2-way,,Mon 08:00,Wed 08:00",
 ]
 
+// Takes the frames that the view draws out of turn. The tests in main.tests look at those.
+type NoTerminal {}
+
+NoTerminal is ScreenIo {
+  fn size(self) -> (Int, Int) { (80, 24) }
+  fn palette(self) -> colors.ColorSupport { :plain }
+  fn is_full_screen(self) -> Bool { true }
+  fn hold(self) {}
+  fn release(self) {}
+  fn draw(self, _text: Str) -> ScreenIo.draw { :done }
+  fn write(self, _text: Str) {}
+  fn read(self, _max_bytes: Size) -> ScreenIo.read { :closed }
+  fn wait_for_resize(self) -> ScreenIo.wait_for_resize { :canceled }
+  fn suspend(self) -> ScreenIo.suspend { :unavailable }
+}
+
 type Run { app: App, session: ui.Session }
 
 fn start(rows: [Str] = week, plan: [Str] = two_lanes, size: (Int, Int) = (80, 24)) -> Run {
@@ -40,7 +57,11 @@ fn start(rows: [Str] = week, plan: [Str] = two_lanes, size: (Int, Int) = (80, 24
 // Returns the text on the screen after these keys are typed.
 fn Run.press(edit self, keys: Str) -> Text {
   @session.send_keys(keys)
-  @session.render((edit provider) => with ui.View = edit provider { _ = show(edit @app) }).text()
+  @session
+    .render((edit provider) => with ui.View = edit provider, ScreenIo = NoTerminal {} {
+      _ = show(edit @app)
+    })
+    .text()
 }
 
 fn screen_after(keys: Str, rows: [Str] = week) -> Text {
