@@ -84,7 +84,7 @@ pub type App {
   }
 
 pub fn App.new(take rehearsal: Rehearsal) -> App {
-  require rehearsal.moves.is_empty() and rehearsal.load is none
+  require rehearsal.is_fresh()
 
   App { outlook: Frozen.of(Outlook.of(rehearsal, Guide.of(rehearsal))), rehearsal }
 }

@@ -6,6 +6,7 @@ import ./pallets
 import ./reach { Reach, route }
 import ./rehearsal { Rehearsal }
 import ./room { Room }
+import ./start { Starts }
 
 pub fn square(name: Str) -> Square { Square.from_name(name) else panic("that's a square") }
 
@@ -17,7 +18,7 @@ pub fn room_with(plan: [Str], rows: [Str]) -> Room {
   }
 
   floor = Floor.parse(plan.join("\n"))
-  Rehearsal.new(floor, pallets.parse(text, floor)).room
+  Starts.of(floor, pallets.parse(text, floor)).best().room
 }
 
 table step_for(letter: Char) -> Step {
@@ -223,7 +224,7 @@ pub fn overbooked(room: Room, seed: u64) -> Room {
     })
   }
 
-  Rehearsal.new(room.floor.value, listed).room
+  Starts.of(room.floor.value, listed).best().room
 }
 
 // Puts the first arrival in the list on the jack.
@@ -232,7 +233,9 @@ pub fn loaded(take room: Room) -> Room {
   room
 }
 
-pub fn rehearsal_of(room: Room) -> Rehearsal { Rehearsal.new(room.floor.value, room.pallets.value) }
+pub fn starts_of(room: Room) -> Starts { Starts.of(room.floor.value, room.pallets.value) }
+
+pub fn rehearsal_of(room: Room) -> Rehearsal { starts_of(room).best() }
 
 // Takes steps as `steps_for` reads them. A + picks a pallet up, and a - puts it down.
 pub fn play(edit rehearsal: Rehearsal, letters: Str) {

@@ -39,7 +39,7 @@ pub fn Floor.parse(drawing: Str) -> Floor {
   }
 
   floor = Floor { width, rows }
-  if floor.dock_poses().is_empty() { fail FloorError.no_dock }
+  if not floor.dock_poses().any(pose => floor.is_off_docks(pose)) { fail FloorError.no_dock }
   floor
 }
 
@@ -72,14 +72,12 @@ pub fn Floor.squares(self, kind: Tile) -> List<Square> {
   found
 }
 
-// Returns each way to stand on the floor with the forks in a dock.
-pub fn Floor.dock_poses(self) -> List<Pose> { @poses_at_docks(standing_on: [:storage, :aisle]) }
-
-// Returns each way to stand in one dock with the forks in the next.
-pub fn Floor.poses_across_docks(self) -> List<Pose> { @poses_at_docks(standing_on: [:dock]) }
-
-fn Floor.poses_at_docks(self, standing_on: [Tile]) -> List<Pose> {
+// Returns each way to stand with the forks in a dock, with the docks in reading order.
+pub fn Floor.dock_poses(self) -> List<Pose> {
   @squares(:dock)
     .flat_map(forks => Direction.all.map(facing => Pose { forks, facing }))
-    .filter(pose => standing_on.has(@tile(pose.worker())))
+    .filter(pose => @tile(pose.worker()) is not :wall)
 }
+
+// Says whether the worker stands on the floor, rather than in a dock.
+pub fn Floor.is_off_docks(self, pose: Pose) -> Bool { @tile(pose.worker()) is :storage | :aisle }

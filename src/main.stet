@@ -11,8 +11,8 @@ import ./app { App, Output, Replacement }
 import ./floor { Floor }
 import ./list_reader
 import ./pallets
-import ./rehearsal { Rehearsal }
 import ./resume
+import ./start { Starts }
 import ./view
 
 // The program only reads files and makes new ones, except in `save`.
@@ -162,7 +162,7 @@ fn save_aside(sheet: Str, out: Path) -> Path {
   }
 }
 
-fn load(options: Options) -> Rehearsal {
+fn load(options: Options) -> Starts {
   drawing = read(options.floor)
   floor = Floor.parse(drawing) catch e { fail Failure { message: "{options.floor.text()}: {e}" } }
 
@@ -171,20 +171,20 @@ fn load(options: Options) -> Rehearsal {
     fail Failure { message: "{options.pallets.text()}: {e}" }
   }
 
-  Rehearsal.new(floor, listed) catch _ {
+  Starts.of(floor, listed) catch _ {
     fail Failure { message: "the stock leaves no room for the worker at any dock" }
   }
 }
 
 // Every file is checked before the slow work of resuming and planning.
-fn start(options: Options) -> App {
-  rehearsal = load(options)
+fn new_app(options: Options) -> App {
+  starts = load(options)
   check_output(options)
-  file = options.resume else return App.new(rehearsal)
+  file = options.resume else return App.new(starts.best())
 
   text = read(file)
   moves = list_reader.parse(text) catch e { fail Failure { message: "{file.text()}: {e}" } }
-  App.resume(resume.replay(rehearsal, moves, through: options.through?.moves else moves.size))
+  App.resume(resume.replay(starts, moves, through: options.through?.moves else moves.size))
 }
 
 fn report(code: u8, failure: Failure) -> u8 {
@@ -234,7 +234,7 @@ fn keep_unsaved(app: App, out: Path, ending: Ending) {
 
 fn main() -> u8 {
   options = cli.read<Options>("buried-pallet") catch e { return cli.report(e) }
-  var app = start(options) catch failure { return report(2, failure) }
+  var app = new_app(options) catch failure { return report(2, failure) }
 
   ending = run_on_screen(edit app, options) catch e {
     Log.line("buried-pallet: can't use the terminal: {e}")

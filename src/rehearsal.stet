@@ -5,7 +5,6 @@ import ./geometry { Axis, Pose, Square, Step }
 import ./pallets { Id, Pallet }
 import ./reach { Reach }
 import ./room { Refusal, Room, can_leave, is_offered }
-import ./start { best_start }
 
 // Departures come first, since they make room.
 pub type JobKind = departure | arrival
@@ -167,17 +166,18 @@ pub table Objection | message: Str {
   shuts_worker_in   | "That would shut the worker away from the dock."
 }
 
-pub fn Rehearsal.new(take floor: Floor, take pallets: List<Pallet>) -> Rehearsal {
-  start = best_start(floor, pallets)
-  Rehearsal.starting_at(floor, pallets, start)
-}
+// No move has been begun.
+pub fn Rehearsal.is_fresh(self) -> Bool { @moves.is_empty() and @load is none }
 
+// Returns none if the stock leaves no room for the jack at this pose, which is at a dock.
 pub fn Rehearsal.starting_at(
   take floor: Floor,
   take pallets: List<Pallet>,
   start: Pose,
-) -> Rehearsal {
-  room = Room.new(floor, pallets, start) else panic("there's room at the start")
+) -> Rehearsal? {
+  claim if result is some(rehearsal) { rehearsal.is_fresh() }
+
+  room = try Room.new(floor, pallets, start)
   proof driving.drives_nowhere(room.open(), [room.pose], room.pose)
   Rehearsal { room }
 }

@@ -6,6 +6,7 @@ import ./fixtures {
 }
 import ./model
 import ./pallets { Spot }
+import ./start { Starts }
 
 fn start(rows: [Str]) -> Rehearsal { rehearsal_of(room_with(two_lanes, rows)) }
 
@@ -24,13 +25,15 @@ fn upside_down(room: Room) -> Rehearsal {
       .join("")
   })
 
-  Rehearsal.new(
+  starts = Starts.of(
     Floor.parse(turned.join("\n")),
     room.pallets.map(pallet => {
       :stock(spot) = pallet.origin else return copy pallet
       Pallet { ..pallet, origin: :stock(Spot { ..spot, square: half_turn(room, spot.square) }) }
     }),
   )
+
+  starts.best()
 }
 
 fn half_turn(room: Room, square: Square) -> Square {

@@ -7,7 +7,7 @@ import ./list_reader { Listed, plain }
 import ./pallets { Id, Pallet }
 import ./reach { route }
 import ./rehearsal { End, Job, Move, Rehearsal, is_next_off, is_same_square }
-import ./start { distinct_starts }
+import ./start { Starts }
 
 pub table Obstacle | reason: Str {
   no_such_pallet   | "there's no such pallet"
@@ -42,10 +42,9 @@ spec fn is_as_listed(move: Move, listed: Listed) -> Bool {
   move.from == listed.from and move.to == listed.to
 }
 
-// Makes up to `through` of the moves, and stops at the first that isn't possible. The worker starts
-// elsewhere if more of the whole list can be made from there.
-pub fn replay(take rehearsal: Rehearsal, moves: [Listed], through: Size) -> Resumed {
-  require rehearsal.moves.is_empty() and rehearsal.load is none
+// Makes up to `through` of the moves, and stops at the first that isn't possible. The start doesn't
+// depend on `through`.
+pub fn replay(starts: Starts, moves: [Listed], through: Size) -> Resumed {
   claim result.is_whole()
   claim result.rehearsal.moves.size <= result.report.made <= min(through, moves.size)
 
@@ -54,11 +53,8 @@ pub fn replay(take rehearsal: Rehearsal, moves: [Listed], through: Size) -> Resu
     any listed in moves[..result.report.made] { is_as_listed(move, listed) }
   }
 
-  ids = ids_by_name(rehearsal.room.pallets.value)
-  if moves is [first, ..] and find(ids, first.name) is some(id) {
-    if other_start(rehearsal, id, first) is some(other) { rehearsal = other }
-  }
-
+  ids = ids_by_name(starts.pallets())
+  var rehearsal = starts.best_for_list(start => can_make_first_move(start, ids, moves))
   var past = List<Rehearsal>(), report = Report { made: 0, listed: moves.size, remarks: [] }
   for at, move in moves.first_items(through) {
     number = at + 1
@@ -101,20 +97,13 @@ fn find(ids: Map<Text, Id>, name: Str) -> Id? {
   ids.get(unicode.name_key(name)) else ids.get(plain(name))
 }
 
-// Returns the rehearsal from another start, if the list's first move can be made from there. That
-// decides it for the whole list, since a move names a pose, which only one start can get to.
-fn other_start(rehearsal: Rehearsal, id: Id, first: Listed) -> Rehearsal? {
-  claim if result is some(other) { other.moves.is_empty() and other.load is none }
+fn can_make_first_move(start: Rehearsal, ids: Map<Text, Id>, moves: [Listed]) -> Bool {
+  require start.is_fresh()
 
-  room = rehearsal.room
-  for start in distinct_starts(room.floor.value, room.pallets.value) {
-    if start == room.pose { continue }
-    other = Rehearsal.starting_at(room.floor.value, room.pallets.value, start)
-    _ = make(other, id, first.from, first.to) catch _ { continue }
-    return other
-  }
-
-  none
+  first = moves.first() else return false
+  id = find(ids, first.name) else return false
+  _ = make(start, id, first.from, first.to) catch _ { return false }
+  true
 }
 
 // `before` has the jack where it picks the pallet up.

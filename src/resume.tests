@@ -2,7 +2,7 @@ import random
 import ./crew
 import ./fixtures {
   each_room, parted_room, scattered_room, stray, play, rehearsal_of, room_with, room_with_door,
-  sample_floor, sample_pallets, square, two_lanes, week_list,
+  sample_floor, sample_pallets, square, starts_of, two_lanes, week_list,
 }
 import ./geometry { Direction }
 import ./guide { Guide }
@@ -14,7 +14,7 @@ import ./room { Room }
 
 fn resume(room: Room, list: Str) -> Resumed {
   moves = list_reader.parse(list)
-  replay(rehearsal_of(room), moves, through: moves.size)
+  replay(starts_of(room), moves, through: moves.size)
 }
 
 fn resume_lines(room: Room, lines: [Str]) -> Resumed {
@@ -143,7 +143,7 @@ fn oddly_named_room(seed: u64) -> Room {
     listed[at].name = name
   }
 
-  Rehearsal.new(room.floor.value, listed).room
+  Starts.of(room.floor.value, listed).best().room
 }
 
 // Starts anywhere, as a rehearsal with other pallets might have. It sometimes follows the guide and
@@ -152,6 +152,7 @@ fn rehearse(room: Room, edit rng: random.Rng) -> Rehearsal {
   starts = model.starts(room)
   start = starts[if rng.below(2) == 0 { 0 } else { rng.below(starts.size) }].pose
   var rehearsal = Rehearsal.starting_at(room.floor.value, room.pallets.value, start)
+    else panic("there's room there")
   for _ in 0..rng.below(60) {
     guided = if rng.below(3) == 0 {
       Guide.of(rehearsal).errand.route(rehearsal.room, 0)
@@ -221,7 +222,7 @@ test "however a list is edited, it's resumed just as far as a crew could follow 
 
   listed = moves.map(it => Listed { name: room.pallets[it.id].name, from: it.from, to: it.to })
   through = if rng.below(4) == 0 { rng.below(moves.size + 1) } else { moves.size + 1 }
-  Resumed { rehearsal, report, .. } = replay(rehearsal_of(room), listed, through)
+  Resumed { rehearsal, report, .. } = replay(starts_of(room), listed, through)
   starts = model.starts(room)
   start = starts.max_by(it => followed(it, moves).size) else panic("there's a start")
   var expected = followed(start, moves.first_items(through))

@@ -6,44 +6,60 @@ import ./floor { Floor }
 import ./geometry { Pose }
 import ./pallets { Pallet }
 import ./reach { Reach }
+import ./rehearsal { Rehearsal }
 import ./room { Room }
 
 pub data DocksBlocked {}
 
-// Returns the pose at a dock that has the best prospects, and among equals the first.
-pub fn best_start(floor: Floor, pallets: [Pallet]) -> Pose {
-  starts = distinct_starts(floor, pallets)
-  if starts is [only] { return only }
+// A fresh rehearsal for each part of the floor that has a dock, and that the jack can't be driven
+// out of.
+pub type Starts { rehearsals: List<Rehearsal> }
+  claim not @rehearsals.is_empty() and every start in @rehearsals { start.is_fresh() }
 
-  options = starts.map(pose => {
-    (pose, prospects(Room.new(copy floor, copy pallets, pose) else panic("there's room there")))
-  })
+pub fn Starts.of(floor: Floor, pallets: [Pallet]) -> Starts {
+  var rehearsals = List<Rehearsal>(), covered = Set<Pose>()
 
-  (best, _) = options.max_by(((_, score)) => score) else fail DocksBlocked {}
-  best
-}
-
-// Returns one pose at a dock for each part of the floor that the jack can't be driven out of. Those
-// that have the worker off the docks come first, and otherwise they're in reading order.
-pub fn distinct_starts(floor: Floor, pallets: [Pallet]) -> List<Pose> {
-  var starts = List<Pose>(), covered = Set<Pose>()
-  for pose in floor.dock_poses() + floor.poses_across_docks() {
+  // Within one part, the prospects differ only in `is_off_docks`, so this meets its best pose
+  // first.
+  for pose in floor.dock_poses().sorted_by(pose => not floor.is_off_docks(pose)) {
     if covered.has(pose) { continue }
-    room = Room.new(copy floor, copy pallets, pose) else continue
-    covered.extend(Reach.of(room).poses())
-    starts.push(pose)
+    start = Rehearsal.starting_at(copy floor, copy pallets, pose) else continue
+    covered.extend(Reach.of(start.room).poses())
+    rehearsals.push(start)
   }
 
-  starts
+  if rehearsals.is_empty() { fail DocksBlocked {} }
+  Starts { rehearsals }
 }
 
-// More is better, and each counts only if those before it are equal.
+pub fn Starts.pallets(self) -> [Pallet] { @rehearsals[0].room.pallets.value }
+
+// Returns the start with the best prospects.
+pub fn Starts.best(self) -> Rehearsal {
+  claim result.is_fresh()
+
+  if @rehearsals is [only] { return only }
+  @rehearsals.max_by(start => prospects(start.room)) else panic("there's a start")
+}
+
+// Returns the start where the most of a list can be made, or the best if none can make any of it.
+// The first move decides that, since a move names a pose, which only one start can get to.
+pub fn Starts.best_for_list(self, can_make_first_move: fn(Rehearsal) -> Bool) -> Rehearsal {
+  claim result.is_fresh()
+
+  if @rehearsals is [only] { return only }
+  @rehearsals.first_where(can_make_first_move) else @best()
+}
+
+// More is better, and each counts only if those before it are equal. If they all are, the first
+// dock in reading order wins.
 data Prospects {
   ways_out: Int,
   spots_for_deliveries: Int,
   less_digging: Int,
   spots: Int,
   poses: Int,
+  is_off_docks: Bool,
 }
 
 Prospects is Ordered
@@ -58,5 +74,6 @@ fn prospects(room: Room) -> Prospects {
     less_digging: -depths.sum(),
     spots,
     poses: reach.poses().size,
+    is_off_docks: room.floor.is_off_docks(room.pose),
   }
 }

@@ -3,5 +3,6 @@ import ./model
 
 test "the worker starts at the best of all the places where he could" (seed: u64) {
   room = if each(false, true) { parted_room(seed) } else { scattered_room(seed) }
-  expect best_start(room.floor.value, room.pallets.value) == model.starts(room)[0].pose
+  expect Starts.of(room.floor.value, room.pallets.value).best().room.pose
+    == model.starts(room)[0].pose
 }

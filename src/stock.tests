@@ -2,7 +2,7 @@ import random
 import ./fixtures { each_room, play, rehearsal_of, room_with, scattered_room, stray, two_lanes }
 import ./geometry { Direction }
 import ./pallets
-import ./rehearsal { Rehearsal }
+import ./start { Starts }
 
 fn saved_rows(room: Room) -> List<Text> {
   pallets.format(remaining(room)).lines()[1..].map(line => copy line)
@@ -27,7 +27,7 @@ test "a pallet that has left has no row, one that has come is stock, and the res
 // Starts another rehearsal from the saved stock, as the program would from the file.
 fn reload(room: Room) -> Room {
   floor = room.floor.value
-  Rehearsal.new(floor, pallets.parse(pallets.format(remaining(room)), floor)).room
+  Starts.of(floor, pallets.parse(pallets.format(remaining(room)), floor)).best().room
 }
 
 fn expect_same_stock(room: Room, next: Room) {

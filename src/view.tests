@@ -5,7 +5,7 @@ import sim { Sim }
 import ./crew
 import ./fixtures {
   crowded_room, each_room, overbooked, random_room, rehearsal_of, room_with, sample_floor,
-  sample_pallets, scattered_room, square, stray, two_lanes, week_list,
+  sample_pallets, scattered_room, square, starts_of, stray, two_lanes, week_list,
 }
 import ./geometry { Direction, Pose, Step }
 import ./guide { Guide }
@@ -799,7 +799,7 @@ test "whatever is typed, the warning is true and a crew can follow the moves" (s
 fn resumed(room: Room, list: Str, through: Size = 999) -> Run {
   moves = list_reader.parse(list)
   Run {
-    app: App.resume(replay(rehearsal_of(room), moves, through)),
+    app: App.resume(replay(starts_of(room), moves, through)),
     session: ui.Session.new((80, 24)),
   }
 }
