@@ -5,7 +5,7 @@ import ./making_room { best_spot, pallet_to_move }
 import ./pallets { Id }
 import ./plan { Plan }
 import ./reach { Reach, route, route_to_pallet }
-import ./rehearsal { Rehearsal }
+import ./rehearsal { Load, Rehearsal }
 import ./room { Room }
 import ./task { Task }
 
@@ -39,26 +39,20 @@ pub data Guide {
   stalled_at: Size? = none,
 }
 
-pub fn Guide.of(rehearsal: Rehearsal) -> Guide { advise(rehearsal, none, stalled_at: none) }
+// Returns the guide for a worker who isn't in the middle of anything.
+pub fn Guide.of(rehearsal: Rehearsal) -> Guide { Guide { errand: :finished }.next(rehearsal) }
 
 // Returns the guide for after a pallet has been picked up or put down.
 pub fn Guide.next(self, rehearsal: Rehearsal) -> Guide {
-  // Lifting a pallet changes nothing yet, and the guide has no reason to have it moved.
-  if @errand is :no_way(id) | :out_of_reach(id) and rehearsal.load?.from is some(:floor(pose)) {
-    return Guide { errand: store(rehearsal.room, preferred: pose), given_up_on: id }
-  }
-
-  // Another pallet than the one that was named may make room too. If not, it's best put back.
-  if @errand is :make_room(_, _) and rehearsal.load?.from is some(:floor(pose)) {
-    preferred = best_spot(rehearsal.room).map(((spot, _)) => spot) else pose
-    return Guide { errand: store(rehearsal.room, preferred), stalled_at: @stalled_at }
-  }
-
   so_far = if @plan is some(plan) { plan.rest_after(rehearsal.room) } else { none }
-  advise(rehearsal, so_far, stalled_at: if rehearsal.load is none { @stalled_at } else { none })
+  match rehearsal.load {
+    none => @what_to_pick_up(rehearsal, so_far)
+    some(load) => @where_to_take(rehearsal.room, load, so_far)
+  }
 }
 
-fn advise(rehearsal: Rehearsal, so_far: Plan?, stalled_at: Size?) -> Guide {
+// With an empty jack, the first of these steps that applies gives the errand.
+fn Guide.what_to_pick_up(self, rehearsal: Rehearsal, so_far: Plan?) -> Guide {
   // A plan that's being kept to is only ever replaced once it's done, by one that leaves less to
   // dig.
   claim if so_far is some(begun)
@@ -72,46 +66,60 @@ fn advise(rehearsal: Rehearsal, so_far: Plan?, stalled_at: Size?) -> Guide {
   }
 
   // A dig that has stalled is only taken up again by a plan that gets further.
-  claim if so_far is none and stalled_at is some(left) and result.plan is some(next) {
+  claim if so_far is none and @stalled_at is some(left) and result.plan is some(next) {
     next.task.in_way.size < left
   }
 
   room = rehearsal.room
   due = rehearsal.due()
   time = due.first()?.time else return Guide { errand: :finished }
-  if rehearsal.load is some(load) and room.pallets[load.id].leaves == time {
-    return Guide { errand: :ship(load.id) }
-  }
 
+  // 1. Fetch a departure that's free.
   leaving = due.filter(job => job.kind is :departure).map(job => job.id)
-  if rehearsal.load is none and first_free(room, leaving) is some(id) {
-    return Guide { errand: :fetch(id) }
+  if first_free(room, leaving) is some(id) { return Guide { errand: :fetch(id) } }
+
+  // 2. Dig one out.
+  task = task_for(room, time, so_far)
+  if plan_for(room, task, so_far) is some(plan) and not @is_still_stalled(plan) {
+    return Guide { errand: :dig_out(plan.task.wanted.id, plan.to_move()), plan }
   }
 
-  task = copy so_far?.task else Task.easiest(room, time)
-  plan = if so_far is some(begun) and not begun.shifts.is_empty() {
-    so_far
-  } else if task is some(dig) and Plan.find(room, dig) is some(found) {
-    if stalled_at is some(left) and found.task.in_way.size >= left { none } else { found }
-  } else {
-    none
+  // 3. Unload an arrival, after making room for it if that's needed and possible.
+  if due.first_where(job => job.kind is :arrival) is some(arrival) {
+    id = pallet_to_move(room) else return Guide { errand: :unload(arrival.id) }
+    return Guide { errand: :make_room(arrival.id, id), stalled_at: task?.in_way.size }
   }
 
-  errand: Errand = if rehearsal.load is not none {
-    store(room, preferred: plan.map(found => found.shifts[0].to))
-  } else if plan is some(found) {
-    :dig_out(found.task.wanted.id, found.to_move())
-  } else if due.first_where(job => job.kind is :arrival) is some(job) {
-    if pallet_to_move(room) is some(id) {
-      return Guide { errand: :make_room(job.id, id), stalled_at: task?.in_way.size }
-    }
-
-    :unload(job.id)
-  } else if task is some(dig) {
-    :no_way(dig.wanted.id)
-  } else {
-    :out_of_reach(leaving[0])
+  // 4. Say why nothing can be done.
+  Guide {
+    errand: if task is some(dig) { :no_way(dig.wanted.id) } else { :out_of_reach(leaving[0]) },
   }
+}
+
+fn Guide.is_still_stalled(self, plan: Plan) -> Bool {
+  @stalled_at is some(left) and plan.task.in_way.size >= left
+}
+
+// With a pallet on the jack, the first of these steps that applies gives the errand.
+fn Guide.where_to_take(self, room: Room, load: Load, so_far: Plan?) -> Guide {
+  // 1. If the guide had given up, put it back, since there's no reason to have it moved.
+  if @errand is :no_way(id) | :out_of_reach(id) and load.from is :floor(pose) {
+    return Guide { errand: store(room, preferred: pose), given_up_on: id }
+  }
+
+  // 2. If an arrival needs room, make it with whichever pallet this is, or else put it back.
+  if @errand is :make_room(_, _) and load.from is :floor(pose) {
+    preferred = best_spot(room).map(((spot, _)) => spot) else pose
+    return Guide { errand: store(room, preferred), stalled_at: @stalled_at }
+  }
+
+  // 3. Ship it if it's due.
+  if room.pallets[load.id].leaves == load.time { return Guide { errand: :ship(load.id) } }
+
+  // 4. Store it, where the plan for any dig that's due would have it.
+  task = task_for(room, load.time, so_far)
+  plan = plan_for(room, task, so_far)
+  errand = store(room, preferred: plan.map(found => found.shifts[0].to))
 
   // An arrival with no spot ends the errands before the guide has said that it can't dig.
   if errand is :store(_, []) and task is some(dig) and not dig.in_way.is_empty() {
@@ -119,6 +127,25 @@ fn advise(rehearsal: Rehearsal, so_far: Plan?, stalled_at: Size?) -> Guide {
   }
 
   Guide { errand, plan }
+}
+
+// Returns what's left of the dig that's under way, or else the easiest one for the truck at `time`.
+fn task_for(room: Room, time: Moment, so_far: Plan?) -> Task? {
+  claim if so_far is some(begun) { result == some(begun.task) }
+
+  copy so_far?.task else Task.easiest(room, time)
+}
+
+// Keeps to the plan that's under way until its shifts are done, and then finds one for the task.
+fn plan_for(room: Room, task: Task?, so_far: Plan?) -> Plan? {
+  claim if so_far is some(begun) and not begun.shifts.is_empty() {
+    result == so_far
+  } else if result is some(found) and room.carried() is none {
+    task is some(dig) and found.task.in_way.size < dig.in_way.size
+  }
+
+  if so_far is some(begun) and not begun.shifts.is_empty() { return so_far }
+  Plan.find(room, try task)
 }
 
 fn first_free(room: Room, ids: [Id]) -> Id? {
