@@ -150,14 +150,23 @@ fn Adviser.first_trouble(self, placement: Placement) -> Int {
   (@room.pallets[placement.buries[0]].leaves else panic("only a departure is buried")).ms()
 }
 
-// Lower is better. The best place is against the pallet that leaves soonest after this one, which
-// keeps empty lanes and long-staying pallets free for what can't go anywhere else.
+// What a pallet would stand against, from the best to the worst. This order keeps empty lanes and
+// long-staying pallets free for what can't go anywhere else.
+type Backing =
+  | pallet_that_leaves_no_sooner
+  | pallet_that_stays
+  | wall
+  | pallet_that_leaves_sooner
+  | empty_floor
+
+// Lower is better. Of the pallets that leave no sooner than this one, the next to leave is best.
 fn Adviser.looseness(self, pose: Pose) -> (Int, Int) {
-  if @reach.grid().is_clear(pose.ahead()) { return (4, 0) }
-  neighbor = @room.pallet_at(pose.ahead()) else return (2, 0)
-  match (@room.pallets[@id].leaves, @room.pallets[neighbor].leaves) {
-    (some(own), some(theirs)) if own <= theirs => (0, theirs.ms())
-    (_, none) => (1, 0)
-    else => (3, 0)
+  if @reach.grid().is_clear(pose.ahead()) { return (Int(Backing.empty_floor), 0) }
+  neighbor = @room.pallet_at(pose.ahead()) else return (Int(Backing.wall), 0)
+  theirs = @room.pallets[neighbor].leaves else return (Int(Backing.pallet_that_stays), 0)
+  if @room.pallets[@id].leaves is some(own) and own <= theirs {
+    (Int(Backing.pallet_that_leaves_no_sooner), theirs.ms())
+  } else {
+    (Int(Backing.pallet_that_leaves_sooner), 0)
   }
 }
