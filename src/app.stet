@@ -60,7 +60,7 @@ pub type App {
   // The moves that are safe in a file. They're those that were last saved, or else those resumed.
   moves_on_file: List<Move> = [],
   // The steps that are left of a guided walk.
-  walk: Deque<Step> = Deque(),
+  walk: List<Step> = [],
   // How things were before each move began, including the one that's under way. A resumed move has
   // no guide, since planning is slow and is only needed if the move is undone.
   past: List<Frozen<(Rehearsal, Guide?)>> = [],
@@ -120,18 +120,16 @@ pub fn App.drive(edit self, step: Step) {
 // Sets off for the next errand. `choice` says which suggested spot to go to.
 pub fn App.start_walk(edit self, choice: Size) {
   steps = @outlook.guide.errand.route(@rehearsal.room, choice) else return
-  @walk = Deque.of(steps)
-  @notice = if steps.is_empty() { :news("The jack is there. Press Space.") } else { :quiet }
+  @walk = steps
+  @notice = if @walk.is_empty() { :news("The jack is there. Press Space.") } else { :quiet }
 }
 
 pub fn App.is_walking(self) -> Bool { not @walk.is_empty() }
 
 pub fn App.continue_walk(edit self, steps: Size) {
-  for _ in 0..min(steps, @walk.size) {
-    step = @walk.pop_front() else panic("the walk has that many steps")
-    @rehearsal.drive(step) catch _ { panic("a route takes only steps that are clear") }
-  }
-
+  count = min(steps, @walk.size)
+  @rehearsal.drive_along(@walk[..count])
+  @walk.remove_range(0, count)
   @preview = @outlook.preview(@rehearsal.room.pose)
 }
 

@@ -4,7 +4,7 @@ import ./geometry { Pose, Step }
 import ./making_room { best_spot, pallet_to_move }
 import ./pallets { Id }
 import ./plan { Plan }
-import ./reach { Reach, route, route_to_pallet }
+import ./reach { Reach, route, route_to_dock, route_to_pallet }
 import ./rehearsal { Load, Rehearsal }
 import ./room { Room }
 import ./task { Task }
@@ -169,7 +169,7 @@ pub fn Errand.to_lift(self) -> Id? {
 // such place. `choice` says which suggestion to go to.
 pub fn Errand.route(self, room: Room, choice: Size) -> List<Step>? {
   match self {
-    :unload(_) | :ship(_) => route(room, pose => room.floor.tile(pose.forks) is :dock)
+    :unload(_) | :ship(_) => route_to_dock(room)
     :fetch(id) | :make_room(_, id) => route_to_pallet(room, id)
     :dig_out(_, others) => route_to_pallet(room, others[0])
     :store(_, suggestions) => {

@@ -5,9 +5,9 @@ import ./driving { can_drive }
 import ./floor { Floor }
 import ./geometry { Pose }
 import ./pallets { Id }
-import ./plan { after_lifting, liftable }
 import ./reach { Reach }
 import ./room { Room, can_leave }
+import ./what_if { after_lifting, liftable }
 
 // How many empty spots a move leaves in reach, and whether it buries nothing. Higher is better.
 pub type Score = (Int, Bool)

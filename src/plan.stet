@@ -1,12 +1,12 @@
 // Finds moves that get a due pallet out. Unlike the count of digging, a plan has to find a spot for
 // each pallet that it moves, and only a spot that could be suggested will do.
 import ./advice { Adviser, max_suggestions }
-import ./digging { Stored, stored_in }
-import ./geometry { Pose, Step }
+import ./geometry { Pose }
 import ./pallets { Id, Spot }
-import ./reach { Reach, route, route_to_pallet }
+import ./reach { Reach }
 import ./room { Place, Room }
 import ./task { Task }
+import ./what_if { after_lifting, after_setting_down, liftable }
 
 // Following a lead costs a few searches of the floor, so a larger floor is allowed fewer leads.
 // They're counted rather than timed, so that the same room always gets the same plan.
@@ -154,27 +154,4 @@ fn Search.add_placements(edit self, take position: Position, left: Int) {
 fn Search.add(edit self, from: Frozen<Position>, take action: Action, left: Int) {
   @leads.push(Lead { from, action, left, order: @lead_count }, is_better)
   @lead_count += 1
-}
-
-pub fn liftable(room: Room) -> List<Stored> {
-  reach = Reach.of(room)
-  stored_in(room).filter(it => reach.can_lift(room.pallets[it.id], it.spot))
-}
-
-pub fn after_lifting(take room: Room, id: Id) -> Room {
-  walk(edit room, route_to_pallet(room, id))
-  _ = room.lift() catch _ { panic("the forks point at an open side") }
-  room
-}
-
-fn after_setting_down(take room: Room, goal: Pose) -> Room {
-  walk(edit room, route(room, pose => pose == goal))
-  _ = room.set_down() catch _ { panic("the adviser found that it can be left there") }
-  room
-}
-
-fn walk(edit room: Room, steps: List<Step>?) {
-  for step in steps else panic("a lead is within reach") {
-    room.drive(step) catch _ { panic("a route takes only steps that are clear") }
-  }
 }

@@ -353,6 +353,11 @@ pub fn route(room: Room, is_goal: fn(Pose) -> Bool) -> List<Step>? {
   none
 }
 
+// Returns the steps to the nearest dock.
+pub fn route_to_dock(room: Room) -> List<Step>? {
+  route(room, pose => room.floor.tile(pose.forks) is :dock)
+}
+
 // Returns the steps to where a standing pallet can be lifted from.
 pub fn route_to_pallet(room: Room, id: Id) -> List<Step>? {
   :standing(spot) = room.places[id] else panic("it's standing in the room")

@@ -242,6 +242,8 @@ pub fn Rehearsal.drive(edit self, step: Step) {
   proof driving.keeps_dock_after_step(@room.floor.value, @room.open(), before.pose, @room.pose)
 }
 
+pub fn Rehearsal.drive_along(edit self, route: [Step]) { @room.drive_along(route) }
+
 // Takes the next arrival if the forks are in a dock, and otherwise lifts the pallet ahead. Where it
 // could do either, it lifts the pallet only if that's the one that's `wanted`.
 pub fn Rehearsal.pick_up(edit self, wanted: Id? = none) {

@@ -5,7 +5,7 @@ import ./advice { Adviser }
 import ./geometry { Pose, Square }
 import ./list_reader { Listed, plain }
 import ./pallets { Id, Pallet }
-import ./reach { route }
+import ./reach { route, route_to_dock }
 import ./rehearsal { End, Job, Move, Rehearsal, is_next_off, is_same_square }
 import ./start { Starts }
 
@@ -185,10 +185,7 @@ fn check_job(rehearsal: Rehearsal, id: Id, from: End, to: End) {
 fn drive_to(edit rehearsal: Rehearsal, is_goal: fn(Pose) -> Bool) -> Bool {
   claim is_only_driven(old rehearsal, rehearsal) and if result { is_goal(rehearsal.room.pose) }
 
-  for step in route(rehearsal.room, is_goal) else return false {
-    rehearsal.drive(step) catch _ { panic("a route takes only steps that are clear") }
-  }
-
+  rehearsal.drive_along(route(rehearsal.room, is_goal) else return false)
   is_goal(rehearsal.room.pose)
 }
 
@@ -203,7 +200,6 @@ spec fn is_only_driven(before: Rehearsal, after: Rehearsal) -> Bool {
 fn drive_to_dock(edit rehearsal: Rehearsal) {
   claim is_only_driven(old rehearsal, rehearsal) and rehearsal.room.is_at_dock()
 
-  floor = rehearsal.room.floor
-  is_there = drive_to(edit rehearsal, pose => floor.tile(pose.forks) is :dock)
-  if not is_there { panic("the worker can always drive to a dock") }
+  rehearsal.drive_along(route_to_dock(rehearsal.room) else panic("the worker can get to a dock"))
+  if not rehearsal.room.is_at_dock() { panic("a route to a dock ends at one") }
 }

@@ -190,6 +190,24 @@ pub fn Room.drive(edit self, step: Step) {
   @pose = @pose.after(step)
 }
 
+// Takes each step of a route that was found for the room as it is.
+pub fn Room.drive_along(edit self, route: [Step]) {
+  claim @places == old @places
+  claim if gets_to_dock(@floor.value, @open(), old @pose) {
+    gets_to_dock(@floor.value, @open(), @pose)
+  }
+
+  for step in route {
+    spec before = @pose
+    @drive(step) catch _ { panic("a route takes only steps that are clear") }
+    proof {
+      if gets_to_dock(@floor.value, @open(), before) {
+        driving.keeps_dock_after_step(@floor.value, @open(), before, @pose)
+      }
+    }
+  }
+}
+
 // Says whether `lift` would raise this pallet.
 pub fn Room.can_lift(self, id: Id) -> Bool {
   claim result == is_offered(self, id)
