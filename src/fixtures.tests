@@ -263,3 +263,23 @@ pub fn stray(room: Room, edit rng: random.Rng) -> List<Step> {
   goal = rng.choice(goals) else return []
   route(room, pose => pose == goal) else panic("it's within reach")
 }
+
+// Picks a pallet up or puts it down, and returns whether that was allowed. It expects a refusal to
+// change nothing.
+pub fn try_jack(edit rehearsal: Rehearsal) -> Bool {
+  before = copy rehearsal
+  {
+    if rehearsal.load is none { rehearsal.pick_up() } else { rehearsal.put_down() }
+  } catch _ {
+    expect rehearsal == before
+    return false
+  }
+
+  true
+}
+
+// Strays, and tries the jack there. Returns whether a pallet was picked up or put down.
+pub fn go_astray(edit rehearsal: Rehearsal, edit rng: random.Rng) -> Bool {
+  rehearsal.drive_along(stray(rehearsal.room, edit rng))
+  try_jack(edit rehearsal)
+}

@@ -2,8 +2,8 @@ import random
 import ./crew
 import ./digging { stored_in }
 import ./fixtures {
-  crowded_room, deep_room, each_room, overbooked, random_room, rehearsal_of, room_with,
-  scattered_room, stray, two_lanes,
+  crowded_room, deep_room, each_room, go_astray, overbooked, random_room, rehearsal_of, room_with,
+  scattered_room, two_lanes,
 }
 import ./model
 import ./rehearsal { double_handling }
@@ -225,16 +225,8 @@ test "the drawn deep rooms do have digs that are planned a part at a time, and g
   expect count >= 3
 }
 
-// Drives somewhere else, and presses Space there.
-fn go_astray(edit rehearsal: Rehearsal, edit guide: Guide, edit rng: random.Rng) {
-  for step in stray(rehearsal.room, edit rng) { rehearsal.drive(step) }
-  {
-    if rehearsal.load is none { rehearsal.pick_up() } else { rehearsal.put_down() }
-  } catch _ {
-    return
-  }
-
-  guide = guide.next(rehearsal)
+fn stray_from_guide(edit rehearsal: Rehearsal, edit guide: Guide, edit rng: random.Rng) {
+  if go_astray(edit rehearsal, edit rng) { guide = guide.next(rehearsal) }
 }
 
 test "every errand gets nearer to the end, after I've strayed from a deep dig" (seed: u64) {
@@ -242,7 +234,7 @@ test "every errand gets nearer to the end, after I've strayed from a deep dig" (
   var rehearsal = rehearsal_of(room), guide = Guide.of(rehearsal), rng = random.new(seed)
   for _ in 0..rng.below(12) {
     if rng.below(2) == 0 and run_errand(edit rehearsal, edit guide) { continue }
-    go_astray(edit rehearsal, edit guide, edit rng)
+    stray_from_guide(edit rehearsal, edit guide, edit rng)
   }
 
   _ = follow_to_end(edit rehearsal, edit guide)
@@ -296,7 +288,7 @@ test "I'm never sent to unload a pallet with no spot, if one move would make one
     }
 
     if rng.below(8) == 0 {
-      go_astray(edit rehearsal, edit guide, edit rng)
+      stray_from_guide(edit rehearsal, edit guide, edit rng)
     } else if not run_errand(edit rehearsal, edit guide) {
       break
     }

@@ -1,7 +1,7 @@
 import random
 import ./crew
 import ./fixtures {
-  each_room, play, rehearsal_of, room_with, room_with_door, scattered_room, square, stray,
+  each_room, go_astray, play, rehearsal_of, room_with, room_with_door, scattered_room, square,
   two_lanes,
 }
 import ./model
@@ -131,15 +131,6 @@ test "putting a pallet back from a side that the jack could drive around to isn'
 test "a crew can follow the list, wherever I take the pallets" (seed: u64) {
   room = each_room(seed)
   var rehearsal = rehearsal_of(room), rng = random.new(seed)
-  for _ in 0..100 {
-    for step in stray(rehearsal.room, edit rng) { rehearsal.drive(step) }
-    before = copy rehearsal
-    {
-      if rehearsal.load is none { rehearsal.pick_up() } else { rehearsal.put_down() }
-    } catch _ {
-      expect rehearsal == before
-    }
-  }
-
+  for _ in 0..100 { _ = go_astray(edit rehearsal, edit rng) }
   crew.follow_list(room, rehearsal)
 }

@@ -2,7 +2,7 @@ import random
 import ./crew
 import ./fixtures {
   each_room, parted_room, scattered_room, stray, play, rehearsal_of, room_with, room_with_door,
-  sample_floor, sample_pallets, square, starts_of, two_lanes, week_list,
+  sample_floor, sample_pallets, square, starts_of, try_jack, two_lanes, week_list,
 }
 import ./geometry { Direction }
 import ./guide { Guide }
@@ -160,10 +160,8 @@ fn rehearse(room: Room, edit rng: random.Rng) -> Rehearsal {
       none
     }
 
-    for step in guided else stray(rehearsal.room, edit rng) { rehearsal.drive(step) }
-    {
-      if rehearsal.load is none { rehearsal.pick_up() } else { rehearsal.put_down() }
-    } catch _ {}
+    rehearsal.drive_along(guided else stray(rehearsal.room, edit rng))
+    _ = try_jack(edit rehearsal)
   }
 
   rehearsal

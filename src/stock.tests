@@ -1,5 +1,5 @@
 import random
-import ./fixtures { each_room, play, rehearsal_of, room_with, scattered_room, stray, two_lanes }
+import ./fixtures { each_room, go_astray, play, rehearsal_of, room_with, scattered_room, two_lanes }
 import ./geometry { Direction }
 import ./pallets
 import ./start { Starts }
@@ -51,10 +51,7 @@ fn check_every_move(start: Room, seed: u64) {
   var rehearsal = rehearsal_of(start), rng = random.new(seed)
   for _ in 0..60 {
     if rehearsal.load is none { expect_same_stock(rehearsal.room, reload(rehearsal.room)) }
-    for step in stray(rehearsal.room, edit rng) { rehearsal.drive(step) }
-    {
-      if rehearsal.load is none { rehearsal.pick_up() } else { rehearsal.put_down() }
-    } catch _ {}
+    _ = go_astray(edit rehearsal, edit rng)
   }
 }
 
