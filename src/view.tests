@@ -1,11 +1,9 @@
-// A Session runs the view with no terminal.
-import colors
 import random
 import sim { Sim }
 import ./crew
 import ./fixtures {
-  crowded_room, each_room, overbooked, random_room, rehearsal_of, room_with, sample_floor,
-  sample_pallets, scattered_room, square, starts_of, stray, two_lanes, week_list,
+  crowded_room, each_room, overbooked, random_room, room_with, sample_floor, sample_pallets,
+  scattered_room, square, starts_of, stray, two_lanes, week_list,
 }
 import ./geometry { Direction, Pose, Step }
 import ./guide { Guide }
@@ -16,6 +14,7 @@ import ./reach { route }
 import ./rehearsal { Rehearsal }
 import ./resume { replay }
 import ./room { Room }
+import ./run { Run, moves_on }
 
 const up = "\x1b[A"
 const down = "\x1b[B"
@@ -32,36 +31,8 @@ const week: List<Str> = [
   "Oil,2-way,,Mon 08:00,Wed 08:00",
 ]
 
-// Takes the frames that the view draws out of turn. The tests in main.tests look at those.
-type NoTerminal {}
-
-NoTerminal is ScreenIo {
-  fn size(self) -> (Int, Int) { (80, 24) }
-  fn palette(self) -> colors.ColorSupport { :plain }
-  fn is_full_screen(self) -> Bool { true }
-  fn hold(self) {}
-  fn release(self) {}
-  fn draw(self, _text: Str) -> ScreenIo.draw { :done }
-  fn write(self, _text: Str) {}
-  fn read(self, _max_bytes: Size) -> ScreenIo.read { :closed }
-  fn wait_for_resize(self) -> ScreenIo.wait_for_resize { :canceled }
-  fn suspend(self) -> ScreenIo.suspend { :unavailable }
-}
-
-type Run { app: App, session: ui.Session }
-
 fn start(rows: [Str] = week, plan: [Str] = two_lanes, size: (Int, Int) = (80, 24)) -> Run {
-  Run { app: App.new(rehearsal_of(room_with(plan, rows))), session: ui.Session.new(size) }
-}
-
-// Returns the text on the screen after these keys are typed.
-fn Run.press(edit self, keys: Str) -> Text {
-  @session.send_keys(keys)
-  @session
-    .render((edit provider) => with ui.View = edit provider, ScreenIo = NoTerminal {} {
-      _ = show(edit @app)
-    })
-    .text()
+  Run.of(room_with(plan, rows), size)
 }
 
 fn screen_after(keys: Str, rows: [Str] = week) -> Text {
@@ -182,11 +153,7 @@ test "a placement that would bury a shipment says so before it's made" {
 }
 
 test "the screen names and marks just the shipments that a placement would bury" (seed: u64) {
-  var run = Run {
-    app: App.new(rehearsal_of(crowded_room(seed))),
-    session: ui.Session.new((400, 60)),
-  }
-
+  var run = Run.of(crowded_room(seed), size: (400, 60))
   var rng = random.new(seed)
   _ = run.press(" ")
   for _ in 0..4 {
@@ -389,7 +356,7 @@ test "Space during a walk to a spot that buries something only shows the warning
 
 test "however I hurry, Space sets a pallet down just if I've seen all that it buries" (seed: u64) {
   room = overbooked(each_room(seed), seed)
-  var run = Run { app: App.new(rehearsal_of(room)), session: ui.Session.new((400, 60)) }
+  var run = Run.of(room, size: (400, 60))
   var rng = random.new(seed)
   for _ in 0..12 {
     _ = run.press(["\r", "\r", "\r", "2", "3", "\r\r", "\r{up}", ""][rng.below(8)])
@@ -425,20 +392,6 @@ test "a buried departure names what to move" {
   expect screen.contains("First move Oil at C2.")
 }
 
-// Presses Enter and Space in turn, and returns the screen. A walk to a spot that buries something
-// takes a second Space.
-fn Run.follow_guide(edit self, errands: Size) -> Text {
-  var screen = ""
-  for _ in 0..errands {
-    is_warned = @app.outlook.guide.errand is :store(_, [best, ..])
-      and not best.buries.is_empty()
-      and best.pose != @app.rehearsal.room.pose
-    screen = @press(if is_warned { "\r  " } else { "\r " })
-  }
-
-  screen
-}
-
 // Rice can only be lifted with the forks in a dock, and Oil can only go where Rice stands.
 test "Space lifts the pallet that I was sent for, even from a dock where an arrival is waiting" {
   rows = ["Rice,EW,E3,,Mon 08:00", "Oil,2-way,,Mon 08:00,"]
@@ -455,7 +408,7 @@ test "Enter and Space do just what the errand says" (seed: u64) {
     else => each_room(seed)
   }
 
-  var run = Run { app: App.new(rehearsal_of(room)), session: ui.Session.new((80, 24)) }
+  var run = Run.of(room)
   for _ in 0..20 {
     var expected = copy run.app.rehearsal.room.places
     match run.app.outlook.guide.errand {
@@ -493,11 +446,7 @@ test "the guide plans again when I move another pallet than the one that it name
 }
 
 test "a pallet that's lifted and put straight back leaves the guide as it was" (seed: u64) {
-  var run = Run {
-    app: App.new(rehearsal_of(crowded_room(seed))),
-    session: ui.Session.new((80, 24)),
-  }
-
+  var run = Run.of(crowded_room(seed))
   for _ in 0..8 {
     _ = run.press("\r")
     guide = copy run.app.outlook.guide
@@ -619,13 +568,6 @@ fn one_lane(depth: Size, stock: [Str], later: [Str] = []) -> Run {
   )
 }
 
-// Returns the rows of the move list that's showing, with single spaces.
-fn moves_on(screen: Str) -> List<Text> {
-  screen.lines()
-    .filter(line => line.contains(", forks "))
-    .map(line => line.words().list().join(" "))
-}
-
 test "the guide makes room for an arrival before it has me unload it" {
   var run = one_lane(2, ["Salt,NS,C2,,"])
   expect run.press("").contains("There's no spot for Oil. First move Salt at C2.")
@@ -713,7 +655,7 @@ fn above_status(screen: Str) -> List<Text> {
 }
 
 test "u always brings back the screen from before the last move that I began" (seed: u64) {
-  var run = Run { app: App.new(rehearsal_of(each_room(seed))), session: ui.Session.new((100, 40)) }
+  var run = Run.of(each_room(seed), size: (100, 40))
   var rng = random.new(seed), earlier = List<(Rehearsal, Guide, List<Text>)>()
   for _ in 0..30 {
     kind = rng.below(4)
@@ -785,7 +727,7 @@ test "the help and the line of keys fit an 80 by 24 terminal" {
 test "whatever is typed, the warning is true and a crew can follow the moves" (seed: u64) {
   room = random_room(seed)
   keys: List<Str> = [up, down, right, left, "z", "x", " ", " ", "\r ", "\r ", "2", "3", "u", "mm"]
-  var run = Run { app: App.new(rehearsal_of(room)), session: ui.Session.new((80, 24)) }
+  var run = Run.of(room)
   for _ in 0..60 {
     _ = run.press(keys[Sim.below(keys.size)])
     now = run.app.rehearsal.room
@@ -797,11 +739,7 @@ test "whatever is typed, the warning is true and a crew can follow the moves" (s
 }
 
 fn resumed(room: Room, list: Str, through: Size = 999) -> Run {
-  moves = list_reader.parse(list)
-  Run {
-    app: App.resume(replay(starts_of(room), moves, through)),
-    session: ui.Session.new((80, 24)),
-  }
+  Run.of_app(App.resume(replay(starts_of(room), list_reader.parse(list), through)))
 }
 
 fn resumed_sample(list: Str = week_list, rows: Str = sample_pallets, through: Size = 999) -> Run {
@@ -941,7 +879,7 @@ test "I can scroll through every name in the report, even where one move's fill 
 
 test "u takes resumed moves back one at a time, and the guide plans from each" (seed: u64) {
   room = each_room(seed)
-  var first = Run { app: App.new(rehearsal_of(room)), session: ui.Session.new((80, 24)) }
+  var first = Run.of(room)
   _ = first.follow_guide(errands: 20)
 
   var run = resumed(room, sheet(first.app.rehearsal))
