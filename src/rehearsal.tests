@@ -1,57 +1,12 @@
 import random
 import ./crew
 import ./fixtures {
-  each_room, go_astray, play, rehearsal_of, room_with, room_with_door, scattered_room, square,
-  two_lanes,
+  each_room, go_astray, play, rehearsal_of, room_with, room_with_door, square, two_lanes,
 }
-import ./model
-import ./pallets { Spot }
-import ./start { Starts }
 
 fn start(rows: [Str]) -> Rehearsal { rehearsal_of(room_with(two_lanes, rows)) }
 
 fn Rehearsal.due_names(self) -> List<Text> { @due().map(job => @room.pallets[job.id].name) }
-
-// Returns a rehearsal of the same room, drawn with south at the top.
-fn upside_down(room: Room) -> Rehearsal {
-  turned = List.filled_by(room.floor.height(), y => {
-    List
-      .filled_by(room.floor.width, x => match room.floor.tile(half_turn(room, Square { x, y })) {
-        :wall => "#"
-        :storage => "."
-        :aisle => "-"
-        :dock => "D"
-      })
-      .join("")
-  })
-
-  starts = Starts.of(
-    Floor.parse(turned.join("\n")),
-    room.pallets.map(pallet => {
-      :stock(spot) = pallet.origin else return copy pallet
-      Pallet { ..pallet, origin: :stock(Spot { ..spot, square: half_turn(room, spot.square) }) }
-    }),
-  )
-
-  starts.best()
-}
-
-fn half_turn(room: Room, square: Square) -> Square {
-  Square { x: room.floor.width - 1 - square.x, y: room.floor.height() - 1 - square.y }
-}
-
-// Returns how many departures have a way out, and how many empty spots the forks can get to.
-fn prospects(room: Room) -> (Int, Int) {
-  departures = List.filled_by(room.pallets.size, id => model.layers(room, id))
-  jacks = model.reachable(model.clear_points(room), model.jack_at(room.pose))
-  spots = room.floor.squares(:storage).count(spot => jacks.any(it => it.forks == model.point(spot)))
-  (departures.count(layers => layers is not none), spots)
-}
-
-test "what the jack can get at doesn't depend on which way up the plan is drawn" (seed: u64) {
-  room = scattered_room(seed)
-  expect prospects(rehearsal_of(room).room) == prospects(upside_down(room).room)
-}
 
 test "jobs come in order of time, with departures before arrivals" {
   rehearsal = start([

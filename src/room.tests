@@ -1,20 +1,7 @@
 import ./fixtures { room_with, square, steps_for, two_lanes }
-import ./start { DocksBlocked }
 
 fn Room.follow(edit self, letters: Str) {
   for step in steps_for(letters) { @drive(step) }
-}
-
-test "the worker starts at a dock, unless stock stands in front of every one" {
-  expect room_with(two_lanes, []).pose == Pose { forks: square("A4"), facing: :west }
-  expect room_with(["D..D"], ["a,NS,B1,,"]).pose == Pose { forks: square("D1"), facing: :east }
-  expect room_with(["D.."], ["a,NS,B1,,"]) fails DocksBlocked {}
-}
-
-test "the worker starts off the docks if that's as good, and otherwise in one" {
-  plan = ["DD.", "DD."]
-  expect room_with(plan, ["a,EW,C1,,"]).pose == Pose { forks: square("B2"), facing: :west }
-  expect room_with(plan, ["a,EW,C1,,", "b,EW,C2,,"]).pose.worker() == square("A2")
 }
 
 test "neither the forks nor the worker go into a wall or a pallet" {

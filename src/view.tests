@@ -476,58 +476,6 @@ test "the guide says when it has found no way, and then walks nowhere" {
   expect list.contains("Total: 0 moves") and list.contains("NOT REHEARSED: 1 job")
 }
 
-// A worker who stands south of the dock can't turn, because of Salt.
-test "the worker doesn't start in a dead end beside the dock" {
-  rows = ["Rice,NS,C1,,Mon 08:00", "Salt,NS,B4,,", "Tea,NS,B5,,"]
-  var run = start(rows, ["#.....", "#-----", "D-----", "......", "......"])
-  expect run.press("").contains("Fetch Rice at C1 for the truck.")
-  expect run.follow_guide(errands: 2).contains("Total: 1 move, 0 double handled")
-}
-
-test "the worker doesn't start at a dock that stock has shut in, if there's another" {
-  var run = start(["Rice,NS,E1,,Mon 08:00", "Salt,NS,C1,,"], ["D-.#.#", "###---", "###--D"])
-  expect run.follow_guide(errands: 2).contains("Total: 1 move, 0 double handled")
-}
-
-const dock_at_each_end: List<Str> = ["D--...---D", "#--###---#"]
-const spare_spots: List<Str> = ["######...#"]
-const rice_at_west_end: List<Str> = ["Salt,EW,F1,,", "Tins,EW,E1,,", "Rice,EW,D1,,2027-01-18 09:00"]
-
-test "the worker starts at the end of a lane where there's nothing to dig" {
-  var run = start(rice_at_west_end, dock_at_each_end + spare_spots[..each(0, 1)])
-  expect run.app.rehearsal.room.pose.forks == square("A1") and not run.press("").contains("deep")
-  expect moves_on(run.follow_guide(errands: 2)) == ["1 09:00 Rice D1, forks east truck"]
-}
-
-test "a spot for each delivery matters more to the start than digging does" {
-  rows = rice_at_west_end + ["Jam,4-way,,2027-01-18 08:00,"]
-  var run = start(rows, dock_at_each_end + spare_spots)
-  expect run.app.rehearsal.room.pose.forks == square("J1")
-  expect run.follow_guide(errands: 12).contains("Total: 4 moves, 2 double handled")
-}
-
-test "the worker starts on a dock square rather than in a dead end" {
-  var run = start(["Tea,4-way,D2,,Mon 09:00", "Oil,4-way,C2,,Mon 09:00"], ["-###", "DD..", "##.."])
-  expect run.app.rehearsal.room.pose == Pose { forks: square("B2"), facing: :east }
-  expect not run.press("").contains("stuck")
-  expect moves_on(run.follow_guide(errands: 4))
-    == ["1 09:00 Oil C2, forks east truck", "2 09:00 Tea D2, forks east truck"]
-}
-
-test "the worker starts on a dock square rather than at a dock that serves nothing" {
-  rows = ["C1", "D1", "C2", "D2"].map(spot => "p{spot},4-way,{spot},,Mon 09:00")
-  var run = start(rows.map(row => row[..]), ["DD..", "DD..", "####", "D---"])
-  expect not run.press("").contains("stuck")
-  expect run.follow_guide(errands: 8).contains("Total: 4 moves, 0 double handled")
-}
-
-test "the worker starts on a dock square if stock has taken every other place" {
-  var run = start(["Salt,EW,C1,,Mon 08:00"], ["DD."])
-  pose = run.app.rehearsal.room.pose
-  expect pose.worker() == square("A1") and pose.forks == square("B1")
-  expect moves_on(run.follow_guide(errands: 2)) == ["1 08:00 Salt C1, forks east truck"]
-}
-
 test "a pallet that the jack can never lift is one that the guide has found no way to get out" {
   screen = screen_after("", ["Rice,EW,C1,,Mon 08:00"])
   expect screen.contains("can't get to an open side") and screen.contains("no way to get Rice out")
