@@ -10,9 +10,12 @@ import ./start { Starts }
 
 pub fn square(name: Str) -> Square { Square.from_name(name) else panic("that's a square") }
 
+// The first line of any pallets file, including the stock that's saved.
+pub const pallets_heading = "pallet,entry,spot,arrives,leaves\n"
+
 // Each row is a line of the pallets file. "Mon 08:00" is short for that time on 2027-01-11.
 pub fn room_with(plan: [Str], rows: [Str]) -> Room {
-  var text = "pallet,entry,spot,arrives,leaves\n{rows.join("\n")}"
+  var text = "{pallets_heading}{rows.join("\n")}"
   for offset, day in ["Mon", "Tue", "Wed", "Thu", "Fri"] {
     text = text.replace("{day} ", "2027-01-{11 + offset} ")
   }

@@ -5,7 +5,7 @@ import sockets { FakeSignals }
 import system { FakeDisk, FakeEnv, FakeLog, FakeStdin, FakeStdout }
 import tasks
 import unix { FakeTerminal }
-import ./fixtures { sample_floor, sample_pallets, two_lanes, week_list }
+import ./fixtures { pallets_heading, sample_floor, sample_pallets, two_lanes, week_list }
 
 fn disk_with_inputs() -> FakeDisk {
   var disk = FakeDisk.new()
@@ -69,7 +69,7 @@ test "a mistake in the plan is reported with its line" {
 }
 
 test "a mistake in the pallets is reported with its line" {
-  expect complaint_about("pallets.csv", "pallet,entry,spot,arrives,leaves\na,NS,B1,,")
+  expect complaint_about("pallets.csv", "{pallets_heading}a,NS,B1,,")
     == "buried-pallet: pallets.csv: line 2: B1 isn't a storage square on the plan"
 }
 
@@ -92,7 +92,7 @@ test "ditto marks are refused with their line, where they'd swallow a row" {
 
 test "stock that leaves the worker nowhere to start is refused" {
   Fs.files["floor.txt"] = copy "D..".bytes
-  expect complaint_about("pallets.csv", "pallet,entry,spot,arrives,leaves\nSalt,NS,B1,,")
+  expect complaint_about("pallets.csv", "{pallets_heading}Salt,NS,B1,,")
     == "buried-pallet: the stock leaves no room for the worker at any dock"
 }
 
@@ -167,33 +167,45 @@ test "y replaces the earlier list, and after that s doesn't ask" {
   expect main() == 0 and Fs.files["moves.txt"].contains(total)
 }
 
-test "whatever is typed, an earlier file is replaced just when I've said yes" (seed: u64) {
+test "whatever is typed, each earlier file is replaced just when I've said yes to that one" (
+  seed: u64,
+) {
   run_as_written()
   out = each("moves.txt", "lists/week.txt")
   if out != "moves.txt" { Env.arguments = ["floor.txt", "pallets.csv", "--out", out] }
-  Fs.files[out] = copy "old".bytes
+  for file in [out, "stock.csv"] { Fs.files[file] = copy "old".bytes }
 
-  var rng = random.new(seed), keys: List<Str> = [one_move, "m"]
-  var is_listing = true, is_asking = false, has_agreed = false
-  for _ in 0..rng.below(20) {
-    key = ["m", "m", "s", "s", "y", "n", escape, "\t"][rng.below(8)]
+  has_moved = each(true, false)
+  var rng = random.new(seed), keys: List<Str> = [if has_moved { one_move } else { "" }, "m"]
+  var is_listing = true, asked: Str? = none, agreed = Set<Text>()
+  for _ in 0..rng.below(40) {
+    key = ["m", "m", "s", "s", "p", "p", "y", "y", "n", escape, "\t"][rng.below(11)]
     keys.push(key)
-    if is_asking {
-      has_agreed = key == "y"
-      is_asking = key != "y" and key != escape
+    if asked is some(file) {
+      if key == "y" { agreed.add(file) }
+      if key == "y" or key == escape { asked = none }
     } else if key == "m" or key == escape {
       is_listing = key == "m" and not is_listing
-    } else if key == "s" {
-      is_asking = is_listing and not has_agreed
+    } else if is_listing and key is "s" | "p" {
+      file = if key == "s" { out } else { "stock.csv" }
+      if not agreed.has(file) { asked = file }
     }
   }
 
   type_in_turn(keys + [ctrl_c])
   expect main() == 130
-  expect if has_agreed { Fs.files[out].contains("Total: 1 move") } else { Fs.files[out] == "old" }
+  for (file, beginning) in [(out, "MOVE LIST"), ("stock.csv", pallets_heading)] {
+    expect if agreed.has(file) {
+      Fs.files[file].starts_with(beginning)
+    } else {
+      Fs.files[file] == "old"
+    }
+  }
+
+  expect Fs.files[out].contains("Total: 1 move") == (has_moved and agreed.has(out))
 
   // The list is printed just if it's unsaved.
-  expect (printed_list() is none) == has_agreed
+  expect (printed_list() is not none) == (has_moved and not agreed.has(out))
 }
 
 // Returns the list that was printed when the program ended.
@@ -378,11 +390,9 @@ test "a damaged list is either resumed or refused with a message" (place: u16, d
   expect (code, Log.lines.size, Stdout.out.contains("Resumed ")) is (0, 0, true) | (2, 1, false)
 }
 
-const stock_heading = "pallet,entry,spot,arrives,leaves\n"
-
 fn stock_rows() -> List<Text> {
   text = Fs.files["stock.csv"].utf8_lossy()
-  expect text.starts_with(stock_heading)
+  expect text.starts_with(pallets_heading)
   text.lines()[1..].map(line => copy line)
 }
 
@@ -488,39 +498,6 @@ test "if the stock can't be written the screen says why, and the rehearsal goes 
   type_in_turn(["mp", "m{one_move}", "qy"])
   expect main() == 0 and Stdout.out.contains("Not saved: ") and Stdout.out.contains("full")
   expect Stdout.out.contains("Total: 1 move") and Fs.files == disk_with_inputs().files
-}
-
-test "whatever is typed, each earlier file is replaced just when I've said yes to that one" (
-  seed: u64,
-) {
-  run_as_written()
-  for file in ["moves.txt", "stock.csv"] { Fs.files[file] = copy "old".bytes }
-
-  var rng = random.new(seed), keys: List<Str> = ["m"], agreed = Set<Text>()
-  var is_listing = true, asked: Str? = none
-  for _ in 0..rng.below(20) {
-    key = ["m", "s", "p", "p", "y", "y", "n", escape][rng.below(8)]
-    keys.push(key)
-    if asked is some(file) {
-      if key == "y" { agreed.add(file) }
-      if key == "y" or key == escape { asked = none }
-    } else if key == "m" or key == escape {
-      is_listing = key == "m" and not is_listing
-    } else if is_listing and key is "s" | "p" {
-      file = if key == "s" { "moves.txt" } else { "stock.csv" }
-      if not agreed.has(file) { asked = file }
-    }
-  }
-
-  type_in_turn(keys + [ctrl_c])
-  expect main() == 130
-  for (file, beginning) in [("moves.txt", "MOVE LIST"), ("stock.csv", stock_heading)] {
-    expect if agreed.has(file) {
-      Fs.files[file].starts_with(beginning)
-    } else {
-      Fs.files[file] == "old"
-    }
-  }
 }
 
 test "the question before replacing the stock says if that's this run's pallets file" {
@@ -719,12 +696,12 @@ test "a save asks if the file can't be read any more" {
 fn save_then_change(plan: [Str], before: [Str], after: [Str], options: [Str] = []) {
   run_as_written()
   Fs.files["floor.txt"] = plan.join("\n").into_bytes()
-  Fs.files["pallets.csv"] = concat([stock_heading, before.join("\n")])
+  Fs.files["pallets.csv"] = concat([pallets_heading, before.join("\n")])
   Stdin.after(1s, "{"\r ".repeat(6)}sq")
   expect main() == 0
 
   Stdout.out.clear()
-  Fs.files["pallets.csv"] = concat([stock_heading, after.join("\n")])
+  Fs.files["pallets.csv"] = concat([pallets_heading, after.join("\n")])
   for option in options { Env.arguments.push(option) }
 }
 
