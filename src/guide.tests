@@ -138,15 +138,6 @@ test "every errand can be done, and a crew can follow the moves" (seed: u64) {
   expect rehearsal.moves.map(move => move.time).is_sorted()
 }
 
-test "following the guide comes to an end" (seed: u64) {
-  var rehearsal = rehearsal_of(each_room(seed)), guide = Guide.of(rehearsal)
-
-  // These rooms have no more than about twenty pallets, and a move takes two errands.
-  var errands = 0
-  while errands < 200 and run_errand(edit rehearsal, edit guide) { errands += 1 }
-  expect errands < 200
-}
-
 // Follows the guide to its end, and returns how many pallets it lifted for only part of a dig. It
 // expects progress from every errand, so it doesn't have to meet a whole loop to notice one.
 fn follow_to_end(edit rehearsal: Rehearsal, edit guide: Guide) -> Int {
@@ -195,7 +186,8 @@ fn distance_to_go(
 }
 
 test "every errand gets nearer to the end" (seed: u64) {
-  room = match each("deep", "scattered", "small") {
+  kind = each("deep", "scattered", "small")
+  room = match kind {
     "deep" => deep_room(seed)
     "scattered" => scattered_room(seed)
     else => each_room(seed)
@@ -204,6 +196,9 @@ test "every errand gets nearer to the end" (seed: u64) {
   var rehearsal = rehearsal_of(room), guide = Guide.of(rehearsal)
   _ = follow_to_end(edit rehearsal, edit guide)
   crew.follow_list(room, rehearsal)
+
+  // The small rooms have no more than about twenty pallets.
+  if kind == "small" { expect rehearsal.moves.size < 100 }
 }
 
 test "the guide doesn't give up on a dig when there's an empty bay for all the stock" (seed: u64) {
