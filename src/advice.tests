@@ -1,4 +1,4 @@
-import ./fixtures { crowded_room, each_room, loaded, room_with, square, two_lanes }
+import ./fixtures { crowded_room, random_or_crowded_room, loaded, room_with, square, two_lanes }
 import ./model
 import ./reach { route }
 
@@ -45,7 +45,7 @@ test "a preferred spot goes first, unless it buries something and another doesn'
 test "a full room has no suggestions" { expect suggested(["a,NS,C2,,", "b,NS,E2,,"]).is_empty() }
 
 test "suggestions bury nothing whenever the model can reach such a spot" (seed: u64) {
-  room = loaded(each_room(seed))
+  room = loaded(random_or_crowded_room(seed))
   jacks = model.reachable(model.clear_points(room), model.jack_at(room.pose))
   outcomes = jacks.keys().filter_map(jack => model.buried(room, jack))
   found = suggestions(room)

@@ -1,4 +1,4 @@
-import ./fixtures { loaded, each_room, room_with, square, two_lanes }
+import ./fixtures { loaded, random_or_crowded_room, room_with, square, two_lanes }
 import ./geometry { Direction }
 import ./model
 
@@ -74,7 +74,7 @@ test "there's no placement that shuts the worker in" {
 }
 
 test "the forecast agrees with the model" (seed: u64) {
-  room = each_room(seed)
+  room = random_or_crowded_room(seed)
   for id, dig in Forecast.of(room).digs {
     match dig {
       none => expect model.layers(room, id) is none
@@ -86,7 +86,7 @@ test "the forecast agrees with the model" (seed: u64) {
 }
 
 test "each placement buries what the model says" (seed: u64) {
-  room = loaded(each_room(seed))
+  room = loaded(random_or_crowded_room(seed))
   id = room.carried() else panic("it's loaded")
   forecast = Forecast.of(room)
   for pose in Reach.of(room).poses() {

@@ -1,4 +1,7 @@
 // Helpers that the tests of several modules share.
+//
+// Five kinds of room are drawn from a seed: random, scattered, parted, crowded and deep. Some tests
+// name a seed for the room that it gives, so a change to how one is drawn has to keep those rooms.
 import random
 import ./floor { Floor }
 import ./geometry { Square, Step }
@@ -207,12 +210,12 @@ pub fn deep_room(seed: u64, bay: Size = 0) -> Room {
   room_with(plan.map(row => row[..]), rows.map(row => row[..]))
 }
 
-// Runs the test for both kinds of room.
-pub fn each_room(seed: u64) -> Room {
+// Runs the test twice, once with each. It leaves out the scattered, parted and deep rooms.
+pub fn random_or_crowded_room(seed: u64) -> Room {
   if each(false, true) { crowded_room(seed) } else { random_room(seed) }
 }
 
-// One of the other kinds of room, with as many more arrivals as it has empty spots, so that it
+// A room of any kind, with as many more arrivals as it has empty spots, so that it
 // fills up. They often share a time with a departure.
 pub fn overbooked(room: Room, seed: u64) -> Room {
   var rng = random.new(seed), listed = copy room.pallets.value

@@ -2,8 +2,8 @@ import random
 import ./crew
 import ./digging { stored_in }
 import ./fixtures {
-  crowded_room, deep_room, each_room, go_astray, overbooked, random_room, rehearsal_of, room_with,
-  scattered_room, two_lanes,
+  crowded_room, deep_room, random_or_crowded_room, go_astray, overbooked, random_room, rehearsal_of,
+  room_with, scattered_room, two_lanes,
 }
 import ./model
 import ./rehearsal { double_handling }
@@ -190,7 +190,7 @@ test "every errand gets nearer to the end" (seed: u64) {
   room = match kind {
     "deep" => deep_room(seed)
     "scattered" => scattered_room(seed)
-    else => each_room(seed)
+    else => random_or_crowded_room(seed)
   }
 
   var rehearsal = rehearsal_of(room), guide = Guide.of(rehearsal)
@@ -271,7 +271,10 @@ test "the guide doesn't give up on a pallet that two moves would free" (seed: u6
 }
 
 fn each_overbooked_room(seed: u64) -> Room {
-  overbooked(if each(false, true) { scattered_room(seed) } else { each_room(seed) }, seed)
+  overbooked(
+    if each(false, true) { scattered_room(seed) } else { random_or_crowded_room(seed) },
+    seed,
+  )
 }
 
 test "I'm never sent to unload a pallet with no spot, if one move would make one" (seed: u64) {
@@ -349,7 +352,7 @@ test "of two moves that leave as many spots, the guide takes one that buries not
 }
 
 test "the errands end, and can all be done, after I've gone my own way" (seed: u64) {
-  room = each_room(seed)
+  room = random_or_crowded_room(seed)
   var rehearsal = rehearsal_of(room), guide = Guide.of(rehearsal), errands = 0
   while errands < 200 {
     choice = if errands < 12 and guide.errand is :store(_, spots) {

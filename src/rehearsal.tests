@@ -1,7 +1,8 @@
 import random
 import ./crew
 import ./fixtures {
-  each_room, go_astray, play, rehearsal_of, room_with, room_with_door, square, two_lanes,
+  random_or_crowded_room, go_astray, play, rehearsal_of, room_with, room_with_door, square,
+  two_lanes,
 }
 
 fn start(rows: [Str]) -> Rehearsal { rehearsal_of(room_with(two_lanes, rows)) }
@@ -84,7 +85,7 @@ test "putting a pallet back from a side that the jack could drive around to isn'
 }
 
 test "a crew can follow the list, wherever I take the pallets" (seed: u64) {
-  room = each_room(seed)
+  room = random_or_crowded_room(seed)
   var rehearsal = rehearsal_of(room), rng = random.new(seed)
   for _ in 0..100 { _ = go_astray(edit rehearsal, edit rng) }
   crew.follow_list(room, rehearsal)

@@ -1,8 +1,8 @@
 import random
 import ./crew
 import ./fixtures {
-  each_room, parted_room, scattered_room, stray, play, rehearsal_of, room_with, room_with_door,
-  sample_floor, sample_pallets, square, starts_of, try_jack, two_lanes, week_list,
+  random_or_crowded_room, parted_room, scattered_room, stray, play, rehearsal_of, room_with,
+  room_with_door, sample_floor, sample_pallets, square, starts_of, try_jack, two_lanes, week_list,
 }
 import ./geometry { Direction }
 import ./guide { Guide }
@@ -132,7 +132,7 @@ fn oddly_named_room(seed: u64) -> Room {
   room = match each("scattered", "parted", "small") {
     "scattered" => scattered_room(seed)
     "parted" => parted_room(seed)
-    else => each_room(seed)
+    else => random_or_crowded_room(seed)
   }
 
   odd = ["truck", "7", "08:00", "a b", "a  b", "Straße 米", "DOUBLE HANDLING", "B2, forks north"]
@@ -240,7 +240,7 @@ test "however a list is edited, it's resumed just as far as a crew could follow 
 }
 
 test "the report names just what each move buries" (seed: u64) {
-  room = each_room(seed)
+  room = random_or_crowded_room(seed)
   var rng = random.new(seed)
   Resumed { rehearsal, past, report } = resume(room, sheet(rehearse(room, edit rng)))
   var expected = List<(Size, Square, Set<Id>)>()

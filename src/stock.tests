@@ -1,5 +1,7 @@
 import random
-import ./fixtures { each_room, go_astray, play, rehearsal_of, room_with, scattered_room, two_lanes }
+import ./fixtures {
+  random_or_crowded_room, go_astray, play, rehearsal_of, room_with, scattered_room, two_lanes,
+}
 import ./geometry { Direction }
 import ./pallets
 import ./start { Starts }
@@ -56,7 +58,10 @@ fn check_every_move(start: Room, seed: u64) {
 }
 
 test "any stock that's saved loads, with each pallet as it stood" (seed: u64) {
-  check_every_move(if each(false, true) { scattered_room(seed) } else { each_room(seed) }, seed)
+  check_every_move(
+    if each(false, true) { scattered_room(seed) } else { random_or_crowded_room(seed) },
+    seed,
+  )
 }
 
 test "the stock loads even if it stands on every square beside a wide dock" {

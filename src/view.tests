@@ -2,8 +2,8 @@ import random
 import sim { Sim }
 import ./crew
 import ./fixtures {
-  crowded_room, each_room, overbooked, random_room, room_with, sample_floor, sample_pallets,
-  scattered_room, square, starts_of, stray, two_lanes, week_list,
+  crowded_room, random_or_crowded_room, overbooked, random_room, room_with, sample_floor,
+  sample_pallets, scattered_room, square, starts_of, stray, two_lanes, week_list,
 }
 import ./geometry { Direction, Pose, Step }
 import ./guide { Guide }
@@ -355,7 +355,7 @@ test "Space during a walk to a spot that buries something only shows the warning
 }
 
 test "however I hurry, Space sets a pallet down just if I've seen all that it buries" (seed: u64) {
-  room = overbooked(each_room(seed), seed)
+  room = overbooked(random_or_crowded_room(seed), seed)
   var run = Run.of(room, size: (400, 60))
   var rng = random.new(seed)
   for _ in 0..12 {
@@ -405,7 +405,7 @@ test "Enter and Space do just what the errand says" (seed: u64) {
   room = match each("scattered", "overbooked", "small") {
     "scattered" => scattered_room(seed)
     "overbooked" => overbooked(scattered_room(seed), seed)
-    else => each_room(seed)
+    else => random_or_crowded_room(seed)
   }
 
   var run = Run.of(room)
@@ -603,7 +603,7 @@ fn above_status(screen: Str) -> List<Text> {
 }
 
 test "u always brings back the screen from before the last move that I began" (seed: u64) {
-  var run = Run.of(each_room(seed), size: (100, 40))
+  var run = Run.of(random_or_crowded_room(seed), size: (100, 40))
   var rng = random.new(seed), earlier = List<(Rehearsal, Guide, List<Text>)>()
   for _ in 0..30 {
     kind = rng.below(4)
@@ -826,7 +826,7 @@ test "I can scroll through every name in the report, even where one move's fill 
 }
 
 test "u takes resumed moves back one at a time, and the guide plans from each" (seed: u64) {
-  room = each_room(seed)
+  room = random_or_crowded_room(seed)
   var first = Run.of(room)
   _ = first.follow_guide(errands: 20)
 
