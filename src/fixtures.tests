@@ -215,8 +215,8 @@ pub fn random_or_crowded_room(seed: u64) -> Room {
   if each(false, true) { crowded_room(seed) } else { random_room(seed) }
 }
 
-// A room of any kind, with as many more arrivals as it has empty spots, so that it
-// fills up. They often share a time with a departure.
+// A room of any kind, with as many more arrivals as it has empty spots, so that it fills up. They
+// often share a time with a departure.
 pub fn overbooked(room: Room, seed: u64) -> Room {
   var rng = random.new(seed), listed = copy room.pallets.value
   monday = Moment.from_seconds(1_799_625_600)

@@ -1,5 +1,5 @@
-// A slow, plain version of the rules in NOTES.md, for tests to compare the program with. It reads
-// the program's records, and calls none of its geometry or searches.
+// A slow, plain version of the rules in README.md and NOTES.md, for tests to compare the program
+// with. It reads the program's records, and calls none of its geometry or searches.
 import ./geometry { Direction, Pose, Square }
 import ./rehearsal { Job, Move }
 import ./room { Room }
